@@ -1,17 +1,30 @@
 // The stored data, and the rules that every change to it has to follow.
 import server/saved_state { Tx }
 import server/store
+import ./skills { Schedule }
 
 // Members' roles. Everyone else has role 0.
 pub const supervisor_role = 1
 pub const admin_role = 2
 
 const max_topics = 200
+const max_languages = 50
+const max_tiers = 50
 
 // A topic or a language that new tickets may have. Its key is all there is to it.
 pub data Offered {}
 
-pub type State { pub topics: store.Table<Text, Offered> = store.Table() }
+pub type Hours = Int where 1 <= it <= 10_000
+
+// A tier that's withdrawn stays in its table, since its tickets still widen by its schedule.
+pub data Tier { hours: Hours, widening: Schedule, is_offered: Bool }
+
+pub type State {
+  pub topics: store.Table<Text, Offered> = store.Table(),
+  pub languages: store.Table<Text, Offered> = store.Table(),
+  pub tiers: store.Table<Text, Tier> = store.Table(),
+}
+
 pub State is store.Tables
 
 pub const database = saved_state.Database<State>.new()
@@ -22,7 +35,8 @@ pub State is saved_state.Stored {
   // If one of these is broken, nothing is saved. A rule with a message is one that a request may
   // break, and gets 409. The others get 500, since only a bug could break them.
   fn rules(before: State, after: State, edit tx: Tx) {
-    State { topics: _ } = after  // A new table won't compile until it's listed here.
+    // A new table won't compile until it's listed here.
+    State { topics: _, languages: _, tiers: _ } = after
 
     check_catalog(before, after, edit tx)
   }
@@ -30,8 +44,15 @@ pub State is saved_state.Stored {
 
 fn check_catalog(before: State, after: State, edit tx: Tx) {
   is_unchanged = after.topics.all_changes(before.topics, (_, _, _) => false)
+    and after.languages.all_changes(before.languages, (_, _, _) => false)
+    and after.tiers.all_changes(before.tiers, (_, _, _) => false)
   tx.guard_rule("only supervisors change the catalog", is_unchanged or tx.role >= supervisor_role)
 
   is_small = after.topics.size() <= max_topics
+    and after.languages.size() <= max_languages
+    and after.tiers.size() <= max_tiers
   tx.guard_rule("the catalog is bounded", is_small, message: "The catalog is full.")
+
+  tiers_stay = after.tiers.all_changes(before.tiers, (_, _, tier) => tier is not none)
+  tx.guard_rule("a tier is never removed", tiers_stay)
 }

@@ -9,18 +9,38 @@ fn broken_rule(before: State, user_id: Str, role: Int, make_edit: fn(edit State)
   if tx.broken_rule is some(rule) { "{rule.text()}" } else { "" }
 }
 
-fn add_topics(edit state: State, count: Int) {
-  for i in 0..count { state.topics.put("topic-{i}", Offered {}) }
+const gold = Tier { hours: 4, widening: [], is_offered: true }
+
+type CatalogPart = topics | languages | tiers
+
+fn add_to_catalog(edit state: State, part: CatalogPart, count: Int) {
+  for i in 0..count {
+    match part {
+      :topics => state.topics.put("topic-{i}", Offered {})
+      :languages => state.languages.put("language-{i}", Offered {})
+      :tiers => state.tiers.put("tier-{i}", gold)
+    }
+  }
 }
 
 test "only supervisors change the catalog" {
-  expect broken_rule(State {}, "sue", 1, state => add_topics(edit state, 1)) == ""
-  expect broken_rule(State {}, "ann", 0, state => add_topics(edit state, 1))
+  part = each(CatalogPart.all)
+  expect broken_rule(State {}, "sue", 1, state => add_to_catalog(edit state, part, 1)) == ""
+  expect broken_rule(State {}, "ann", 0, state => add_to_catalog(edit state, part, 1))
     == "only supervisors change the catalog"
 }
 
 test "the catalog is bounded" {
-  expect broken_rule(State {}, "sue", 1, state => add_topics(edit state, 200)) == ""
-  expect broken_rule(State {}, "sue", 1, state => add_topics(edit state, 201))
+  part = each(CatalogPart.all)
+  limit = if part is :topics { 200 } else { 50 }
+  expect broken_rule(State {}, "sue", 1, state => add_to_catalog(edit state, part, limit)) == ""
+  expect broken_rule(State {}, "sue", 1, state => add_to_catalog(edit state, part, limit + 1))
     == "The catalog is full."
+}
+
+test "a tier is never removed" {
+  var before = State {}
+  before.tiers.put("gold", gold)
+  expect broken_rule(before, "sue", 1, state => state.tiers.remove("gold"))
+    == "a tier is never removed"
 }
