@@ -1,0 +1,102 @@
+// Business hours, and how much of a stretch of time falls within them.
+import json { Json }
+import time
+import tzdata
+
+pub const ms_per_minute = 60_000
+const minutes_per_day = 24 * 60
+const ms_per_day = minutes_per_day * ms_per_minute
+
+pub type Weekday = monday | tuesday | wednesday | thursday | friday | saturday | sunday
+
+// A time of day, from "00:00" to "24:00".
+pub data WallTime { minutes: Int } where 0 <= minutes <= minutes_per_day
+
+pub WallTime is Shown {
+  fn text(self) -> Text {
+    "{(@minutes / 60).zero_pad(2)}:{(@minutes % 60).zero_pad(2)}"
+  }
+}
+
+pub WallTime is FromText {
+  misfit = "must be a time from 00:00 to 24:00"
+
+  fn read(text: Str) -> WallTime? {
+    if text == "24:00" { return WallTime { minutes: minutes_per_day } }
+    if text.size != "HH:MM".size { return none }
+    parsed = try time.TimeOfDay.parse(text)
+    WallTime { minutes: parsed.hour * 60 + parsed.minute }
+  }
+}
+
+// The desk is open from `opens`, up to but not including `closes`. A night shift takes two of
+// these.
+pub data Opening { day: Weekday, opens: WallTime, closes: WallTime }
+  where opens.minutes < closes.minutes, "must open before it closes"
+
+// An overlap would be counted twice, and with no hours at all no ticket could ever be late.
+pub type Week = List<Opening>
+  where 1 <= it.size <= 70 and not has_overlap(it),
+    "must have 1 to 70 openings, which don't overlap"
+
+fn has_overlap(week: [Opening]) -> Bool {
+  any i in 0..week.size { week[..i].any(earlier => earlier.overlaps(week[i])) }
+}
+
+fn Opening.overlaps(self, other: Opening) -> Bool {
+  @day == other.day
+    and @opens.minutes < other.closes.minutes
+    and other.opens.minutes < @closes.minutes
+}
+
+pub type ZoneName = Text where tzdata.load(it) is not none, "must be a name such as Europe/Paris"
+pub type Holidays = List<time.Date> where it.size <= 1_000
+
+pub data Calendar is Json { time_zone: ZoneName, hours: Week, holidays: Holidays = [] }
+
+// Monday to Friday, from 09:00 to 17:00 in UTC.
+pub fn Calendar.standard() -> Calendar {
+  (opens, closes) = (WallTime { minutes: 9 * 60 }, WallTime { minutes: 17 * 60 })
+  Calendar { time_zone: "UTC", hours: Weekday.all[..5].map(day => Opening { day, opens, closes }) }
+}
+
+// Returns the business time from `start` to `end`, in milliseconds. An instant counts if a clock in
+// the time zone shows a business hour then, so an hour that it shows twice counts twice.
+pub fn Calendar.business_ms(self, start: Moment, end: Moment) -> Int {
+  claim result >= 0
+  claim if end <= start { result == 0 }
+
+  zone = tzdata.load(@time_zone) else panic("a ZoneName names a zone")
+  var total = 0, at = start
+
+  // Each turn covers a stretch in which the zone's offset stays the same.
+  while at < end {
+    until = min(zone.next_change(at) else end, end)
+    offset = zone.offset_at(at).seconds * 1_000
+    total += @open_ms(at.ms() + offset, until.ms() + offset)
+    at = until
+  }
+
+  total
+}
+
+// `start` and `end` are local times, in milliseconds since 1970 began there.
+fn Calendar.open_ms(self, start: Int, end: Int) -> Int {
+  claim result >= 0
+
+  var total = 0
+  for day_number in start.floor_div(ms_per_day)..=end.floor_div(ms_per_day) {
+    date = time.Date.from_day_number(day_number)
+    if @holidays.has(date) { continue }
+
+    midnight = day_number * ms_per_day
+    for opening in @hours {
+      if opening.day != Weekday.all[date.weekday() - 1] { continue }
+      from = max(start, midnight + opening.opens.minutes * ms_per_minute)
+      until = min(end, midnight + opening.closes.minutes * ms_per_minute)
+      if from < until { total += until - from }
+    }
+  }
+
+  total
+}
