@@ -100,3 +100,17 @@ fn Calendar.open_ms(self, start: Int, end: Int) -> Int {
 
   total
 }
+
+// A reading of the desk's clock, in milliseconds. The limit is further off than any Moment.
+pub type BusinessTime = Int where 0 <= it <= 1 << 55
+
+// One clock for the whole desk, which only runs in business hours. Tickets are timed against it, so
+// they keep their order as time passes, and a new calendar doesn't change what's been counted.
+pub data DeskClock { reading: BusinessTime = 0, read_at: Moment? = none }
+
+// If the machine's clock was set back, this keeps its reading and counts on from the new time.
+pub fn DeskClock.advanced(self, calendar: Calendar, now: Moment) -> DeskClock {
+  claim result.reading >= @reading and result.read_at == some(now)
+
+  DeskClock { reading: @reading + calendar.business_ms(@read_at else now, now), read_at: now }
+}

@@ -103,3 +103,12 @@ test "business time agrees with watching the wall clock" (
   middle = min(start + Duration.from_ms(split_ms), end)
   expect calendar.business_ms(start, middle) + calendar.business_ms(middle, end) == expected
 }
+
+test "the desk's clock neither goes back nor freezes when the machine's clock is put right" {
+  calendar = Calendar.standard()
+  started = DeskClock {}.advanced(calendar, at("2027-03-01T09:00"))
+  too_fast = started.advanced(calendar, at("2027-03-01T15:00"))
+  put_right = too_fast.advanced(calendar, at("2027-03-01T10:00"))
+  expect started.reading == 0 and put_right.reading == 360 * ms_per_minute
+  expect put_right.advanced(calendar, at("2027-03-01T10:05")).reading == 365 * ms_per_minute
+}

@@ -10,12 +10,14 @@ import server/http
 import server/members
 import server/saved_state
 import ./accounts
+import ./business_hours
 import ./catalog
 import ./state { admin_role, database, supervisor_role }
 
 fn add_routes(edit router: http.Router<Text>) {
   accounts.add_routes(edit router)
   catalog.add_routes(edit router)
+  business_hours.add_routes(edit router)
   router.health("/healthz", () => true)
 }
 

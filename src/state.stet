@@ -1,6 +1,7 @@
 // The stored data, and the rules that every change to it has to follow.
 import server/saved_state { Tx }
 import server/store
+import ./calendar { BusinessTime, Calendar, DeskClock }
 import ./skills { Schedule }
 
 // Members' roles. Everyone else has role 0.
@@ -23,11 +24,24 @@ pub type State {
   pub topics: store.Table<Text, Offered> = store.Table(),
   pub languages: store.Table<Text, Offered> = store.Table(),
   pub tiers: store.Table<Text, Tier> = store.Table(),
+  pub calendar: Calendar = Calendar.standard(),
+  pub readonly clock: DeskClock = DeskClock {},
 }
 
 pub State is store.Tables
 
 pub const database = saved_state.Database<State>.new()
+
+// Returns what the desk's clock shows, for a read.
+pub fn State.business_time(self, now: Moment) -> BusinessTime {
+  @clock.advanced(@calendar, now).reading
+}
+
+// The same for a change, which also saves the reading, so that no later one can be lower.
+pub fn State.advance_clock(edit self, now: Moment) -> BusinessTime {
+  @clock = @clock.advanced(@calendar, now)
+  @clock.reading
+}
 
 pub State is saved_state.Stored {
   keeps_members = true
@@ -36,9 +50,10 @@ pub State is saved_state.Stored {
   // break, and gets 409. The others get 500, since only a bug could break them.
   fn rules(before: State, after: State, edit tx: Tx) {
     // A new table won't compile until it's listed here.
-    State { topics: _, languages: _, tiers: _ } = after
+    State { topics: _, languages: _, tiers: _, calendar: _, clock: _ } = after
 
     check_catalog(before, after, edit tx)
+    check_calendar(before, after, edit tx)
   }
 }
 
@@ -55,4 +70,13 @@ fn check_catalog(before: State, after: State, edit tx: Tx) {
 
   tiers_stay = after.tiers.all_changes(before.tiers, (_, _, tier) => tier is not none)
   tx.guard_rule("a tier is never removed", tiers_stay)
+}
+
+fn check_calendar(before: State, after: State, edit tx: Tx) {
+  is_unchanged = after.calendar == before.calendar
+  tx.guard_rule("only supervisors change the calendar", is_unchanged or tx.role >= supervisor_role)
+
+  is_counted = is_unchanged or after.clock == before.clock.advanced(before.calendar, tx.now)
+  tx.guard_rule("a calendar applies only from when it's set", is_counted)
+  tx.guard_rule("the desk's clock never goes back", after.clock.reading >= before.clock.reading)
 }

@@ -44,3 +44,21 @@ test "a tier is never removed" {
   expect broken_rule(before, "sue", 1, state => state.tiers.remove("gold"))
     == "a tier is never removed"
 }
+
+fn move_to_tokyo(edit state: State) {
+  _ = state.advance_clock(Moment.epoch())
+  state.calendar.time_zone = "Asia/Tokyo"
+}
+
+test "only supervisors change the calendar, and only from now on" {
+  expect broken_rule(State {}, "sue", 1, move_to_tokyo) == ""
+  expect broken_rule(State {}, "ann", 0, move_to_tokyo) == "only supervisors change the calendar"
+  expect broken_rule(State {}, "sue", 1, state => state.calendar.time_zone = "Asia/Tokyo")
+    == "a calendar applies only from when it's set"
+}
+
+test "the desk's clock never goes back" {
+  before = State { clock: DeskClock { reading: 5 } }
+  expect broken_rule(before, "sue", 1, state => state.clock.reading = 4)
+    == "the desk's clock never goes back"
+}
