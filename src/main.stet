@@ -12,12 +12,14 @@ import server/saved_state
 import ./accounts
 import ./business_hours
 import ./catalog
+import ./staff
 import ./state { admin_role, database, supervisor_role }
 
 fn add_routes(edit router: http.Router<Text>) {
   accounts.add_routes(edit router)
   catalog.add_routes(edit router)
   business_hours.add_routes(edit router)
+  staff.add_routes(edit router)
   router.health("/healthz", () => true)
 }
 

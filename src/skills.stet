@@ -1,4 +1,4 @@
-// Topics, languages and grades, and how a ticket widens to lower grades as it waits.
+// What agents can do, and how a ticket widens to lower grades as it waits.
 import json { Json }
 
 // The name of a topic, a language or a tier. It has one spelling, so that `==` can compare it.
@@ -56,3 +56,9 @@ pub proof fn waiting_only_widens(schedule: [Widening], earlier: Int, later: Int)
   require earlier <= later
   claim required_grade(schedule, later).rank <= required_grade(schedule, earlier).rank
 }
+
+pub type Languages = List<Code> where 1 <= it.size <= 20
+pub type Skills = Map<Code, Grade> where it.size <= 200  // by topic
+pub type Capacity = Int where 1 <= it <= 100
+
+pub data Agent { languages: Languages, skills: Skills, capacity: Capacity, is_on_duty: Bool }

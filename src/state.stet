@@ -2,7 +2,7 @@
 import server/saved_state { Tx }
 import server/store
 import ./calendar { BusinessTime, Calendar, DeskClock }
-import ./skills { Schedule }
+import ./skills { Agent, Schedule }
 
 // Members' roles. Everyone else has role 0.
 pub const supervisor_role = 1
@@ -11,6 +11,7 @@ pub const admin_role = 2
 const max_topics = 200
 const max_languages = 50
 const max_tiers = 50
+const max_agents = 2_000
 
 // A topic or a language that new tickets may have. Its key is all there is to it.
 pub data Offered {}
@@ -26,6 +27,7 @@ pub type State {
   pub tiers: store.Table<Text, Tier> = store.Table(),
   pub calendar: Calendar = Calendar.standard(),
   pub readonly clock: DeskClock = DeskClock {},
+  pub agents: store.Table<Text, Agent> = store.Table(),  // by member id
 }
 
 pub State is store.Tables
@@ -50,10 +52,11 @@ pub State is saved_state.Stored {
   // break, and gets 409. The others get 500, since only a bug could break them.
   fn rules(before: State, after: State, edit tx: Tx) {
     // A new table won't compile until it's listed here.
-    State { topics: _, languages: _, tiers: _, calendar: _, clock: _ } = after
+    State { topics: _, languages: _, tiers: _, calendar: _, clock: _, agents: _ } = after
 
     check_catalog(before, after, edit tx)
     check_calendar(before, after, edit tx)
+    check_agents(before, after, edit tx)
   }
 }
 
@@ -79,4 +82,18 @@ fn check_calendar(before: State, after: State, edit tx: Tx) {
   is_counted = is_unchanged or after.clock == before.clock.advanced(before.calendar, tx.now)
   tx.guard_rule("a calendar applies only from when it's set", is_counted)
   tx.guard_rule("the desk's clock never goes back", after.clock.reading >= before.clock.reading)
+}
+
+fn check_agents(before: State, after: State, edit tx: Tx) {
+  only_own_duty = after.agents.all_changes(before.agents, (id, was, now) => {
+    id == tx.user_id
+      and was is some(earlier)
+      and now is some(later)
+      and later == Agent { ..earlier, is_on_duty: later.is_on_duty }
+  })
+
+  tx.guard_rule("an agent changes only their own duty", only_own_duty or tx.role >= supervisor_role)
+
+  is_small = after.agents.size() <= max_agents
+  tx.guard_rule("the agents are bounded", is_small, message: "There are too many agents.")
 }

@@ -62,3 +62,38 @@ test "the desk's clock never goes back" {
   expect broken_rule(before, "sue", 1, state => state.clock.reading = 4)
     == "the desk's clock never goes back"
 }
+
+const expert = Agent {
+  languages: ["en"],
+  skills: Map.of_pairs([("billing", :expert)]),
+  capacity: 1,
+  is_on_duty: true,
+}
+
+// Eve and Max are experts in billing, speak English, and have room for one ticket each.
+fn staffed() -> State {
+  var state = State {}
+  state.tiers.put("gold", gold)
+  for id in ["eve", "max"] { state.agents.put(id, expert) }
+  state
+}
+
+test "an agent changes only their own duty" {
+  rule = "an agent changes only their own duty"
+  (resting, roomier) = (Agent { ..expert, is_on_duty: false }, Agent { ..expert, capacity: 2 })
+  expect broken_rule(staffed(), "eve", 0, state => state.agents.put("eve", resting)) == ""
+  expect broken_rule(staffed(), "sue", 1, state => state.agents.put("eve", roomier)) == ""
+  expect broken_rule(staffed(), "max", 0, state => state.agents.put("eve", resting)) == rule
+  expect broken_rule(staffed(), "eve", 0, state => state.agents.put("eve", roomier)) == rule
+  expect broken_rule(staffed(), "ann", 0, state => state.agents.put("ann", expert)) == rule
+}
+
+fn hire(edit state: State, count: Int) {
+  for i in 0..count { state.agents.put("{i}", expert) }
+}
+
+test "the agents are bounded" {
+  expect broken_rule(State {}, "sue", 1, state => hire(edit state, 2_000)) == ""
+  expect broken_rule(State {}, "sue", 1, state => hire(edit state, 2_001))
+    == "There are too many agents."
+}

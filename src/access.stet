@@ -1,0 +1,36 @@
+// Who may do what, beyond what a handler's first parameter says. Handlers don't test the caller
+// themselves.
+import error
+import server/http
+import server/members
+import server/saved_state { Tx }
+import ./state { admin_role, supervisor_role }
+
+// Who is asking.
+pub check Viewer { pub readonly id: Text, is_supervisor: Bool }
+
+pub fn viewer_for(caller: http.SignedIn<Text>) -> Viewer {
+  claim result.id == caller.id and result.is_supervisor == (caller.role >= supervisor_role)
+
+  Viewer { id: caller.id, is_supervisor: caller.role >= supervisor_role }
+}
+
+// Use this inside a change, so that a proof of the rules knows whom it's for.
+pub fn writer_for(tx: Tx) -> Viewer {
+  claim result.id == tx.user_id and result.is_supervisor == (tx.role >= supervisor_role)
+
+  Viewer { id: tx.user_id, is_supervisor: tx.role >= supervisor_role }
+}
+
+pub fn require_admin(caller: http.Staff<Text>) {
+  if caller.role < admin_role { fail error.forbidden() }
+}
+
+// Returns the id of the member with this name, if the viewer is that member or a supervisor. Anyone
+// else gets 404, whether or not the name is taken.
+pub fn member_id(viewer: Viewer, all: members.Members, name: Str) -> Text {
+  claim if succeeds { viewer.is_supervisor or result == viewer.id }
+
+  member = error.found(all.by_name(name))
+  error.found(if viewer.is_supervisor or member.id == viewer.id { member.id } else { none })
+}

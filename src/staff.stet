@@ -1,0 +1,106 @@
+// The routes for agents and supervisors, who are members like any other, and are known by name.
+import error
+import json { Json }
+import server/http { Request, Response, SignedIn, Staff }
+import server/members
+import server/verbs { Verbs }
+import ./access
+import ./paging { Paging }
+import ./skills { Agent, Capacity, Languages, Skills }
+import ./state { database, supervisor_role }
+
+pub fn add_routes(edit router: http.Router<Text>) {
+  router.read("GET /agents", list_agents)
+  router.read("GET /agents/:name", show_agent)
+  router.write("PUT /agents/:name", set_profile)
+  router.write("DELETE /agents/:name", remove_agent)
+  router.write("PUT /agents/:name/duty", set_duty)
+  router.write("PUT /supervisors/:name", appoint_supervisor)
+  router.write("DELETE /supervisors/:name", dismiss_supervisor)
+}
+
+// Members are never removed, so an id that was stored always has a name.
+pub fn name_of(all: members.Members, id: Str) -> Text {
+  all.get(id)?.name else panic("a stored id is a member's")
+}
+
+data AgentView is Json {
+  name: Text,
+  languages: Languages,
+  skills: Skills,
+  capacity: Capacity,
+  is_on_duty: Bool,
+}
+
+fn view(all: members.Members, id: Str, agent: Agent) -> AgentView {
+  Agent { languages, skills, capacity, is_on_duty } = agent
+  AgentView { name: name_of(all, id), languages, skills, capacity, is_on_duty }
+}
+
+data AgentPage { agents: List<AgentView>, next: Text? }
+AgentPage is Json { writes_null = true }
+
+fn list_agents(_: Staff<Text>, paging: Paging) -> AgentPage {
+  state = database.state()
+  all = database.members()  // This is read second, so it has every member that the state names.
+  page = state.agents.all().page(paging.from, paging.limit, (id, agent) => view(all, id, agent))
+  AgentPage { agents: page.items, next: page.next }
+}
+
+fn show_agent(caller: SignedIn<Text>, name: Str) -> AgentView {
+  all = database.members()
+  id = access.member_id(access.viewer_for(caller), all, name)
+  view(all, id, error.found(database.state().agents.get(id)))
+}
+
+data Profile is Json { languages: Languages, skills: Skills, capacity: Capacity }
+
+// Makes a member an agent, who starts off duty, or replaces an agent's profile.
+fn set_profile(caller: Staff<Text>, request: Request, name: Str, profile: Profile) -> Response {
+  database.write(request, caller, (state, tx) => {
+    id = access.member_id(access.writer_for(tx), tx.members, name)
+    Profile { languages, skills, capacity } = profile
+    is_on_duty = state.agents.get(id)?.is_on_duty == true
+    state.agents.put(id, Agent { languages, skills, capacity, is_on_duty })
+    http.empty(204)
+  })
+}
+
+fn remove_agent(caller: Staff<Text>, request: Request, name: Str) -> Response {
+  database.write(request, caller, (state, tx) => {
+    id = access.member_id(access.writer_for(tx), tx.members, name)
+    _ = error.found(state.agents.get(id))
+    state.agents.remove(id)
+    tx.withhold_stored_responses(id)
+    http.empty(204)
+  })
+}
+
+data Duty is Json { is_on_duty: Bool }
+
+fn set_duty(caller: SignedIn<Text>, request: Request, name: Str, duty: Duty) -> Response {
+  database.write(request, caller, (state, tx) => {
+    id = access.member_id(access.writer_for(tx), tx.members, name)
+    agent = error.found(state.agents.get(id))
+    state.agents.put(id, Agent { ..agent, is_on_duty: duty.is_on_duty })
+    http.empty(204)
+  })
+}
+
+fn appoint_supervisor(caller: Staff<Text>, request: Request, name: Str) -> Response {
+  set_role(caller, request, name, supervisor_role)
+}
+
+fn dismiss_supervisor(caller: Staff<Text>, request: Request, name: Str) -> Response {
+  set_role(caller, request, name, 0)
+}
+
+fn set_role(caller: Staff<Text>, request: Request, name: Str, role: Int) -> Response {
+  access.require_admin(caller)
+  database.write(request, caller, (_, tx) => {
+    member = error.found(tx.members.by_name(name))
+    members.set_role(edit tx, member.id, role, members.as_staff(caller), database)
+    if role < member.role { tx.withhold_stored_responses(member.id) }
+    http.empty(204)
+  })
+}

@@ -1,0 +1,52 @@
+import server/scenarios
+import ./scenes { log_in, sign_up, with_server }
+
+const profile = `{"languages":["en"],"skills":{"billing":"expert"},"capacity":2}`
+const on_duty = `{"is_on_duty":true}`
+
+test "a supervisor makes a member an agent, who then goes on duty" with scenarios {
+  with_server(() => {
+    (boss, eve, ann) = (log_in("boss"), sign_up("eve"), sign_up("ann"))
+    expect eve.put("/agents/eve", profile).status() == 403
+    expect eve.put("/agents/eve/duty", on_duty).status() == 404
+    expect boss.put("/agents/nobody", profile).status() == 404
+    expect boss.put("/agents/eve", profile).status() == 204
+    expect eve.get("/agents/eve").json_at("is_on_duty") == "false"
+
+    expect ann.get("/agents/eve").status() == 404
+    expect ann.put("/agents/eve/duty", on_duty).status() == 404
+    expect eve.put("/agents/eve/duty", on_duty).status() == 204
+
+    // A new profile doesn't end her shift.
+    expect boss.put("/agents/eve", profile.replace("expert", "novice")).status() == 204
+    listed = boss.get("/agents")
+    expect listed.text_at("agents.0.skills.billing") == "novice"
+    expect listed.json_at("agents.0.is_on_duty") == "true"
+
+    expect boss.delete("/agents/eve").status() == 204
+    expect boss.get("/agents").int_at("agents.size") == 0
+  })
+}
+
+test "a profile that makes no sense is refused" with scenarios {
+  with_server(() => {
+    boss = log_in("boss")
+    for (good, bad) in [("2", "0"), ("2", "101"), (`"en"`, ""), ("en", "EN"), ("billing", "a b")] {
+      expect boss.put("/agents/boss", profile.replace(good, bad)).status() == 400
+    }
+  })
+}
+
+test "only the admin appoints and dismisses supervisors" with scenarios {
+  with_server(() => {
+    (boss, sue, _) = (log_in("boss"), sign_up("sue"), sign_up("ann"))
+    expect sue.put("/supervisors/sue", "").status() == 403
+    expect boss.put("/supervisors/sue", "").status() == 204
+    expect sue.get("/agents").status() == 200
+    expect sue.put("/supervisors/ann", "").status() == 403
+
+    expect boss.delete("/supervisors/boss").status() == 403
+    expect boss.delete("/supervisors/sue").status() == 204
+    expect sue.get("/agents").status() == 403
+  })
+}
