@@ -4,7 +4,8 @@ import error
 import server/http
 import server/members
 import server/saved_state { Tx }
-import ./state { admin_role, supervisor_role }
+import ./state { admin_role, State, supervisor_role }
+import ./ticket { Ticket }
 
 // Who is asking.
 pub check Viewer { pub readonly id: Text, is_supervisor: Bool }
@@ -33,4 +34,27 @@ pub fn member_id(viewer: Viewer, all: members.Members, name: Str) -> Text {
 
   member = error.found(all.by_name(name))
   error.found(if viewer.is_supervisor or member.id == viewer.id { member.id } else { none })
+}
+
+pub type Action = see
+
+fn Viewer.may(self, ticket: Ticket, action: Action) -> Bool {
+  is_customer = ticket.terms.customer == @id
+  is_agent = ticket.agent == some(@id)
+  match action {
+    :see => is_customer or is_agent or @is_supervisor
+  }
+}
+
+// Returns the ticket if the viewer may do this with it. One that they can't see gets 404.
+pub fn ticket(state: State, viewer: Viewer, id: Str, action: Action) -> Ticket {
+  claim if succeeds { state.tickets.row(id) == some(result) }
+  claim if succeeds {
+    viewer.is_supervisor or result.terms.customer == viewer.id or result.agent == some(viewer.id)
+  }
+
+  found = error.found(state.tickets.get(id))
+  if not viewer.may(found, :see) { fail error.not_found() }
+  if not viewer.may(found, action) { fail error.forbidden() }
+  found
 }

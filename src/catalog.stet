@@ -5,7 +5,8 @@ import json { Json }
 import server/http { Request, Response, SignedIn, Staff }
 import server/verbs { Verbs }
 import ./skills { Code, Schedule }
-import ./state { database, Hours, Offered, Tier }
+import ./state { database, Offered, Tier }
+import ./ticket { Hours }
 
 pub fn add_routes(edit router: http.Router<Text>) {
   router.read("GET /catalog", show)

@@ -14,12 +14,14 @@ import ./business_hours
 import ./catalog
 import ./staff
 import ./state { admin_role, database, supervisor_role }
+import ./tickets
 
 fn add_routes(edit router: http.Router<Text>) {
   accounts.add_routes(edit router)
   catalog.add_routes(edit router)
   business_hours.add_routes(edit router)
   staff.add_routes(edit router)
+  tickets.add_routes(edit router)
   router.health("/healthz", () => true)
 }
 

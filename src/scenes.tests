@@ -1,5 +1,6 @@
 // Helpers for the tests that run the real server on a simulated network, disk and clock. A scene
 // starts on Monday 2027-03-01, just after 09:00 UTC.
+import json
 import server/scenarios { TestClient, anonymous, as_user }
 import ./main
 
@@ -14,4 +15,32 @@ pub fn sign_up(name: Str) -> TestClient {
 pub fn log_in(name: Str) -> TestClient {
   as_user(name)
     .with_login(anonymous().post("/login", "name={name}&password={name}+password", :form))
+}
+
+// Like `with_server`, with two topics, two languages and two tiers. Gold promises 2 hours, and
+// widens to advanced after 30 minutes and to novice after 90. Basic promises 8, and never widens.
+pub fn with_desk(scene: fn()) {
+  with_server(() => {
+    boss = log_in("boss")
+    for path in ["/topics/billing", "/topics/login", "/languages/en", "/languages/fr"] {
+      expect boss.put(path, "").status() == 204
+    }
+
+    gold = `{"hours":2,"widening":[{"after_minutes":30,"grade":"advanced"},`
+      + `{"after_minutes":90,"grade":"novice"}]}`
+    expect boss.put("/tiers/gold", gold).status() == 204
+    expect boss.put("/tiers/basic", `{"hours":8,"widening":[]}`).status() == 204
+    scene()
+  })
+}
+
+// Returns the new ticket's id.
+pub fn open_ticket(
+  customer: TestClient,
+  tier: Str = "gold",
+  topic: Str = "billing",
+  language: Str = "en",
+) -> Text {
+  body = json.object().put("topic", topic).put("language", language).put("tier", tier)
+  customer.post("/tickets", body.finish()).text_at("id")
 }

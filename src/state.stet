@@ -2,7 +2,8 @@
 import server/saved_state { Tx }
 import server/store
 import ./calendar { BusinessTime, Calendar, DeskClock }
-import ./skills { Agent, Schedule }
+import ./skills { Agent, Grade, Schedule }
+import ./ticket { Hours, Ticket }
 
 // Members' roles. Everyone else has role 0.
 pub const supervisor_role = 1
@@ -12,14 +13,26 @@ const max_topics = 200
 const max_languages = 50
 const max_tiers = 50
 const max_agents = 2_000
+const max_open_tickets_each = 200
+const max_tickets_each = 10_000
 
 // A topic or a language that new tickets may have. Its key is all there is to it.
 pub data Offered {}
 
-pub type Hours = Int where 1 <= it <= 10_000
-
 // A tier that's withdrawn stays in its table, since its tickets still widen by its schedule.
 pub data Tier { hours: Hours, widening: Schedule, is_offered: Bool }
+
+pub data TicketIndexes {
+  customer: store.Index<Text>,
+  open: store.Index<Text>,  // by customer
+}
+
+pub TicketIndexes is store.Indexes<Text, Ticket> {
+  fn add_keys(edit self, _id: Text, ticket: Ticket) {
+    @customer.add(ticket.terms.customer)
+    if ticket.is_open() { @open.add(ticket.terms.customer) }
+  }
+}
 
 pub type State {
   pub topics: store.Table<Text, Offered> = store.Table(),
@@ -28,6 +41,7 @@ pub type State {
   pub calendar: Calendar = Calendar.standard(),
   pub readonly clock: DeskClock = DeskClock {},
   pub agents: store.Table<Text, Agent> = store.Table(),  // by member id
+  pub tickets: store.Table<Text, Ticket, store.InMemory, TicketIndexes> = store.Table(),
 }
 
 pub State is store.Tables
@@ -45,6 +59,18 @@ pub fn State.advance_clock(edit self, now: Moment) -> BusinessTime {
   @clock.reading
 }
 
+// Returns none unless a new ticket may have this tier.
+pub fn State.hours_offered(self, name: Str) -> Hours? {
+  tier = try @tiers.get(name)
+  if tier.is_offered { tier.hours } else { none }
+}
+
+// Returns the lowest grade that may take the ticket, by its tier's schedule as that is now.
+pub fn State.required_grade(self, ticket: Ticket, now: BusinessTime) -> Grade {
+  tier = @tiers.get(ticket.terms.tier) else panic("a tier is never removed")
+  skills.required_grade(tier.widening, ticket.minutes_used(now))
+}
+
 pub State is saved_state.Stored {
   keeps_members = true
 
@@ -52,11 +78,14 @@ pub State is saved_state.Stored {
   // break, and gets 409. The others get 500, since only a bug could break them.
   fn rules(before: State, after: State, edit tx: Tx) {
     // A new table won't compile until it's listed here.
-    State { topics: _, languages: _, tiers: _, calendar: _, clock: _, agents: _ } = after
+    State { topics: _, languages: _, tiers: _, calendar: _, clock: _, agents: _, tickets: _ } =
+      after
 
     check_catalog(before, after, edit tx)
     check_calendar(before, after, edit tx)
     check_agents(before, after, edit tx)
+    check_tickets(before, after, edit tx)
+    check_quotas(before, after, edit tx)
   }
 }
 
@@ -96,4 +125,31 @@ fn check_agents(before: State, after: State, edit tx: Tx) {
 
   is_small = after.agents.size() <= max_agents
   tx.guard_rule("the agents are bounded", is_small, message: "There are too many agents.")
+}
+
+fn check_tickets(before: State, after: State, edit tx: Tx) {
+  now = after.clock.reading
+  terms_stay = after.tickets.all_changes(before.tickets, (_, was, is_now) => {
+    was is none or is_now?.terms == was?.terms
+  })
+
+  tx.guard_rule("a ticket is never removed, and its terms never change", terms_stay)
+
+  clock_stays = after.tickets.all_changes(before.tickets, (_, was, is_now) => {
+    after.clock.read_at == some(tx.now) and is_now?.used_ms(now) == some(was?.used_ms(now) else 0)
+  })
+
+  tx.guard_rule("a ticket's clock starts at 0, and no change moves it", clock_stays)
+}
+
+fn check_quotas(before: State, after: State, edit tx: Tx) {
+  has_room = after.tickets.all_new_values(
+    before.tickets,
+    ticket => ticket.terms.customer,
+    id => {
+      after.tickets.count_by(it => it.open, id) <= max_open_tickets_each
+        and after.tickets.count_by(it => it.customer, id) <= max_tickets_each
+    },
+  )
+  tx.guard_rule("a customer's tickets are bounded", has_room, message: "You have too many tickets.")
 }

@@ -1,5 +1,6 @@
 // These tests break each rule in `State.rules` on purpose. The routes never do, so nothing else
 // would notice if a rule were weakened or removed.
+import ./ticket { Status, Terms }
 
 // Returns the name or the message of the rule that an edit breaks, or "" if it breaks none.
 fn broken_rule(before: State, user_id: Str, role: Int, make_edit: fn(edit State)) -> Text {
@@ -96,4 +97,56 @@ test "the agents are bounded" {
   expect broken_rule(State {}, "sue", 1, state => hire(edit state, 2_000)) == ""
   expect broken_rule(State {}, "sue", 1, state => hire(edit state, 2_001))
     == "There are too many agents."
+}
+
+const terms = Terms {
+  customer: "ann",
+  topic: "billing",
+  language: "en",
+  tier: "gold",
+  promised_hours: 4,
+  opened_at: Moment.epoch(),
+}
+
+// Adds Ann's tickets "a" and "b", which have been in the queue for a minute.
+fn with_tickets() -> State {
+  var state = staffed()
+  state.clock = DeskClock { reading: 60_000, read_at: Moment.epoch() }
+  for id in ["a", "b"] { state.tickets.put(id, Ticket(terms, 0)) }
+  state
+}
+
+fn rule_broken_by(before: State, user_id: Str, make_edit: fn(edit Ticket)) -> Text {
+  broken_rule(before, user_id, 0, state => { _ = state.tickets.update("a", make_edit) })
+}
+
+test "a ticket is never removed, and its terms never change" {
+  rule = "a ticket is never removed, and its terms never change"
+  expect broken_rule(with_tickets(), "sue", 1, state => state.tickets.remove("a")) == rule
+  expect rule_broken_by(with_tickets(), "ann", ticket => ticket.terms.language = "fr") == rule
+}
+
+test "a ticket's clock starts at 0, and no change moves it" {
+  rule = "a ticket's clock starts at 0, and no change moves it"
+  var before = with_tickets()
+  expect broken_rule(before, "ann", 0, state => state.tickets.put("c", Ticket(terms, 60_000))) == ""
+  expect broken_rule(before, "ann", 0, state => state.tickets.put("c", Ticket(terms, 0))) == rule
+  expect rule_broken_by(before, "ann", ticket => ticket.status = :running(60_000)) == rule
+
+  // This change forgets to bring the desk's clock up to date.
+  before.clock.read_at = Moment.epoch() - 1h
+  expect broken_rule(before, "ann", 0, state => state.tickets.put("c", Ticket(terms, 60_000)))
+    == rule
+}
+
+fn add_tickets(edit state: State, count: Int, status: Status) {
+  _ = state.advance_clock(Moment.epoch())
+  for i in 0..count { state.tickets.put("{i}", Ticket { terms, status }) }
+}
+
+test "a customer's tickets are bounded" {
+  (limit, status) = each((200, Status.running(0)), (10_000, Status.withdrawn))
+  expect broken_rule(staffed(), "ann", 0, state => add_tickets(edit state, limit, status)) == ""
+  expect broken_rule(staffed(), "ann", 0, state => add_tickets(edit state, limit + 1, status))
+    == "You have too many tickets."
 }

@@ -1,0 +1,66 @@
+// A ticket and its clock. Every `now` here is a reading of the desk's clock.
+import ./calendar { BusinessTime, ms_per_minute }
+import ./skills { Code }
+
+pub type Hours = Int where 1 <= it <= 10_000
+
+// What the customer asked for and was promised. It never changes.
+pub data Terms {
+  customer: Text,
+  topic: Code,
+  language: Code,
+  tier: Code,
+  promised_hours: Hours,
+  opened_at: Moment,
+}
+
+// The clock runs only in the first of these. The last two are closed, which is final.
+pub type Status = running(since: BusinessTime) | awaiting_customer | replied | withdrawn
+
+pub data Ticket {
+  terms: Terms,
+  status: Status,
+  counted: BusinessTime = 0,  // what the clock showed when it last stopped
+  agent: Text? = none,
+} where agent is none or status is :running(_) | :awaiting_customer
+
+pub fn Ticket.new(take terms: Terms, now: BusinessTime) -> Ticket {
+  claim result.is_queued() and result.used_ms(now) == 0
+  claim result.minutes_left(now) == result.terms.promised_hours * 60
+
+  Ticket { terms, status: :running(now) }
+}
+
+pub fn Ticket.is_open(self) -> Bool { @status is :running(_) | :awaiting_customer }
+
+// Returns whether the ticket is waiting for an agent to take it.
+pub fn Ticket.is_queued(self) -> Bool { @agent is none and @status is :running(_) }
+
+// Parts of a minute are kept, or stopping the clock often would keep it from ever moving.
+pub fn Ticket.used_ms(self, now: BusinessTime) -> Int {
+  if @status is :running(since) { @counted + now - since } else { @counted }
+}
+
+// What the ticket's clock shows, which is whole business minutes.
+pub fn Ticket.minutes_used(self, now: BusinessTime) -> Int {
+  claim result * 60_000 <= @used_ms(now) < (result + 1) * 60_000
+
+  @used_ms(now).floor_div(ms_per_minute)
+}
+
+// This is negative once the promise has been broken.
+pub fn Ticket.minutes_left(self, now: BusinessTime) -> Int {
+  @terms.promised_hours * 60 - @minutes_used(now)
+}
+
+pub fn Ticket.is_late(self, now: BusinessTime) -> Bool {
+  claim result == (@used_ms(now) >= @terms.promised_hours * 3_600_000 + 60_000)
+
+  @minutes_left(now) < 0
+}
+
+// Between any two readings, a ticket's clock moves as far as the desk's does, or not at all.
+pub proof fn clock_follows_the_desk(ticket: Ticket, earlier: BusinessTime, later: BusinessTime) {
+  claim ticket.used_ms(later) - ticket.used_ms(earlier)
+    == if ticket.status is :running(_) { later - earlier } else { 0 }
+}

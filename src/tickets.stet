@@ -1,0 +1,106 @@
+// The routes for opening tickets and looking at them.
+import error
+import json { Json }
+import server/http { Created, Reply, Request, Response, SignedIn }
+import server/members
+import server/verbs { Verbs }
+import ./access
+import ./calendar { BusinessTime }
+import ./paging { Paging }
+import ./skills { Code, Grade }
+import ./staff { name_of }
+import ./state { database, State }
+import ./ticket { Terms, Ticket }
+
+pub fn add_routes(edit router: http.Router<Text>) {
+  router.write("POST /tickets", open)
+  router.read("GET /tickets", list_own)
+  router.read("GET /tickets/:id", show)
+}
+
+type Stage = queued | assigned | awaiting_customer | replied | withdrawn
+
+fn stage_of(ticket: Ticket) -> Stage {
+  match ticket.status {
+    :running(_) => if ticket.agent is none { :queued } else { :assigned }
+    :awaiting_customer => :awaiting_customer
+    :replied => :replied
+    :withdrawn => :withdrawn
+  }
+}
+
+pub data TicketView {
+  id: Text,
+  customer: Text,
+  topic: Text,
+  language: Text,
+  tier: Text,
+  opened_at: Moment,
+  status: Stage,
+  agent: Text?,
+  required_grade: Grade,
+  minutes_used: Int,
+  minutes_left: Int,
+  is_late: Bool,
+}
+
+pub TicketView is Json { writes_null = true }
+
+pub fn view(
+  state: State,
+  all: members.Members,
+  id: Str,
+  ticket: Ticket,
+  now: BusinessTime,
+) -> TicketView {
+  Terms { customer, topic, language, tier, opened_at, .. } = ticket.terms
+  TicketView {
+    id,
+    customer: name_of(all, customer),
+    topic,
+    language,
+    tier,
+    opened_at,
+    status: stage_of(ticket),
+    agent: ticket.agent.map(agent => name_of(all, agent)),
+    required_grade: state.required_grade(ticket, now),
+    minutes_used: ticket.minutes_used(now),
+    minutes_left: ticket.minutes_left(now),
+    is_late: ticket.is_late(now),
+  }
+}
+
+data NewTicket is Json { topic: Code, language: Code, tier: Code }
+
+fn open(caller: SignedIn<Text>, request: Request, new: NewTicket) -> Response {
+  database.write(request, caller, (state, tx) => {
+    NewTicket { topic, language, tier } = new
+    _ = error.check_field("topic", state.topics.get(topic), "isn't offered")
+    _ = error.check_field("language", state.languages.get(language), "isn't offered")
+    promised_hours = error.check_field("tier", state.hours_offered(tier), "isn't offered")
+
+    now = state.advance_clock(tx.now)
+    terms = Terms { customer: tx.user_id, topic, language, tier, promised_hours, opened_at: tx.now }
+    (id, ticket) = (tx.new_id(), Ticket(terms, now))
+    state.tickets.insert(id, ticket)
+    Created(view(state, tx.members, id, ticket, now)).respond()
+  })
+}
+
+data TicketPage { tickets: List<TicketView>, next: Text? }
+TicketPage is Json { writes_null = true }
+
+// Lists the tickets that the caller opened, newest first.
+fn list_own(caller: SignedIn<Text>, paging: Paging) -> TicketPage {
+  (state, all) = (database.state(), database.members())
+  now = state.business_time(Clock.now())
+  rows = state.tickets.all_with_key(it => it.customer, caller.id).reversed()
+  page = rows.page(paging.from, paging.limit, (id, ticket) => view(state, all, id, ticket, now))
+  TicketPage { tickets: page.items, next: page.next }
+}
+
+fn show(caller: SignedIn<Text>, id: Str) -> TicketView {
+  state = database.state()
+  ticket = access.ticket(state, access.viewer_for(caller), id, :see)
+  view(state, database.members(), id, ticket, state.business_time(Clock.now()))
+}
