@@ -15,6 +15,7 @@ import ./catalog
 import ./staff
 import ./state { admin_role, database, supervisor_role }
 import ./tickets
+import ./work
 
 fn add_routes(edit router: http.Router<Text>) {
   accounts.add_routes(edit router)
@@ -22,6 +23,7 @@ fn add_routes(edit router: http.Router<Text>) {
   business_hours.add_routes(edit router)
   staff.add_routes(edit router)
   tickets.add_routes(edit router)
+  work.add_routes(edit router)
   router.health("/healthz", () => true)
 }
 

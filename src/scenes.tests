@@ -44,3 +44,26 @@ pub fn open_ticket(
   body = json.object().put("topic", topic).put("language", language).put("tier", tier)
   customer.post("/tickets", body.finish()).text_at("id")
 }
+
+// The profile of an agent who speaks English, and has this grade in billing.
+pub fn profile(grade: Str, capacity: Int) -> Text {
+  json.object()
+    .put("languages", ["en"])
+    .object("skills", json.object().put("billing", grade))
+    .put("capacity", capacity)
+    .finish()
+}
+
+// Signs up an agent with such a profile, and puts them on duty.
+pub fn hire(name: Str, grade: Str = "expert", capacity: Int = 3) -> TestClient {
+  agent = sign_up(name)
+  expect log_in("boss").put("/agents/{name}", profile(grade, capacity)).status() == 204
+  expect agent.put("/agents/{name}/duty", `{"is_on_duty":true}`).status() == 204
+  agent
+}
+
+// Asks for the next ticket, and returns its id.
+pub fn next(agent: TestClient) -> Text? {
+  reply = agent.post("/next", "")
+  if reply.status() == 204 { none } else { reply.text_at("id") }
+}

@@ -6,6 +6,7 @@ import server/members
 import server/verbs { Verbs }
 import ./access
 import ./paging { Paging }
+import ./routing
 import ./skills { Agent, Capacity, Languages, Skills }
 import ./state { database, supervisor_role }
 
@@ -62,6 +63,8 @@ fn set_profile(caller: Staff<Text>, request: Request, name: Str, profile: Profil
     Profile { languages, skills, capacity } = profile
     is_on_duty = state.agents.get(id)?.is_on_duty == true
     state.agents.put(id, Agent { languages, skills, capacity, is_on_duty })
+    _ = state.advance_clock(tx.now)
+    routing.recall_tickets(edit state, id)
     http.empty(204)
   })
 }
@@ -71,6 +74,8 @@ fn remove_agent(caller: Staff<Text>, request: Request, name: Str) -> Response {
     id = access.member_id(access.writer_for(tx), tx.members, name)
     _ = error.found(state.agents.get(id))
     state.agents.remove(id)
+    _ = state.advance_clock(tx.now)
+    routing.recall_tickets(edit state, id)
     tx.withhold_stored_responses(id)
     http.empty(204)
   })

@@ -25,12 +25,16 @@ pub data Tier { hours: Hours, widening: Schedule, is_offered: Bool }
 pub data TicketIndexes {
   customer: store.Index<Text>,
   open: store.Index<Text>,  // by customer
+  agent: store.Index<Text>,
+  queue: store.Index<(Text, Text)>,  // by language and topic
 }
 
 pub TicketIndexes is store.Indexes<Text, Ticket> {
   fn add_keys(edit self, _id: Text, ticket: Ticket) {
     @customer.add(ticket.terms.customer)
     if ticket.is_open() { @open.add(ticket.terms.customer) }
+    if ticket.agent is some(agent) { @agent.add(agent) }
+    if ticket.is_queued() { @queue.add((ticket.terms.language, ticket.terms.topic)) }
   }
 }
 
@@ -71,6 +75,21 @@ pub fn State.required_grade(self, ticket: Ticket, now: BusinessTime) -> Grade {
   skills.required_grade(tier.widening, ticket.minutes_used(now))
 }
 
+// Returns whether the agent has the ticket's language, and a high enough grade in its topic.
+pub fn State.qualifies(self, agent: Agent, ticket: Ticket, now: BusinessTime) -> Bool {
+  agent.languages.has(ticket.terms.language)
+    and agent.skills.get(ticket.terms.topic) is some(grade)
+    and grade.rank >= @required_grade(ticket, now).rank
+}
+
+pub fn State.speaks(self, agent_id: Str, language: Str) -> Bool {
+  @agents.get(agent_id) is some(agent) and agent.languages.has(language)
+}
+
+pub fn State.open_tickets_of(self, agent_id: Str) -> Int {
+  @tickets.count_by(it => it.agent, agent_id)
+}
+
 pub State is saved_state.Stored {
   keeps_members = true
 
@@ -85,6 +104,7 @@ pub State is saved_state.Stored {
     check_calendar(before, after, edit tx)
     check_agents(before, after, edit tx)
     check_tickets(before, after, edit tx)
+    check_assignments(before, after, edit tx)
     check_quotas(before, after, edit tx)
   }
 }
@@ -140,6 +160,40 @@ fn check_tickets(before: State, after: State, edit tx: Tx) {
   })
 
   tx.guard_rule("a ticket's clock starts at 0, and no change moves it", clock_stays)
+}
+
+fn check_assignments(before: State, after: State, edit tx: Tx) {
+  // This can be broken by a change to a ticket, or by one to its agent.
+  is_spoken = after.tickets.all_changes(before.tickets, (_, _, is_now) => {
+    if is_now is some(ticket) { is_understood(after, ticket) } else { true }
+  })
+    and after.agents.all_changes(before.agents, (id, _, _) => {
+      after.tickets
+        .all_with_key(it => it.agent, id)
+        .values()
+        .all(held => is_understood(after, held))
+    })
+
+  tx.guard_rule("a ticket's agent speaks its language", is_spoken)
+
+  is_fair = after.tickets.all_changes(before.tickets, (_, was, is_now) => {
+    id = is_now?.agent else return true
+    ticket = was else return false
+    if ticket.agent == some(id) { return true }
+
+    agent = after.agents.get(id) else return false
+    ticket.is_queued()
+      and id == tx.user_id
+      and agent.is_on_duty
+      and after.open_tickets_of(id) <= agent.capacity
+      and after.qualifies(agent, ticket, after.clock.reading)
+  })
+
+  tx.guard_rule("a ticket goes from the queue to a qualified agent on duty with room", is_fair)
+}
+
+fn is_understood(state: State, ticket: Ticket) -> Bool {
+  if ticket.agent is some(id) { state.speaks(id, ticket.terms.language) } else { true }
 }
 
 fn check_quotas(before: State, after: State, edit tx: Tx) {

@@ -150,3 +150,40 @@ test "a customer's tickets are bounded" {
   expect broken_rule(staffed(), "ann", 0, state => add_tickets(edit state, limit + 1, status))
     == "You have too many tickets."
 }
+
+fn with_ticket_held_by_eve() -> State {
+  var state = with_tickets()
+  _ = state.tickets.update("a", ticket => ticket.agent = "eve")
+  state
+}
+
+test "a ticket's agent speaks its language" {
+  rule = "a ticket's agent speaks its language"
+  (held, french) = (with_ticket_held_by_eve(), Agent { ..expert, languages: ["fr"] })
+  expect broken_rule(held, "sue", 1, state => state.agents.put("max", french)) == ""
+  expect broken_rule(held, "sue", 1, state => state.agents.put("eve", french)) == rule
+  expect broken_rule(held, "sue", 1, state => state.agents.remove("eve")) == rule
+
+  var queued = with_tickets()
+  queued.agents.put("eve", french)
+  expect rule_broken_by(queued, "eve", ticket => ticket.agent = "eve") == rule
+}
+
+test "a ticket goes from the queue to a qualified agent on duty with room" {
+  rule = "a ticket goes from the queue to a qualified agent on duty with room"
+  expect rule_broken_by(with_tickets(), "eve", ticket => ticket.agent = "eve") == ""
+  expect rule_broken_by(with_tickets(), "max", ticket => ticket.agent = "eve") == rule
+  expect rule_broken_by(with_ticket_held_by_eve(), "max", ticket => ticket.agent = "max") == rule
+
+  var before = with_tickets()
+  match each(0..3) {
+    0 => before.agents.put("eve", Agent { ..expert, is_on_duty: false })
+    1 => before.agents.put("eve", Agent {
+      ..expert,
+      skills: Map.of_pairs([("billing", :advanced)]),
+    })
+    else => before.tickets.put("b", Ticket { terms, status: :awaiting_customer, agent: "eve" })
+  }
+
+  expect rule_broken_by(before, "eve", ticket => ticket.agent = "eve") == rule
+}

@@ -41,6 +41,10 @@ pub fn Ticket.used_ms(self, now: BusinessTime) -> Int {
   if @status is :running(since) { @counted + now - since } else { @counted }
 }
 
+pub fn Ticket.ms_left(self, now: BusinessTime) -> Int {
+  @terms.promised_hours * 60 * ms_per_minute - @used_ms(now)
+}
+
 // What the ticket's clock shows, which is whole business minutes.
 pub fn Ticket.minutes_used(self, now: BusinessTime) -> Int {
   claim result * 60_000 <= @used_ms(now) < (result + 1) * 60_000

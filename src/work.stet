@@ -1,0 +1,44 @@
+// The routes by which agents get their work.
+import error
+import json { Json }
+import server/http { Request, Response, SignedIn }
+import server/verbs { Verbs }
+import ./access
+import ./routing { Refusal }
+import ./state { database }
+import ./tickets { TicketView }
+
+pub fn add_routes(edit router: http.Router<Text>) {
+  router.write("POST /next", take_next)
+  router.read("GET /agents/:name/tickets", list_held)
+}
+
+fn take_next(caller: SignedIn<Text>, request: Request) -> Response {
+  database.write(request, caller, (state, tx) => {
+    now = state.advance_clock(tx.now)
+    assigned = routing.assign_next(edit state, tx.user_id, now) catch e { fail error_for(e) }
+    id = assigned else return http.empty(204)
+    ticket = access.ticket(state, access.writer_for(tx), id, :see)
+    http.json_of(200, tickets.view(state, tx.members, id, ticket, now))
+  })
+}
+
+fn error_for(refusal: Refusal) -> error.Error {
+  match refusal {
+    :not_an_agent => error.forbidden("You aren't an agent.", code: "not_an_agent")
+    :off_duty => error.conflict("You're off duty.", code: "off_duty")
+    :no_room => error.conflict("You have no room for another ticket.", code: "no_room")
+  }
+}
+
+data HeldTickets is Json { tickets: List<TicketView> }
+
+// Lists an agent's open tickets, oldest first. Their capacity keeps that to one page.
+fn list_held(caller: SignedIn<Text>, name: Str) -> HeldTickets {
+  (state, all) = (database.state(), database.members())
+  agent_id = access.member_id(access.viewer_for(caller), all, name)
+  _ = error.found(state.agents.get(agent_id))
+  now = state.business_time(Clock.now())
+  held = state.tickets.all_with_key(it => it.agent, agent_id)
+  HeldTickets { tickets: held.map(row => tickets.view(state, all, row.key(), row.value(), now)) }
+}

@@ -1,0 +1,95 @@
+import tasks
+import server/scenarios { TestClient, day, move_clock }
+import ./scenes { hire, log_in, next, open_ticket, profile, sign_up, with_desk }
+
+test "a ticket starts with experts, and widens on its tier's schedule" with scenarios {
+  with_desk(() => {
+    (ann, eve, ada, ned) =
+      (sign_up("ann"), hire("eve"), hire("ada", "advanced"), hire("ned", "novice"))
+    ids = [open_ticket(ann), open_ticket(ann), open_ticket(ann)]
+    expect next(eve) == ids[0]
+    move_clock(29m)
+    expect next(ada) is none
+    move_clock(1m)
+    expect next(ned) is none and next(ada) == ids[1]
+    move_clock(60m)
+    expect next(ned) == ids[2]
+  })
+}
+
+test "neither the language nor the topic is relaxed, however long a ticket waits" with scenarios {
+  with_desk(() => {
+    (ann, eve) = (sign_up("ann"), hire("eve"))
+    _ = open_ticket(ann, language: "fr")
+    _ = open_ticket(ann, topic: "login")
+    move_clock(day * 3_650)
+    expect next(log_in(eve.name)) is none
+  })
+}
+
+test "the least time left comes first, whatever the tier, the age or the skill" with scenarios {
+  with_desk(() => {
+    (ann, eve) = (sign_up("ann"), hire("eve"))
+    broad = `{"languages":["en","fr"],"skills":{"billing":"expert","login":"expert"},"capacity":9}`
+    expect log_in("boss").put("/agents/eve", broad).status() == 204
+    old_basic = open_ticket(ann, "basic", "login", "fr")
+    move_clock(7h)
+    new_basic = open_ticket(ann, "basic")
+    gold = open_ticket(ann, "gold", "login")
+    expect next(eve) == old_basic and next(eve) == gold and next(eve) == new_basic
+  })
+}
+
+test "tickets opened overnight are tied, and go oldest first" with scenarios {
+  with_desk(() => {
+    (ann, eve) = (sign_up("ann"), hire("eve"))
+    broad = profile("expert", 9).replace(`"en"`, `"en","fr"`)
+    expect log_in("boss").put("/agents/eve", broad).status() == 204
+    move_clock(10h)
+    ids = ["fr", "en", "fr", "en"].map(language => open_ticket(ann, language: language))
+    for id in ids { expect next(eve) == id }
+  })
+}
+
+fn refusal(agent: TestClient) -> Text { agent.post("/next", "").text_at("error") }
+
+test "only an agent who is on duty and has room gets a ticket" with scenarios {
+  with_desk(() => {
+    (ann, eve) = (sign_up("ann"), hire("eve", capacity: 1))
+    ids = [open_ticket(ann), open_ticket(ann)]
+    expect refusal(ann) == "not_an_agent"
+    expect eve.get("/tickets/{ids[0]}").status() == 404
+    expect next(eve) == ids[0] and refusal(eve) == "no_room"
+    expect eve.put("/agents/eve/duty", `{"is_on_duty":false}`).status() == 204
+    expect refusal(eve) == "off_duty"
+    expect eve.get("/agents/eve/tickets").text_at("tickets.0.id") == ids[0]
+    expect ann.get("/agents/eve/tickets").status() == 404
+  })
+}
+
+test "a ticket goes back to the queue when its agent loses its language, or leaves" with scenarios {
+  with_desk(() => {
+    (boss, ann, eve, max) = (log_in("boss"), sign_up("ann"), hire("eve"), hire("max"))
+    id = open_ticket(ann)
+    expect next(eve) == id
+    expect boss.put("/agents/eve", profile("novice", 1)).status() == 204
+    expect next(max) is none
+    expect boss.put("/agents/eve", profile("expert", 1).replace("en", "fr")).status() == 204
+    expect eve.get("/tickets/{id}").status() == 404 and next(max) == id
+    expect boss.delete("/agents/max").status() == 204
+    expect ann.get("/tickets/{id}").text_at("status") == "queued"
+  })
+}
+
+test "agents who ask at once get different tickets, and no more than they have room for"
+    with scenarios {
+  with_desk(() => {
+    ann = sign_up("ann")
+    agents = [hire("eve", capacity: 1), hire("max", capacity: 2)]
+    ids = [open_ticket(ann), open_ticket(ann), open_ticket(ann), open_ticket(ann)]
+    replies = simulate(only: [], () => tasks.map_index(6, i => agents[i % 2].post("/next", "")))
+    taken = replies.filter(reply => reply.status() == 200).map(reply => reply.text_at("id"))
+    expect taken.sorted() == ids[..3]
+    expect replies.count(reply => reply.status() == 409) == 3
+  })
+}
