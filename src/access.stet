@@ -3,8 +3,11 @@
 import error
 import server/http
 import server/members
+import server/private_rows
 import server/saved_state { Tx }
-import ./state { admin_role, State, supervisor_role }
+import server/store
+import ./paging { Paging }
+import ./state { admin_role, Message, State, supervisor_role }
 import ./ticket { Ticket }
 
 // Who is asking.
@@ -36,13 +39,14 @@ pub fn member_id(viewer: Viewer, all: members.Members, name: Str) -> Text {
   error.found(if viewer.is_supervisor or member.id == viewer.id { member.id } else { none })
 }
 
-pub type Action = see
+pub type Action = see | speak_as_customer
 
 fn Viewer.may(self, ticket: Ticket, action: Action) -> Bool {
   is_customer = ticket.terms.customer == @id
   is_agent = ticket.agent == some(@id)
   match action {
     :see => is_customer or is_agent or @is_supervisor
+    :speak_as_customer => is_customer
   }
 }
 
@@ -57,4 +61,13 @@ pub fn ticket(state: State, viewer: Viewer, id: Str, action: Action) -> Ticket {
   if not viewer.may(found, :see) { fail error.not_found() }
   if not viewer.may(found, action) { fail error.forbidden() }
   found
+}
+
+// This is the only way to read a message (see the claim in main.stet).
+pub fn messages(state: State, viewer: Viewer, id: Str, paging: Paging) -> store.Page<Message> {
+  claim before private_rows.read_as(owner) { owner == id and ticket(id: owner) returned _ }
+
+  _ = ticket(state, viewer, id, :see)
+  reader = private_rows.read_as(id)
+  state.messages.all().under(id).page(paging.from, paging.limit, (_, stored) => stored.read(reader))
 }

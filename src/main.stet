@@ -8,14 +8,20 @@ import server/auth
 import server/config
 import server/http
 import server/members
+import server/private_rows
 import server/saved_state
+import ./access
 import ./accounts
 import ./business_hours
 import ./catalog
+import ./conversation
 import ./staff
 import ./state { admin_role, database, supervisor_role }
 import ./tickets
 import ./work
+
+// A message can only be read by someone who may see its ticket, whichever route tries.
+claim never uses private_rows.read_as except [access.messages]
 
 fn add_routes(edit router: http.Router<Text>) {
   accounts.add_routes(edit router)
@@ -24,6 +30,7 @@ fn add_routes(edit router: http.Router<Text>) {
   staff.add_routes(edit router)
   tickets.add_routes(edit router)
   work.add_routes(edit router)
+  conversation.add_routes(edit router)
   router.health("/healthz", () => true)
 }
 

@@ -42,7 +42,7 @@ pub fn open_ticket(
   language: Str = "en",
 ) -> Text {
   body = json.object().put("topic", topic).put("language", language).put("tier", tier)
-  customer.post("/tickets", body.finish()).text_at("id")
+  customer.post("/tickets", body.put("text", "Help for {customer.name}").finish()).text_at("id")
 }
 
 // The profile of an agent who speaks English, and has this grade in billing.

@@ -1,4 +1,6 @@
 // The stored data, and the rules that every change to it has to follow.
+import json { Json }
+import server/private_rows { Private }
 import server/saved_state { Tx }
 import server/store
 import ./calendar { BusinessTime, Calendar, DeskClock }
@@ -38,6 +40,14 @@ pub TicketIndexes is store.Indexes<Text, Ticket> {
   }
 }
 
+pub type MessageText = Text
+  where not it.is_blank() and it.size <= 10_000, "must have 1 to 10,000 bytes, and not be blank"
+
+pub type MessageKind = from_customer
+pub MessageKind is Json
+
+pub data Message { kind: MessageKind, author: Text, at: Moment, text: MessageText }
+
 pub type State {
   pub topics: store.Table<Text, Offered> = store.Table(),
   pub languages: store.Table<Text, Offered> = store.Table(),
@@ -46,6 +56,9 @@ pub type State {
   pub readonly clock: DeskClock = DeskClock {},
   pub agents: store.Table<Text, Agent> = store.Table(),  // by member id
   pub tickets: store.Table<Text, Ticket, store.InMemory, TicketIndexes> = store.Table(),
+
+  // By ticket and position. A row's owner is its ticket, and only access.stet can look inside it.
+  pub messages: store.Table<(Text, Int), Private<Message>> = store.Table(),
 }
 
 pub State is store.Tables
@@ -90,6 +103,17 @@ pub fn State.open_tickets_of(self, agent_id: Str) -> Int {
   @tickets.count_by(it => it.agent, agent_id)
 }
 
+pub fn State.add_message(
+  edit self,
+  tx: Tx,
+  ticket_id: Str,
+  kind: MessageKind,
+  take text: MessageText,
+) {
+  message = Message { kind, author: tx.user_id, at: tx.now, text }
+  @messages.insert((ticket_id, @messages.count_under(ticket_id)), Private(ticket_id, message))
+}
+
 pub State is saved_state.Stored {
   keeps_members = true
 
@@ -97,8 +121,16 @@ pub State is saved_state.Stored {
   // break, and gets 409. The others get 500, since only a bug could break them.
   fn rules(before: State, after: State, edit tx: Tx) {
     // A new table won't compile until it's listed here.
-    State { topics: _, languages: _, tiers: _, calendar: _, clock: _, agents: _, tickets: _ } =
-      after
+    State {
+      topics: _,
+      languages: _,
+      tiers: _,
+      calendar: _,
+      clock: _,
+      agents: _,
+      tickets: _,
+      messages: _,
+    } = after
 
     check_catalog(before, after, edit tx)
     check_calendar(before, after, edit tx)
@@ -160,6 +192,9 @@ fn check_tickets(before: State, after: State, edit tx: Tx) {
   })
 
   tx.guard_rule("a ticket's clock starts at 0, and no change moves it", clock_stays)
+
+  messages_stay = after.messages.all_old_rows(before.messages, _ => false)
+  tx.guard_rule("a message is never changed or removed", messages_stay)
 }
 
 fn check_assignments(before: State, after: State, edit tx: Tx) {

@@ -187,3 +187,10 @@ test "a ticket goes from the queue to a qualified agent on duty with room" {
 
   expect rule_broken_by(before, "eve", ticket => ticket.agent = "eve") == rule
 }
+
+test "a message is never changed or removed" {
+  var before = with_tickets()
+  before.add_message(saved_state.fake_tx("ann", Moment.epoch()), "a", :from_customer, "Help")
+  expect broken_rule(before, "sue", 1, state => state.messages.remove(("a", 0)))
+    == "a message is never changed or removed"
+}

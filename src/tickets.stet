@@ -9,7 +9,7 @@ import ./calendar { BusinessTime }
 import ./paging { Paging }
 import ./skills { Code, Grade }
 import ./staff { name_of }
-import ./state { database, State }
+import ./state { database, MessageText, State }
 import ./ticket { Terms, Ticket }
 
 pub fn add_routes(edit router: http.Router<Text>) {
@@ -70,11 +70,11 @@ pub fn view(
   }
 }
 
-data NewTicket is Json { topic: Code, language: Code, tier: Code }
+data NewTicket is Json { topic: Code, language: Code, tier: Code, text: MessageText }
 
 fn open(caller: SignedIn<Text>, request: Request, new: NewTicket) -> Response {
   database.write(request, caller, (state, tx) => {
-    NewTicket { topic, language, tier } = new
+    NewTicket { topic, language, tier, text } = new
     _ = error.check_field("topic", state.topics.get(topic), "isn't offered")
     _ = error.check_field("language", state.languages.get(language), "isn't offered")
     promised_hours = error.check_field("tier", state.hours_offered(tier), "isn't offered")
@@ -83,6 +83,7 @@ fn open(caller: SignedIn<Text>, request: Request, new: NewTicket) -> Response {
     terms = Terms { customer: tx.user_id, topic, language, tier, promised_hours, opened_at: tx.now }
     (id, ticket) = (tx.new_id(), Ticket(terms, now))
     state.tickets.insert(id, ticket)
+    state.add_message(tx, id, :from_customer, text)
     Created(view(state, tx.members, id, ticket, now)).respond()
   })
 }

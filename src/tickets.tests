@@ -20,7 +20,7 @@ test "a ticket can only have what's offered" with scenarios {
   with_desk(() => {
     (boss, ann) = (log_in("boss"), sign_up("ann"))
     expect boss.put("/tiers/tin", `{"hours":1,"widening":[],"is_offered":false}`).status() == 204
-    body = `{"topic":"billing","language":"en","tier":"gold"}`
+    body = `{"topic":"billing","language":"en","tier":"gold","text":"Help"}`
     for (field, good) in [("topic", "billing"), ("language", "en"), ("tier", "gold")] {
       refused = ann.post("/tickets", body.replace(good, "tin"))
       expect refused.status() == 400 and refused.text_at("field") == field
