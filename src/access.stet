@@ -8,7 +8,7 @@ import server/saved_state { Tx }
 import server/store
 import ./paging { Paging }
 import ./state { admin_role, Message, State, supervisor_role }
-import ./ticket { Ticket }
+import ./ticket { Event, Ticket }
 
 // Who is asking.
 pub check Viewer { pub readonly id: Text, is_supervisor: Bool }
@@ -39,35 +39,40 @@ pub fn member_id(viewer: Viewer, all: members.Members, name: Str) -> Text {
   error.found(if viewer.is_supervisor or member.id == viewer.id { member.id } else { none })
 }
 
-pub type Action = see | speak_as_customer
-
-fn Viewer.may(self, ticket: Ticket, action: Action) -> Bool {
-  is_customer = ticket.terms.customer == @id
-  is_agent = ticket.agent == some(@id)
-  match action {
-    :see => is_customer or is_agent or @is_supervisor
-    :speak_as_customer => is_customer
-  }
-}
-
-// Returns the ticket if the viewer may do this with it. One that they can't see gets 404.
-pub fn ticket(state: State, viewer: Viewer, id: Str, action: Action) -> Ticket {
+// Returns a ticket that the viewer may see. Any other gets 404, as if it didn't exist.
+pub fn ticket(state: State, viewer: Viewer, id: Str) -> Ticket {
   claim if succeeds { state.tickets.row(id) == some(result) }
   claim if succeeds {
     viewer.is_supervisor or result.terms.customer == viewer.id or result.agent == some(viewer.id)
   }
 
   found = error.found(state.tickets.get(id))
-  if not viewer.may(found, :see) { fail error.not_found() }
-  if not viewer.may(found, action) { fail error.forbidden() }
+  may_see = viewer.is_customer(found) or viewer.is_agent(found) or viewer.is_supervisor
+  if not may_see { fail error.not_found() }
   found
+}
+
+fn Viewer.is_customer(self, of: Ticket) -> Bool { of.terms.customer == @id }
+
+fn Viewer.is_agent(self, of: Ticket) -> Bool { of.agent == some(@id) }
+
+// Fails unless the viewer may make this happen to the ticket.
+pub fn Viewer.permit(self, event: Event, on: Ticket) {
+  is_allowed = match event {
+    :asked | :replied => @is_agent(on)
+    :customer_wrote => @is_customer(on)
+    :released => @is_agent(on) or @is_supervisor
+    :withdrawn => @is_customer(on) or @is_supervisor
+  }
+
+  if not is_allowed { fail error.forbidden() }
 }
 
 // This is the only way to read a message (see the claim in main.stet).
 pub fn messages(state: State, viewer: Viewer, id: Str, paging: Paging) -> store.Page<Message> {
   claim before private_rows.read_as(owner) { owner == id and ticket(id: owner) returned _ }
 
-  _ = ticket(state, viewer, id, :see)
+  _ = ticket(state, viewer, id)
   reader = private_rows.read_as(id)
   state.messages.all().under(id).page(paging.from, paging.limit, (_, stored) => stored.read(reader))
 }

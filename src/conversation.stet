@@ -1,17 +1,23 @@
-// The routes for what's said on a ticket.
+// The routes for what's said and done on a ticket once it's open.
 import error
 import json { Json }
 import server/http { Request, Response, SignedIn }
+import server/saved_state { Tx }
 import server/verbs { Verbs }
 import ./access
 import ./paging { Paging }
 import ./staff { name_of }
 import ./state { database, MessageKind, MessageText, State }
+import ./ticket { Event }
 import ./tickets
 
 pub fn add_routes(edit router: http.Router<Text>) {
   router.read("GET /tickets/:id/messages", list)
   router.write("POST /tickets/:id/messages", add_from_customer)
+  router.write("POST /tickets/:id/question", ask)
+  router.write("POST /tickets/:id/reply", reply)
+  router.write("POST /tickets/:id/release", release)
+  router.write("POST /tickets/:id/withdraw", withdraw)
 }
 
 data MessageView { kind: MessageKind, author: Text, at: Moment, text: Text }
@@ -33,15 +39,58 @@ fn list(caller: SignedIn<Text>, id: Str, paging: Paging) -> MessagePage {
 
 data Draft is Json { text: MessageText }
 
+// If the customer owed an answer, this is it, and the clock goes on.
 fn add_from_customer(caller: SignedIn<Text>, request: Request, id: Str, draft: Draft) -> Response {
   database.write(request, caller, (state, tx) => {
-    ticket = access.ticket(state, access.writer_for(tx), id, :speak_as_customer)
-    require_room_for_message(state, id)
+    is_owed = state.tickets.get(id)?.status == some(:awaiting_customer)
+    response = apply(edit state, tx, id, :customer_wrote)
+    if not is_owed { require_room_for_message(state, id) }
     state.add_message(tx, id, :from_customer, draft.text)
-    http.json_of(200, tickets.view(state, tx.members, id, ticket, state.business_time(tx.now)))
+    response
   })
 }
 
+// The agent asks the customer something, and the clock stops until they answer.
+fn ask(caller: SignedIn<Text>, request: Request, id: Str, draft: Draft) -> Response {
+  database.write(request, caller, (state, tx) => {
+    response = apply(edit state, tx, id, :asked)
+    require_room_for_message(state, id)
+    state.add_message(tx, id, :question, draft.text)
+    response
+  })
+}
+
+// The agent gives the reply that was promised, which closes the ticket.
+fn reply(caller: SignedIn<Text>, request: Request, id: Str, draft: Draft) -> Response {
+  database.write(request, caller, (state, tx) => {
+    response = apply(edit state, tx, id, :replied)
+    state.add_message(tx, id, :reply, draft.text)
+    response
+  })
+}
+
+fn release(caller: SignedIn<Text>, request: Request, id: Str) -> Response {
+  database.write(request, caller, (state, tx) => apply(edit state, tx, id, :released))
+}
+
+fn withdraw(caller: SignedIn<Text>, request: Request, id: Str) -> Response {
+  database.write(request, caller, (state, tx) => apply(edit state, tx, id, :withdrawn))
+}
+
+// Makes an event happen to a ticket, if the caller may, and responds with the ticket as it's left.
+fn apply(edit state: State, tx: Tx, id: Str, event: Event) -> Response {
+  viewer = access.writer_for(tx)
+  ticket = access.ticket(state, viewer, id)
+  viewer.permit(event, ticket)
+
+  now = state.advance_clock(tx.now)
+  changed =
+    ticket.after(event, now) else fail error.conflict("This ticket is closed.", code: "closed")
+  state.tickets.put(id, changed)
+  http.json_of(200, tickets.view(state, tx.members, id, changed, now))
+}
+
+// An answer that's owed and the reply are let past this limit, so that no ticket gets stuck at it.
 const max_messages = 200
 
 fn require_room_for_message(state: State, id: Str) {

@@ -1,4 +1,5 @@
-import server/scenarios { Reply, TestClient }
+import tasks
+import server/scenarios { Reply, TestClient, day, move_clock }
 import ./scenes { hire, log_in, next, open_ticket, sign_up, with_desk }
 
 fn say(client: TestClient, id: Str, verb: Str) -> Reply {
@@ -18,5 +19,109 @@ test "a ticket's messages are for its customer, its agent and supervisors" with 
 
     expect max.get("/tickets/{id}/messages").status() == 404
     expect [eve, boss, max].map(other => say(other, id, "messages").status()) == [403, 403, 404]
+  })
+}
+
+test "the clock stops at a question, goes on at the answer, and ends at the reply" with scenarios {
+  with_desk(() => {
+    (ann, eve) = (sign_up("ann"), hire("eve", capacity: 1))
+    (id, second) = (open_ticket(ann), open_ticket(ann))
+    expect next(eve) == id
+    move_clock(10m)
+    expect say(eve, id, "question").text_at("status") == "awaiting_customer"
+    move_clock(day)
+    expect eve.post("/next", "").text_at("error") == "no_room"
+
+    answered = say(ann, id, "messages")
+    expect answered.text_at("status") == "assigned" and answered.int_at("minutes_used") == 10
+    move_clock(5m)
+    expect say(eve, id, "reply").text_at("status") == "replied"
+    move_clock(day)
+    expect ann.get("/tickets/{id}").contains(`"minutes_used":15,"minutes_left":105,"is_late":false`)
+    expect ann.get("/tickets/{id}/messages").text_at("messages.3.kind") == "reply"
+    expect say(ann, id, "messages").text_at("error") == "closed"
+    expect next(eve) == second
+  })
+}
+
+test "parts of a minute add up across questions" with scenarios {
+  with_desk(() => {
+    (ann, eve) = (sign_up("ann"), hire("eve"))
+    id = open_ticket(ann)
+    expect next(eve) == id
+    for _ in 0..4 {
+      move_clock(31s)
+      expect say(eve, id, "question").status() == 200
+      move_clock(1h)
+      expect say(ann, id, "messages").status() == 200
+    }
+
+    expect ann.get("/tickets/{id}").int_at("minutes_used") == 2
+  })
+}
+
+test "a released ticket that awaits its customer isn't offered, and doesn't widen" with scenarios {
+  with_desk(() => {
+    (ann, eve, ada) = (sign_up("ann"), hire("eve"), hire("ada", "advanced"))
+    id = open_ticket(ann)
+    expect next(eve) == id and say(eve, id, "question").status() == 200
+    expect eve.post("/tickets/{id}/release", "").json_at("agent") == "null"
+    move_clock(day)
+    expect next(eve) is none
+    expect say(ann, id, "messages").text_at("status") == "queued" and next(ada) is none
+    move_clock(30m)
+    expect next(ada) == id
+  })
+}
+
+test "who may ask, reply, release and withdraw" with scenarios {
+  (verb, allowed) =
+    each(("question", "eve"), ("reply", "eve"), ("release", "eve boss"), ("withdraw", "ann boss"))
+  with_desk(() => {
+    (ann, eve, max) = (sign_up("ann"), hire("eve"), hire("max"))
+    for client in [max, ann, eve, log_in("boss")] {
+      id = open_ticket(ann)
+      expect next(eve) == id
+      expected = if allowed.contains(client.name) {
+        200
+      } else if client.name == "max" {
+        404
+      } else {
+        403
+      }
+
+      expect say(client, id, verb).status() == expected
+      _ = ann.post("/tickets/{id}/withdraw", "")
+    }
+  })
+}
+
+test "a ticket at its limit of messages can still be answered and closed" with scenarios {
+  with_desk(() => {
+    (ann, eve) = (sign_up("ann"), hire("eve"))
+    id = open_ticket(ann)
+    expect next(eve) == id
+    for _ in 1..199 { expect say(ann, id, "messages").status() == 200 }
+    expect say(eve, id, "question").status() == 200
+    expect say(ann, id, "messages").status() == 200
+    expect say(ann, id, "messages").text_at("error") == "too_many_messages"
+    expect say(eve, id, "question").text_at("error") == "too_many_messages"
+    expect say(eve, id, "reply").status() == 200
+  })
+}
+
+test "when a reply and a withdrawal cross, only one closes the ticket" with scenarios {
+  with_desk(() => {
+    (ann, eve) = (sign_up("ann"), hire("eve"))
+    id = open_ticket(ann)
+    expect next(eve) == id
+    statuses = simulate(only: [], () => tasks.map_index(2, i => {
+      if i == 0 { say(eve, id, "reply").status() } else { say(ann, id, "withdraw").status() }
+    }))
+
+    is_replied = ann.get("/tickets/{id}").text_at("status") == "replied"
+    expect statuses == if is_replied { [200, 409] } else { [404, 200] }
+    expect ann.get("/tickets/{id}/messages").int_at("messages.size")
+      == if is_replied { 2 } else { 1 }
   })
 }

@@ -43,7 +43,7 @@ pub TicketIndexes is store.Indexes<Text, Ticket> {
 pub type MessageText = Text
   where not it.is_blank() and it.size <= 10_000, "must have 1 to 10,000 bytes, and not be blank"
 
-pub type MessageKind = from_customer
+pub type MessageKind = from_customer | question | reply
 pub MessageKind is Json
 
 pub data Message { kind: MessageKind, author: Text, at: Moment, text: MessageText }
@@ -192,6 +192,16 @@ fn check_tickets(before: State, after: State, edit tx: Tx) {
   })
 
   tx.guard_rule("a ticket's clock starts at 0, and no change moves it", clock_stays)
+
+  only_open = after.tickets.all_old_rows(before.tickets, ticket => ticket.is_open())
+  tx.guard_rule("a closed ticket never changes", only_open)
+
+  waits_for_customer = after.tickets.all_changes(before.tickets, (_, was, is_now) => {
+    restarts = was?.status is some(:awaiting_customer) and is_now?.status is some(:running(_))
+    not restarts or was?.terms.customer == some(tx.user_id)
+  })
+
+  tx.guard_rule("only the customer starts a stopped clock", waits_for_customer)
 
   messages_stay = after.messages.all_old_rows(before.messages, _ => false)
   tx.guard_rule("a message is never changed or removed", messages_stay)

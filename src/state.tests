@@ -194,3 +194,18 @@ test "a message is never changed or removed" {
   expect broken_rule(before, "sue", 1, state => state.messages.remove(("a", 0)))
     == "a message is never changed or removed"
 }
+
+test "a closed ticket never changes" {
+  var before = with_tickets()
+  before.tickets.put("a", Ticket { terms, status: each(Status.replied, Status.withdrawn) })
+  expect rule_broken_by(before, "ann", ticket => ticket.status = :awaiting_customer)
+    == "a closed ticket never changes"
+}
+
+test "only the customer starts a stopped clock" {
+  var before = with_tickets()
+  before.tickets.put("a", Ticket { terms, status: :awaiting_customer, agent: "eve" })
+  expect rule_broken_by(before, "ann", ticket => ticket.status = :running(60_000)) == ""
+  expect rule_broken_by(before, "eve", ticket => ticket.status = :running(60_000))
+    == "only the customer starts a stopped clock"
+}

@@ -20,7 +20,7 @@ pub type Status = running(since: BusinessTime) | awaiting_customer | replied | w
 pub data Ticket {
   terms: Terms,
   status: Status,
-  counted: BusinessTime = 0,  // what the clock showed when it last stopped
+  counted: BusinessTime = 0,  // the time used before the clock last started or stopped
   agent: Text? = none,
 } where agent is none or status is :running(_) | :awaiting_customer
 
@@ -61,6 +61,32 @@ pub fn Ticket.is_late(self, now: BusinessTime) -> Bool {
   claim result == (@used_ms(now) >= @terms.promised_hours * 3_600_000 + 60_000)
 
   @minutes_left(now) < 0
+}
+
+pub type Event = asked | customer_wrote | released | replied | withdrawn
+
+// Returns the ticket after an event, or none if it's closed.
+pub fn Ticket.after(self, event: Event, now: BusinessTime) -> Ticket? {
+  claim (result is none) == not @is_open()
+  claim if result is some(next) { next.terms == @terms and next.used_ms(now) == @used_ms(now) }
+  claim if result is some(next) {
+    match event {
+      :asked => next.status is :awaiting_customer and next.agent == @agent
+      :customer_wrote => next.status is :running(_) and next.agent == @agent
+      :released => next.status == @status and next.agent is none
+      :replied => next.status is :replied
+      :withdrawn => next.status is :withdrawn
+    }
+  }
+
+  if not @is_open() { return none }
+  match event {
+    :asked => Ticket { ..self, status: :awaiting_customer, counted: @used_ms(now) }
+    :customer_wrote => Ticket { ..self, status: :running(now), counted: @used_ms(now) }
+    :released => Ticket { ..self, agent: none }
+    :replied => Ticket { terms: @terms, status: :replied, counted: @used_ms(now) }
+    :withdrawn => Ticket { terms: @terms, status: :withdrawn, counted: @used_ms(now) }
+  }
 }
 
 // Between any two readings, a ticket's clock moves as far as the desk's does, or not at all.

@@ -102,6 +102,6 @@ fn list_own(caller: SignedIn<Text>, paging: Paging) -> TicketPage {
 
 fn show(caller: SignedIn<Text>, id: Str) -> TicketView {
   state = database.state()
-  ticket = access.ticket(state, access.viewer_for(caller), id, :see)
+  ticket = access.ticket(state, access.viewer_for(caller), id)
   view(state, database.members(), id, ticket, state.business_time(Clock.now()))
 }

@@ -18,7 +18,7 @@ fn take_next(caller: SignedIn<Text>, request: Request) -> Response {
     now = state.advance_clock(tx.now)
     assigned = routing.assign_next(edit state, tx.user_id, now) catch e { fail error_for(e) }
     id = assigned else return http.empty(204)
-    ticket = access.ticket(state, access.writer_for(tx), id, :see)
+    ticket = access.ticket(state, access.writer_for(tx), id)
     http.json_of(200, tickets.view(state, tx.members, id, ticket, now))
   })
 }
