@@ -15,6 +15,7 @@ import ./accounts
 import ./business_hours
 import ./catalog
 import ./conversation
+import ./reports
 import ./staff
 import ./state { admin_role, database, supervisor_role }
 import ./tickets
@@ -31,6 +32,7 @@ fn add_routes(edit router: http.Router<Text>) {
   tickets.add_routes(edit router)
   work.add_routes(edit router)
   conversation.add_routes(edit router)
+  reports.add_routes(edit router)
   router.health("/healthz", () => true)
 }
 

@@ -1,0 +1,57 @@
+import server/scenarios { TestClient, move_clock }
+import ./scenes { hire, log_in, next, open_ticket, sign_up, with_desk }
+
+test "late tickets are listed most overdue first, until they're closed" with scenarios {
+  with_desk(() => {
+    (boss, ann, eve) = (log_in("boss"), sign_up("ann"), hire("eve"))
+    _ = open_ticket(ann, "basic")
+    first = open_ticket(ann)
+    move_clock(10m)
+    second = open_ticket(ann)
+    move_clock(110m)
+    expect boss.get("/reports/late").int_at("total") == 0
+
+    // The first is 5 minutes late when a question stops its clock, and the second then overtakes
+    // it.
+    move_clock(5m)
+    expect next(eve) == first
+    expect eve.post("/tickets/{first}/question", `{"text":"Which?"}`).status() == 200
+    expect boss.get("/reports/late").text_at("tickets.0.id") == first
+    move_clock(20m)
+    expect boss.get("/reports/late").text_at("tickets.0.id") == second
+    expect boss.get("/reports/late?skip=1").int_at("tickets.0.minutes_left") == -5
+    expect boss.get("/reports/late?limit=1").int_at("tickets.size") == 1
+    expect boss.get("/reports/late?skip=9").body == `{"total":2,"tickets":[]}`
+
+    expect eve.post("/tickets/{first}/reply", `{"text":"Done"}`).status() == 200
+    expect boss.get("/reports/late").int_at("total") == 1
+    expect eve.get("/reports/late").status() == 403
+  })
+}
+
+fn gaps_seen(boss: TestClient) -> List<Text> {
+  json.decode<GapReport>(boss.get("/reports/gaps").body).gaps.map(gap => {
+    "{gap.topic} {gap.language} {gap.best_grade_on_duty?.name else "nobody"} {gap.stuck_tickets}"
+  })
+}
+
+test "a gap follows who's on duty, and how far its tickets have widened" with scenarios {
+  with_desk(() => {
+    (boss, ann, ada) = (log_in("boss"), sign_up("ann"), hire("ada", "advanced", capacity: 1))
+    expect boss.delete("/topics/login").status() == 204
+    expect gaps_seen(boss) == ["billing fr nobody 0"]
+
+    ids = [open_ticket(ann), open_ticket(ann)]
+    expect gaps_seen(boss) == ["billing en advanced 2", "billing fr nobody 0"]
+
+    // Ada qualifies for the second even though the first has filled her room.
+    move_clock(30m)
+    expect next(ada) == ids[0] and gaps_seen(boss) == ["billing fr nobody 0"]
+
+    // A topic that's no longer offered is listed for as long as it has a stuck ticket.
+    expect ada.put("/agents/ada/duty", `{"is_on_duty":false}`).status() == 204
+    expect boss.delete("/topics/billing").status() == 204
+    expect gaps_seen(boss) == ["billing en nobody 1"]
+    expect ada.get("/reports/gaps").status() == 403
+  })
+}
