@@ -1,21 +1,129 @@
-// Tries the built server, for what a simulation can't show: real sockets, real files and speed.
-// It runs in an empty folder, with the program's path in PROGRAM and its address in URL.
+// Tries the built server, for what a simulation can't show: real sockets, real files and large
+// inputs. It runs in an empty folder, with the program's path in PROGRAM and its address in URL.
 import exec
+import json { Json }
 import settings
+import tasks
+import time
 import web
+
+const password = "a long password"
+const customers = 25
+const tickets_each = 200
+
+data Joined is Json { token: Text }
+data Ticket is Json { id: Text }
+data Tickets is Json { tickets: List<Ticket> }
+data Message is Json { text: Text }
+data Messages is Json { messages: List<Message> }
+data Gap is Json { stuck_tickets: Int }
+data Gaps is Json { gaps: List<Gap> }
+data Opening is Json { day: Text, opens: Text, closes: Text }
 
 // Starts the server, and waits until it says that it's ready.
 fn start() -> exec.Child {
   program = settings.program("PROGRAM") else panic("PROGRAM isn't set")
-  options = exec.Start { output: :pipe, error: :inherit, overrides: exec.any_environment() }
+  admin = [
+    exec.EnvVar { name: "ADMIN_NAME", value: "boss" },
+    exec.EnvVar { name: "ADMIN_PASSWORD", value: password },
+  ]
+  options = exec.Start {
+    output: :pipe,
+    error: :discard,
+    settings: admin,
+    overrides: exec.any_environment(),
+  }
+
   :started(server) = exec.start(program, options) else panic("the server didn't start")
   if Exec.stream(server, :output)?.next() is none { panic("the server didn't start") }
   server
 }
 
-fn main() {
+fn signed_in(path: Url, name: Str) -> web.Client {
   url = settings.url("URL") else panic("URL isn't set")
+  var api = web.Client { site: web.site(url) }
+  login = json.object().put("name", name).put("password", password).finish()
+  api.auth = web.bearer_from_secret(api.post_json<Joined>(path, login).token, url)
+  api
+}
+
+fn put(api: web.Client, path: Url, body: Str = "") {
+  _ = api.request(path, web.Request { method: "PUT", body: :bytes("application/json", body) })
+}
+
+// Returns one of the longest names that a topic, a language or a tier may have.
+fn code(number: Int) -> Text { number.zero_pad(40) }
+
+fn fill_catalog(boss: web.Client) {
+  for i in 0..200 { put(boss, "/topics/{code(i)}") }
+  for i in 0..50 {
+    put(boss, "/languages/{code(i)}")
+    put(
+      boss,
+      "/tiers/{code(i)}",
+      json.object().put("hours", 10_000 - i).put("widening", List<Int>()).finish(),
+    )
+  }
+}
+
+fn fill_calendar(boss: web.Client) {
+  var hours = List<Opening>()
+  for day in "monday tuesday wednesday thursday friday saturday sunday".words() {
+    for hour in 10..20 {
+      hours.push(Opening { day, opens: "{hour}:00", closes: "{hour}:30" })
+    }
+  }
+
+  holidays = List.filled_by(1_000, i => time.Date.from_day_number(20_000 + 3 * i))
+  calendar =
+    json.object().put("time_zone", "Europe/Paris").put("hours", hours).put("holidays", holidays)
+  put(boss, "/calendar", calendar.finish())
+}
+
+fn become_agent(boss: web.Client) {
+  profile = json.object()
+    .put("languages", List.filled_by(20, code))
+    .put("skills", Map.of_pairs(List.filled_by(200, i => (code(i), "expert"))))
+    .put("capacity", 100)
+  put(boss, "/agents/boss", profile.finish())
+  put(boss, "/agents/boss/duty", `{"is_on_duty":true}`)
+}
+
+fn open_ticket(customer: web.Client, topic: Int, tier: Int, text: Str) -> Ticket {
+  body = json.object().put("topic", code(topic)).put("language", code(0)).put("tier", code(tier))
+  customer.post_json<Ticket>("/tickets", body.put("text", text).finish())
+}
+
+fn main() {
+  var server = start()
+  boss = signed_in("/login", "boss")
+  fill_catalog(boss)
+  fill_calendar(boss)
+  _ = tasks.map_index(customers, max_tasks: 8, number => {
+    customer = signed_in("/join", "customer-{number}")
+    for i in 0..tickets_each { _ = open_ticket(customer, i, 0, "Help") }
+  })
+
+  longest_text = "\u{1}".repeat(10_000)  // Each of these takes six bytes in JSON.
+  urgent = open_ticket(boss, 199, 49, longest_text)
+  gaps = boss.get_json<Gaps>("/reports/gaps").gaps
+  if gaps.size != 200 * 50 { panic("a gap is missing") }
+  if gaps.sum(gap => gap.stuck_tickets) != customers * tickets_each + 1 {
+    panic("a ticket is missing")
+  }
+
+  if not boss.get_json<Tickets>("/reports/late").tickets.is_empty() { panic("nothing is late yet") }
+
+  become_agent(boss)
+  taken = List.filled_by(100, _ => boss.post_json<Ticket>("/next", json.object().finish()).id)
+  if taken[0] != urgent.id { panic("the most urgent ticket didn't come first") }
+
+  // It's all really on the disk.
+  _ = exec.stop(server, :kill, 0s)
   server = start()
-  _ = web.Client { site: web.site(url) }.get("/healthz")
+  held = boss.get_json<Tickets>("/agents/boss/tickets").tickets.map(ticket => ticket.id)
+  if held != taken.sorted() { panic("an assignment is lost") }
+  saved = boss.get_json<Messages>("/tickets/{urgent.id}/messages").messages
+  if saved != [Message { text: longest_text }] { panic("a message is lost") }
   if exec.stop(server, :term, 10s) is not :exited(0) { panic("the server didn't stop cleanly") }
 }
