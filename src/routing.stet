@@ -1,13 +1,54 @@
 // Which ticket an agent gets next.
 import ./calendar { BusinessTime }
-import ./skills { Agent }
+import ./skills { Agent, Code }
 import ./state { State }
 import ./ticket { Ticket }
 
 pub type Refusal = not_an_agent | off_duty | no_room
 
+// The spec's rule for who may be given a ticket, written apart from the code that applies it.
+spec fn is_eligible(state: State, agent: Agent, ticket: Ticket, now: BusinessTime) -> Bool {
+  ticket.agent is none
+    and ticket.status is :running(_)
+    and agent.languages.has(ticket.terms.language)
+    and agent.skills.get(ticket.terms.topic) is some(grade)
+    and state.tiers.row(ticket.terms.tier) is some(tier)
+    and (grade is :expert or tier.widening.any(step => {
+      step.grade.rank <= grade.rank and step.after_minutes * 60_000 <= ticket.used_ms(now)
+    }))
+}
+
+// `choice` is an eligible ticket with the least time left, and is none only if there's no such
+// ticket.
+spec fn is_right_choice(state: State, agent: Agent, now: BusinessTime, choice: Text?) -> Bool {
+  id = choice else return every other_id: Text {
+    if state.tickets.row(other_id) is some(other) { not is_eligible(state, agent, other, now) }
+  }
+
+  state.tickets.row(id) is some(ticket)
+    and is_eligible(state, agent, ticket, now)
+    and every other_id: Text {
+      if state.tickets.row(other_id) is some(other) and is_eligible(state, agent, other, now) {
+        ticket.ms_left(now) <= other.ms_left(now)
+      }
+    }
+}
+
 // Gives an agent their next ticket, and returns its id, or none if no ticket is eligible.
 pub fn assign_next(edit state: State, agent_id: Str, now: BusinessTime) -> Text? {
+  claim succeeds
+    == ((old state).agents.row(agent_id) is some(asker)
+      and asker.is_on_duty
+      and (old state).open_tickets_of(agent_id) < asker.capacity)
+  claim if succeeds and (old state).agents.row(agent_id) is some(asker) {
+    is_right_choice(old state, asker, now, result)
+  }
+
+  claim if succeeds and result is some(given) {
+    state.tickets.row(given)?.agent == some(agent_id)
+      and state.tickets.differs_only_at((old state).tickets, given)
+  }
+
   agent = state.agents.get(agent_id) else fail Refusal.not_an_agent
   if not agent.is_on_duty { fail Refusal.off_duty }
   if state.open_tickets_of(agent_id) >= agent.capacity { fail Refusal.no_room }
@@ -20,22 +61,119 @@ pub fn assign_next(edit state: State, agent_id: Str, now: BusinessTime) -> Text?
 
 data Candidate { ms_left: Int, id: Text }
 
-// Returns the eligible ticket with the least time left. A tie goes to the oldest, whose id is
-// lowest.
+// A tie goes to the oldest ticket, whose id is lowest.
+fn Candidate.beats(self, other: Candidate?) -> Bool {
+  rival = other else return true
+  @ms_left < rival.ms_left or (@ms_left == rival.ms_left and @id < rival.id)
+}
+
+// `best` is none, or it describes an eligible ticket.
+spec fn is_sound(state: State, agent: Agent, now: BusinessTime, best: Candidate?) -> Bool {
+  found = best else return true
+  state.tickets.row(found.id) is some(ticket)
+    and is_eligible(state, agent, ticket, now)
+    and found.ms_left == ticket.ms_left(now)
+}
+
+// If the ticket is eligible, `best` is at least as urgent.
+spec fn is_covered(
+  state: State,
+  agent: Agent,
+  now: BusinessTime,
+  best: Candidate?,
+  ticket: Ticket,
+) -> Bool {
+  if is_eligible(state, agent, ticket, now) {
+    best is some(found) and found.ms_left <= ticket.ms_left(now)
+  }
+}
+
+// Looks only in the queues for the agent's own languages and topics.
 fn most_urgent(state: State, agent: Agent, now: BusinessTime) -> Text? {
+  claim is_right_choice(state, agent, now, result)
+
   var best: Candidate? = none
-  for language in agent.languages {
-    for topic, _ in agent.skills {
-      for row in state.tickets.all_with_key(it => it.queue, (language, topic)) {
-        (id, ticket) = (row.key(), row.value())
-        ms_left = ticket.ms_left(now)
-        if best is some(other) and (other.ms_left, other.id) <= (ms_left, id) { continue }
-        if state.qualifies(agent, ticket, now) { best = Candidate { ms_left, id } }
+  for done, language in agent.languages {
+    invariant is_sound(state, agent, now, best)
+    invariant every id: Text {
+      if state.tickets.row(id) is some(other)
+          and agent.languages[..done].has(other.terms.language) {
+        is_covered(state, agent, now, best, other)
       }
     }
+
+    found = most_urgent_in_language(state, agent, now, language) else continue
+    if found.beats(best) { best = found }
   }
 
   best?.id
+}
+
+fn most_urgent_in_language(
+  state: State,
+  agent: Agent,
+  now: BusinessTime,
+  language: Code,
+) -> Candidate? {
+  claim is_sound(state, agent, now, result)
+  claim every id: Text {
+    if state.tickets.row(id) is some(other) and other.terms.language == language {
+      is_covered(state, agent, now, result, other)
+    }
+  }
+
+  var best: Candidate? = none
+  for topic, _ in agent.skills {
+    invariant is_sound(state, agent, now, best)
+    invariant every id: Text {
+      if state.tickets.row(id) is some(other)
+          and other.terms.language == language
+          and not _rest.has(other.terms.topic) {
+        is_covered(state, agent, now, best, other)
+      }
+    }
+
+    found = most_urgent_in_queue(state, agent, now, language, topic) else continue
+    if found.beats(best) { best = found }
+  }
+
+  best
+}
+
+fn most_urgent_in_queue(
+  state: State,
+  agent: Agent,
+  now: BusinessTime,
+  language: Code,
+  topic: Code,
+) -> Candidate? {
+  claim is_sound(state, agent, now, result)
+  claim every id: Text {
+    if state.tickets.row(id) is some(other)
+        and other.terms.language == language
+        and other.terms.topic == topic {
+      is_covered(state, agent, now, result, other)
+    }
+  }
+
+  var best: Candidate? = none
+  for row in state.tickets.all_with_key(it => it.queue, (language, topic)) {
+    invariant is_sound(state, agent, now, best)
+    invariant every id: Text {
+      if state.tickets.row(id) is some(other)
+          and other.terms.language == language
+          and other.terms.topic == topic
+          and not _rest.rows_left().has(id) {
+        is_covered(state, agent, now, best, other)
+      }
+    }
+
+    ticket = row.value()
+    candidate = Candidate { ms_left: ticket.ms_left(now), id: row.key() }
+    if candidate.beats(best) and state.qualifies(agent, ticket, now) { best = candidate }
+  }
+
+  best
 }
 
 // Puts back in the queue each ticket that an agent may no longer hold, because they've lost its

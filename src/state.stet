@@ -4,7 +4,7 @@ import server/private_rows { Private }
 import server/saved_state { Tx }
 import server/store
 import ./calendar { BusinessTime, Calendar, DeskClock }
-import ./skills { Agent, Grade, Schedule }
+import ./skills { Agent, Code, Grade, Schedule }
 import ./ticket { Hours, Ticket }
 
 // Members' roles. Everyone else has role 0.
@@ -95,7 +95,7 @@ pub fn State.qualifies(self, agent: Agent, ticket: Ticket, now: BusinessTime) ->
     and grade.rank >= @required_grade(ticket, now).rank
 }
 
-pub fn State.speaks(self, agent_id: Str, language: Str) -> Bool {
+pub fn State.speaks(self, agent_id: Str, language: Code) -> Bool {
   @agents.get(agent_id) is some(agent) and agent.languages.has(language)
 }
 

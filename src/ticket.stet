@@ -94,3 +94,8 @@ pub proof fn clock_follows_the_desk(ticket: Ticket, earlier: BusinessTime, later
   claim ticket.used_ms(later) - ticket.used_ms(earlier)
     == if ticket.status is :running(_) { later - earlier } else { 0 }
 }
+
+// Going by the exact time left never puts a ticket ahead of one that shows fewer minutes left.
+pub proof fn urgency_agrees_with_minutes(a: Ticket, b: Ticket, now: BusinessTime) {
+  claim if a.ms_left(now) <= b.ms_left(now) { a.minutes_left(now) <= b.minutes_left(now) }
+}
