@@ -20,6 +20,16 @@ pub fn add_routes(edit router: http.Router<Text>) {
 // Returns the open tickets that are late, the most overdue first. That includes one that awaits its
 // customer, so that a question can't hide it.
 fn late_tickets(state: State, now: BusinessTime) -> List<(Text, Ticket)> {
+  claim every (id, ticket) in result {
+    state.tickets.row(id) == some(ticket) and ticket.is_open() and ticket.is_late(now)
+  }
+
+  claim every id: Text {
+    if state.tickets.row(id) is some(ticket) and ticket.is_open() and ticket.is_late(now) {
+      result.has((id, ticket))
+    }
+  }
+
   open = state.tickets.all_by(it => it.open).to_list()
   open
     .filter(((_, ticket)) => ticket.is_late(now))

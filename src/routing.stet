@@ -179,10 +179,35 @@ fn most_urgent_in_queue(
 // Puts back in the queue each ticket that an agent may no longer hold, because they've lost its
 // language or aren't an agent any more.
 pub fn recall_tickets(edit state: State, agent_id: Str) {
-  for id in state.tickets.all_with_key(it => it.agent, agent_id).keys() {
+  claim every id: Text {
+    if state.tickets.row(id) is some(ticket) and ticket.agent == some(agent_id) {
+      state.speaks(agent_id, ticket.terms.language)
+    }
+  }
+
+  claim every id: Text {
+    is_same_or_recalled((old state).tickets.row(id), state.tickets.row(id))
+  }
+
+  held = state.tickets.all_with_key(it => it.agent, agent_id).keys()
+  for done, id in held {
+    invariant every other_id: Text {
+      if state.tickets.row(other_id) is some(other) and other.agent == some(agent_id) {
+        held[done..].has(other_id) or state.speaks(agent_id, other.terms.language)
+      }
+    }
+
+    invariant every other_id: Text {
+      is_same_or_recalled((old state).tickets.row(other_id), state.tickets.row(other_id))
+    }
+
     ticket = state.tickets.get(id) else panic("the index has it")
     if not state.speaks(agent_id, ticket.terms.language) {
       state.tickets.put(id, Ticket { ..ticket, agent: none })
     }
   }
+}
+
+spec fn is_same_or_recalled(earlier: Ticket?, later: Ticket?) -> Bool {
+  later == earlier or (earlier is some(ticket) and later == some(Ticket { ..ticket, agent: none }))
 }

@@ -4,19 +4,13 @@ import server/private_rows { Private }
 import server/saved_state { Tx }
 import server/store
 import ./calendar { BusinessTime, Calendar, DeskClock }
+import ./changes
 import ./skills { Agent, Code, Grade, Schedule }
 import ./ticket { Hours, Ticket }
 
 // Members' roles. Everyone else has role 0.
 pub const supervisor_role = 1
 pub const admin_role = 2
-
-const max_topics = 200
-const max_languages = 50
-const max_tiers = 50
-const max_agents = 2_000
-const max_open_tickets_each = 200
-const max_tickets_each = 10_000
 
 // A topic or a language that new tickets may have. Its key is all there is to it.
 pub data Offered {}
@@ -132,123 +126,96 @@ pub State is saved_state.Stored {
       messages: _,
     } = after
 
-    check_catalog(before, after, edit tx)
-    check_calendar(before, after, edit tx)
-    check_agents(before, after, edit tx)
-    check_tickets(before, after, edit tx)
-    check_assignments(before, after, edit tx)
-    check_quotas(before, after, edit tx)
+    is_supervisor = tx.role >= supervisor_role
+    tx.guard_rule(
+      "only supervisors change the catalog",
+      is_supervisor or changes.catalog_stays(before, after),
+    )
+    tx.guard_rule(
+      "only supervisors change the calendar",
+      is_supervisor or after.calendar == before.calendar,
+    )
+    tx.guard_rule(
+      "an agent changes only their own duty",
+      is_supervisor or changes.only_own_duty(before, after, tx.user_id),
+    )
+
+    tx.guard_rule(
+      "the catalog is bounded",
+      changes.catalog_fits(after),
+      message: "The catalog is full.",
+    )
+    tx.guard_rule(
+      "the agents are bounded",
+      changes.agents_fit(after),
+      message: "There are too many agents.",
+    )
+    tx.guard_rule(
+      "a customer's tickets are bounded",
+      changes.tickets_fit(before, after),
+      message: "You have too many tickets.",
+    )
+
+    // No route can break the rest, which is proved as well as checked.
+    tiers_stay = tx.keeps_rule("a tier is never removed", changes.tiers_stay(before, after))
+    proved require tiers_stay
+
+    past_stays = tx.keeps_rule(
+      "a calendar applies only from when it's set",
+      changes.past_stays(before, after, tx.now),
+    )
+    proved require past_stays
+
+    goes_forward =
+      tx.keeps_rule("the desk's clock never goes back", after.clock.reading >= before.clock.reading)
+    proved require goes_forward
+
+    terms_stay = tx.keeps_rule(
+      "a ticket is never removed, and its terms never change",
+      changes.terms_stay(before, after),
+    )
+    proved require terms_stay
+
+    clocks_stay = tx.keeps_rule(
+      "a ticket's clock starts at 0, and no change moves it",
+      changes.clocks_stay(before, after, tx.now),
+    )
+    proved require clocks_stay
+
+    closed_stay = tx.keeps_rule(
+      "a closed ticket never changes",
+      after.tickets.all_old_rows(before.tickets, ticket => ticket.is_open()),
+    )
+    proved require closed_stay
+
+    waits_for_customer = tx.keeps_rule(
+      "only the customer starts a stopped clock",
+      changes.waits_for_customer(before, after, tx.user_id),
+    )
+    proved require waits_for_customer
+
+    messages_stay = tx.keeps_rule(
+      "a message is never changed or removed",
+      after.messages.all_old_rows(before.messages, _ => false),
+    )
+    proved require messages_stay
+
+    is_understood = tx.keeps_rule(
+      "a ticket's agent speaks its language",
+      changes.tickets_understood(before, after),
+    )
+    proved require is_understood
+
+    still_speaks = tx.keeps_rule(
+      "an agent keeps no ticket in a language that they've lost",
+      changes.agents_still_speak(before, after),
+    )
+    proved require still_speaks
+
+    is_fair = tx.keeps_rule(
+      "a ticket goes from the queue to a qualified agent on duty with room",
+      changes.assigns_fairly(before, after, tx.user_id),
+    )
+    proved require is_fair
   }
-}
-
-fn check_catalog(before: State, after: State, edit tx: Tx) {
-  is_unchanged = after.topics.all_changes(before.topics, (_, _, _) => false)
-    and after.languages.all_changes(before.languages, (_, _, _) => false)
-    and after.tiers.all_changes(before.tiers, (_, _, _) => false)
-  tx.guard_rule("only supervisors change the catalog", is_unchanged or tx.role >= supervisor_role)
-
-  is_small = after.topics.size() <= max_topics
-    and after.languages.size() <= max_languages
-    and after.tiers.size() <= max_tiers
-  tx.guard_rule("the catalog is bounded", is_small, message: "The catalog is full.")
-
-  tiers_stay = after.tiers.all_changes(before.tiers, (_, _, tier) => tier is not none)
-  tx.guard_rule("a tier is never removed", tiers_stay)
-}
-
-fn check_calendar(before: State, after: State, edit tx: Tx) {
-  is_unchanged = after.calendar == before.calendar
-  tx.guard_rule("only supervisors change the calendar", is_unchanged or tx.role >= supervisor_role)
-
-  is_counted = is_unchanged or after.clock == before.clock.advanced(before.calendar, tx.now)
-  tx.guard_rule("a calendar applies only from when it's set", is_counted)
-  tx.guard_rule("the desk's clock never goes back", after.clock.reading >= before.clock.reading)
-}
-
-fn check_agents(before: State, after: State, edit tx: Tx) {
-  only_own_duty = after.agents.all_changes(before.agents, (id, was, now) => {
-    id == tx.user_id
-      and was is some(earlier)
-      and now is some(later)
-      and later == Agent { ..earlier, is_on_duty: later.is_on_duty }
-  })
-
-  tx.guard_rule("an agent changes only their own duty", only_own_duty or tx.role >= supervisor_role)
-
-  is_small = after.agents.size() <= max_agents
-  tx.guard_rule("the agents are bounded", is_small, message: "There are too many agents.")
-}
-
-fn check_tickets(before: State, after: State, edit tx: Tx) {
-  now = after.clock.reading
-  terms_stay = after.tickets.all_changes(before.tickets, (_, was, is_now) => {
-    was is none or is_now?.terms == was?.terms
-  })
-
-  tx.guard_rule("a ticket is never removed, and its terms never change", terms_stay)
-
-  clock_stays = after.tickets.all_changes(before.tickets, (_, was, is_now) => {
-    after.clock.read_at == some(tx.now) and is_now?.used_ms(now) == some(was?.used_ms(now) else 0)
-  })
-
-  tx.guard_rule("a ticket's clock starts at 0, and no change moves it", clock_stays)
-
-  only_open = after.tickets.all_old_rows(before.tickets, ticket => ticket.is_open())
-  tx.guard_rule("a closed ticket never changes", only_open)
-
-  waits_for_customer = after.tickets.all_changes(before.tickets, (_, was, is_now) => {
-    restarts = was?.status is some(:awaiting_customer) and is_now?.status is some(:running(_))
-    not restarts or was?.terms.customer == some(tx.user_id)
-  })
-
-  tx.guard_rule("only the customer starts a stopped clock", waits_for_customer)
-
-  messages_stay = after.messages.all_old_rows(before.messages, _ => false)
-  tx.guard_rule("a message is never changed or removed", messages_stay)
-}
-
-fn check_assignments(before: State, after: State, edit tx: Tx) {
-  // This can be broken by a change to a ticket, or by one to its agent.
-  is_spoken = after.tickets.all_changes(before.tickets, (_, _, is_now) => {
-    if is_now is some(ticket) { is_understood(after, ticket) } else { true }
-  })
-    and after.agents.all_changes(before.agents, (id, _, _) => {
-      after.tickets
-        .all_with_key(it => it.agent, id)
-        .values()
-        .all(held => is_understood(after, held))
-    })
-
-  tx.guard_rule("a ticket's agent speaks its language", is_spoken)
-
-  is_fair = after.tickets.all_changes(before.tickets, (_, was, is_now) => {
-    id = is_now?.agent else return true
-    ticket = was else return false
-    if ticket.agent == some(id) { return true }
-
-    agent = after.agents.get(id) else return false
-    ticket.is_queued()
-      and id == tx.user_id
-      and agent.is_on_duty
-      and after.open_tickets_of(id) <= agent.capacity
-      and after.qualifies(agent, ticket, after.clock.reading)
-  })
-
-  tx.guard_rule("a ticket goes from the queue to a qualified agent on duty with room", is_fair)
-}
-
-fn is_understood(state: State, ticket: Ticket) -> Bool {
-  if ticket.agent is some(id) { state.speaks(id, ticket.terms.language) } else { true }
-}
-
-fn check_quotas(before: State, after: State, edit tx: Tx) {
-  has_room = after.tickets.all_new_values(
-    before.tickets,
-    ticket => ticket.terms.customer,
-    id => {
-      after.tickets.count_by(it => it.open, id) <= max_open_tickets_each
-        and after.tickets.count_by(it => it.customer, id) <= max_tickets_each
-    },
-  )
-  tx.guard_rule("a customer's tickets are bounded", has_room, message: "You have too many tickets.")
 }

@@ -158,7 +158,7 @@ fn with_ticket_held_by_eve() -> State {
 }
 
 test "a ticket's agent speaks its language" {
-  rule = "a ticket's agent speaks its language"
+  rule = "an agent keeps no ticket in a language that they've lost"
   (held, french) = (with_ticket_held_by_eve(), Agent { ..expert, languages: ["fr"] })
   expect broken_rule(held, "sue", 1, state => state.agents.put("max", french)) == ""
   expect broken_rule(held, "sue", 1, state => state.agents.put("eve", french)) == rule
@@ -166,7 +166,8 @@ test "a ticket's agent speaks its language" {
 
   var queued = with_tickets()
   queued.agents.put("eve", french)
-  expect rule_broken_by(queued, "eve", ticket => ticket.agent = "eve") == rule
+  expect rule_broken_by(queued, "eve", ticket => ticket.agent = "eve")
+    == "a ticket's agent speaks its language"
 }
 
 test "a ticket goes from the queue to a qualified agent on duty with room" {

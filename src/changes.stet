@@ -1,0 +1,113 @@
+// What `State.rules` asks of each change. These look only at the rows that changed.
+import ./skills { Agent }
+import ./state { State }
+import ./ticket { Ticket }
+
+const max_topics = 200
+const max_languages = 50
+const max_tiers = 50
+const max_agents = 2_000
+const max_open_tickets_each = 200
+const max_tickets_each = 10_000
+
+pub fn catalog_fits(after: State) -> Bool {
+  after.topics.size() <= max_topics
+    and after.languages.size() <= max_languages
+    and after.tiers.size() <= max_tiers
+}
+
+pub fn agents_fit(after: State) -> Bool { after.agents.size() <= max_agents }
+
+pub fn tickets_fit(before: State, after: State) -> Bool {
+  after.tickets.all_new_values(
+    before.tickets,
+    ticket => ticket.terms.customer,
+    id => {
+      after.tickets.count_by(it => it.open, id) <= max_open_tickets_each
+        and after.tickets.count_by(it => it.customer, id) <= max_tickets_each
+    },
+  )
+}
+
+pub fn catalog_stays(before: State, after: State) -> Bool {
+  after.topics.all_changes(before.topics, (_, _, _) => false)
+    and after.languages.all_changes(before.languages, (_, _, _) => false)
+    and after.tiers.all_changes(before.tiers, (_, _, _) => false)
+}
+
+pub fn only_own_duty(before: State, after: State, user_id: Str) -> Bool {
+  after.agents.all_changes(before.agents, (id, old_row, new_row) => {
+    id == user_id
+      and old_row is some(earlier)
+      and new_row is some(later)
+      and later == Agent { ..earlier, is_on_duty: later.is_on_duty }
+  })
+}
+
+pub fn tiers_stay(before: State, after: State) -> Bool {
+  after.tiers.all_changes(before.tiers, (_, _, new_row) => new_row is not none)
+}
+
+pub fn past_stays(before: State, after: State, now: Moment) -> Bool {
+  after.calendar == before.calendar or after.clock == before.clock.advanced(before.calendar, now)
+}
+
+pub fn terms_stay(before: State, after: State) -> Bool {
+  after.tickets.all_changes(before.tickets, (_, old_row, new_row) => {
+    old_row is none or new_row?.terms == old_row?.terms
+  })
+}
+
+// A ticket is timed against the desk's clock, so that has to be up to date.
+pub fn clocks_stay(before: State, after: State, now: Moment) -> Bool {
+  reading = after.clock.reading
+  after.tickets.all_changes(before.tickets, (_, old_row, new_row) => {
+    after.clock.read_at == some(now)
+      and new_row?.used_ms(reading) == some(old_row?.used_ms(reading) else 0)
+  })
+}
+
+pub fn waits_for_customer(before: State, after: State, user_id: Str) -> Bool {
+  after.tickets.all_changes(before.tickets, (_, old_row, new_row) => {
+    restarts = old_row?.status is some(:awaiting_customer) and new_row?.status is some(:running(_))
+    not restarts or old_row?.terms.customer == some(user_id)
+  })
+}
+
+pub fn tickets_understood(before: State, after: State) -> Bool {
+  after.tickets.all_changes(before.tickets, (_, old_row, new_row) => {
+    ticket = new_row else return true
+    is_same_pair = old_row?.agent == ticket.agent and old_row?.terms == some(ticket.terms)
+    is_same_pair or is_understood(after, ticket)
+  })
+}
+
+pub fn agents_still_speak(before: State, after: State) -> Bool {
+  after.agents.all_changes(before.agents, (id, old_row, new_row) => {
+    old_row?.languages == new_row?.languages
+      or after.tickets
+        .all_with_key(it => it.agent, id)
+        .values()
+        .all(held => is_understood(after, held))
+  })
+}
+
+fn is_understood(state: State, ticket: Ticket) -> Bool {
+  if ticket.agent is some(id) { state.speaks(id, ticket.terms.language) } else { true }
+}
+
+// An agent only gets a ticket by asking for it themselves.
+pub fn assigns_fairly(before: State, after: State, user_id: Str) -> Bool {
+  after.tickets.all_changes(before.tickets, (_, old_row, new_row) => {
+    id = new_row?.agent else return true
+    ticket = old_row else return false
+    if ticket.agent == some(id) { return true }
+
+    agent = after.agents.get(id) else return false
+    ticket.is_queued()
+      and id == user_id
+      and agent.is_on_duty
+      and after.open_tickets_of(id) <= agent.capacity
+      and after.qualifies(agent, ticket, after.clock.reading)
+  })
+}
