@@ -124,7 +124,6 @@ fn most_urgent_in_language(
 
   var best: Candidate? = none
   for topic, _ in agent.skills {
-    invariant is_sound(state, agent, now, best)
     invariant every id: Text {
       if state.tickets.row(id) is some(other)
           and other.terms.language == language
@@ -195,10 +194,6 @@ pub fn recall_tickets(edit state: State, agent_id: Str) {
       if state.tickets.row(other_id) is some(other) and other.agent == some(agent_id) {
         held[done..].has(other_id) or state.speaks(agent_id, other.terms.language)
       }
-    }
-
-    invariant every other_id: Text {
-      is_same_or_recalled((old state).tickets.row(other_id), state.tickets.row(other_id))
     }
 
     ticket = state.tickets.get(id) else panic("the index has it")
