@@ -22,3 +22,31 @@
    never loses or gains time when the ticket changes.
 6. A ticket is never lost, and what it was promised never changes.
 7. A ticket is seen only by its customer, its agent and supervisors.
+
+## Other rules
+- A ticket widens by its own clock, so not at night or while the customer owes an answer.
+- Each step of a schedule is later and lower than the last. A grade below the last step never
+  qualifies, and nor does an agent who has no grade in the topic.
+- A tier's new schedule applies at once to its waiting tickets. Its new hours apply only to new ones.
+- A new calendar applies from when it's set, so a holiday that's added afterward gives no time back.
+- Parts of a minute are carried over when a clock stops, and decide between tickets that show the
+  same minutes left. An exact tie goes to the oldest.
+- Business time passes while the server is down. If the machine's clock is set forward and then put
+  right, the time that a write counted meanwhile stays counted.
+- Tickets can be opened and taken outside business hours. A new agent starts off duty.
+- An agent keeps their tickets when they go off duty, or their grade or capacity is lowered. They lose
+  those in a language that's taken from them, and all of them if they stop being an agent.
+- A released ticket may go to the same agent again, and an agent may get a ticket that they opened.
+- A closed ticket has no agent, so its last agent no longer sees it. It can't be reopened.
+- A ticket that was already late when a question stopped its clock stays on the late list.
+- A topic and language is a gap if a ticket in its queue has no qualified agent on duty, or if it's
+  offered and nobody on duty has it at any grade. An agent who has no room still counts as qualified.
+- A profile may name a topic or a language that isn't offered, so that its old tickets can be served.
+- A member whose name is an email address can't be made an agent or a supervisor, since nothing
+  confirms that the address is theirs.
+- A topic, a language or a tier is named by 1 to 40 lower-case letters, digits and hyphens.
+- A desk has at most 200 topics, 50 languages, 50 tiers, 2,000 agents, 70 openings a week and 1,000
+  holidays. A tier promises at most 10,000 hours, and a schedule's step is within 1,000,000 minutes.
+- An agent has at most 20 languages, 200 topics and room for 100 tickets.
+- A customer has at most 200 open tickets, and 10,000 in all. A message has at most 10,000 bytes. A
+  ticket has at most 200 messages, apart from an answer that's owed and the reply.

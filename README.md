@@ -1,3 +1,103 @@
 # Support ticket skill routing
 
-An HTTP service that gives support agents their next ticket by skill and deadline.
+An HTTP service that gives support agents their next ticket by skill and deadline. A ticket starts
+out reserved for experts, and widens to lower grades on a schedule, but never to another language.
+
+## Running it
+
+    stet build
+    ADMIN_NAME=boss ADMIN_PASSWORD='a long password' tmp/main
+
+It listens on 127.0.0.1:8080 and keeps its data in data/. `HOST`, `PORT` and `DATA` change those.
+The admin is the first supervisor. Anyone else who joins is a customer until they're given more.
+
+This sets up a desk, and takes one ticket from a customer to an agent's reply:
+
+```sh
+field() { sed "s/.*\"$1\":\"\([^\"]*\)\".*/\1/"; }
+sign() { curl -s 127.0.0.1:8080/$1 --json "{\"name\":\"$2\",\"password\":\"a long password\"}" | field token; }
+call() { curl -s -H "Authorization: Bearer $1" -X $2 127.0.0.1:8080$3 --json "${4-}"; }
+boss=$(sign login boss) ann=$(sign join ann) eve=$(sign join eve)
+
+call $boss PUT /topics/billing
+call $boss PUT /languages/en
+call $boss PUT /tiers/gold '{"hours":4,"widening":[{"after_minutes":60,"grade":"advanced"}]}'
+call $boss PUT /agents/eve '{"languages":["en"],"skills":{"billing":"expert"},"capacity":3}'
+call $eve PUT /agents/eve/duty '{"is_on_duty":true}'
+
+call $ann POST /tickets '{"topic":"billing","language":"en","tier":"gold","text":"I paid twice."}'
+id=$(call $eve POST /next | field id)
+call $eve POST /tickets/$id/reply '{"text":"We have refunded one."}'
+```
+
+## API
+
+Bodies are JSON, and an error has a code in `error` and a `message`. A write that repeats an
+`idempotency-key` header gets its first response again, so send one with `POST /next` if you retry.
+
+| Route | Who | What it does |
+|-|-|-|
+| `POST /join`, `/login` | anyone | Takes `name` and `password`, and returns a bearer `token` |
+| `POST /logout` | members | Ends the session |
+| `GET /catalog`, `/calendar` | members | The topics, languages and tiers on offer, and the business hours |
+| `POST /tickets` | members | Opens a ticket with `topic`, `language`, `tier` and `text` |
+| `GET /tickets` | members | The caller's own tickets, newest first |
+| `GET /tickets/:id`, `/tickets/:id/messages` | its customer, its agent, supervisors | The ticket, and what's been said on it |
+| `POST /tickets/:id/messages` | its customer | Adds `text`. If an answer was owed, the clock goes on |
+| `POST /tickets/:id/withdraw` | its customer, supervisors | Closes it without a reply |
+| `POST /next` | agents | Takes the next ticket. It's 204 if none is eligible, and 409 for `off_duty` or `no_room` |
+| `POST /tickets/:id/question` | its agent | Asks `text`, and stops the clock |
+| `POST /tickets/:id/reply` | its agent | Replies with `text`, and closes it |
+| `POST /tickets/:id/release` | its agent, supervisors | Takes it from its agent, and keeps its clock as it is |
+| `GET /agents/:name`, `/agents/:name/tickets` | that agent, supervisors | Their profile, and their open tickets |
+| `PUT /agents/:name/duty` | that agent, supervisors | Sets `is_on_duty` |
+| `GET /agents` | supervisors | Every agent |
+| `PUT`, `DELETE /agents/:name` | supervisors | Sets a member's `languages`, `skills` and `capacity`, or ends their being an agent |
+| `PUT`, `DELETE /topics/:topic`, `/languages/:language` | supervisors | Offers it, or stops offering it |
+| `GET`, `PUT /tiers/:tier` | supervisors | Its `hours`, its `widening` schedule, and `is_offered` |
+| `PUT /calendar` | supervisors | Replaces the business hours |
+| `GET /reports/late` | supervisors | Open tickets that are late, most overdue first, by `skip` and `limit` |
+| `GET /reports/gaps` | supervisors | Each topic and language for which nobody on duty qualifies |
+| `PUT`, `DELETE /supervisors/:name` | the admin | Appoints or dismisses a supervisor |
+
+- The grades are `novice`, `intermediate`, `advanced` and `expert`.
+- A ticket shows its `status`, `agent`, `required_grade`, `minutes_used`, `minutes_left` and
+  `is_late`. Its status is `queued`, `assigned`, `awaiting_customer`, `replied` or `withdrawn`.
+- A list that has a `next` comes in pages. Pass that as `from`, and a `limit` of up to 200.
+- The calendar starts as Monday to Friday, 09:00 to 17:00 UTC. A day may have several openings:
+
+      {"time_zone":"Europe/Paris","hours":[{"day":"monday","opens":"08:30","closes":"24:00"}],"holidays":["2027-12-25"]}
+
+## What's proved
+
+These hold for every input, taking the library's store and sign-in on trust. They're stated in terms
+of the desk's clock, a running count of business time.
+
+- An agent on duty with room is given an eligible ticket with the least time left, and gets none
+  only if no ticket is eligible. Eligible means that it's in the queue, they speak its language, and
+  their grade in its topic is expert or one that its schedule has reached.
+- No route leaves a ticket with an agent who doesn't speak its language.
+- No route gives an agent a ticket unless they asked, it was in the queue, and they're qualified,
+  on duty and within their capacity.
+- A ticket's clock starts at 0, and no change makes it jump. It moves with the desk's clock, except
+  that it stands still from a question until the customer writes, and once the ticket is closed.
+- No route removes a ticket or a message, changes what a ticket was promised, or changes a closed one.
+- The late list is drawn from exactly the open tickets that are past their promise.
+- A message's text is only read from the store for its ticket's customer, its agent or a supervisor.
+
+Who may change the catalog, the calendar and agents' profiles, and the limits on how many of those
+and of tickets there are, is checked at run time on every change.
+
+## What's only tested
+
+- How the calendar turns real time into business time. That's compared with watching the wall clock
+  minute by minute, across holidays and changes of clocks.
+- The gaps report, the order and paging of the late list, and that a tie goes to the oldest ticket.
+- Who may use each route, who sees a ticket's other fields, and the JSON that's sent.
+- That each route calls the right one of the proved functions, as `/question` has to for the clock
+  to stop.
+- That nothing acknowledged is lost in a crash, and that callers who act at once don't clash.
+
+Generated histories also run the whole server against a plain model of the spec. With 100,000 tickets
+in one queue and 2,000 agents, `POST /next` took about 50 ms, a report up to 150 ms, and the server
+about 190 MB.
