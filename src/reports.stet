@@ -30,6 +30,13 @@ fn late_tickets(state: State, now: BusinessTime) -> List<(Text, Ticket)> {
     }
   }
 
+  // A tie goes to the lowest id, which is the oldest ticket's.
+  claim every j in 0..result.size {
+    every i in 0..j {
+      (result[i].1.ms_left(now), result[i].0) <= (result[j].1.ms_left(now), result[j].0)
+    }
+  }
+
   open = state.tickets.all_by(it => it.open).to_list()
   open
     .filter(((_, ticket)) => ticket.is_late(now))

@@ -1,4 +1,4 @@
-import server/scenarios { TestClient, move_clock }
+import server/scenarios { TestClient, day, move_clock }
 import ./scenes { hire, log_in, next, open_ticket, sign_up, with_desk }
 
 test "late tickets are listed most overdue first, until they're closed" with scenarios {
@@ -26,6 +26,19 @@ test "late tickets are listed most overdue first, until they're closed" with sce
     expect eve.post("/tickets/{first}/reply", `{"text":"Done"}`).status() == 200
     expect boss.get("/reports/late").int_at("total") == 1
     expect eve.get("/reports/late").status() == 403
+  })
+}
+
+test "tickets that are equally late are listed once each, oldest first" with scenarios {
+  with_desk(() => {
+    (boss, ann, bo) = (log_in("boss"), sign_up("ann"), sign_up("bo"))
+    move_clock(10h)
+    ids = [open_ticket(bo), open_ticket(ann), open_ticket(bo), open_ticket(ann)]
+    move_clock(day)
+    for skip, id in ids {
+      page = boss.get("/reports/late?skip={skip}&limit=1")
+      expect page.text_at("tickets.0.id") == id and page.int_at("total") == 4
+    }
   })
 }
 

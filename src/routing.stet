@@ -18,8 +18,8 @@ spec fn is_eligible(state: State, agent: Agent, ticket: Ticket, now: BusinessTim
     }))
 }
 
-// `choice` is an eligible ticket with the least time left, and is none only if there's no such
-// ticket.
+// `choice` is the eligible ticket with the least time left, and is none only if there's no such
+// ticket. A tie goes to the lowest id, which is the oldest ticket's.
 spec fn is_right_choice(state: State, agent: Agent, now: BusinessTime, choice: Text?) -> Bool {
   id = choice else return every other_id: Text {
     if state.tickets.row(other_id) is some(other) { not is_eligible(state, agent, other, now) }
@@ -30,6 +30,7 @@ spec fn is_right_choice(state: State, agent: Agent, now: BusinessTime, choice: T
     and every other_id: Text {
       if state.tickets.row(other_id) is some(other) and is_eligible(state, agent, other, now) {
         ticket.ms_left(now) <= other.ms_left(now)
+          and if ticket.ms_left(now) == other.ms_left(now) { id <= other_id }
       }
     }
 }
@@ -75,16 +76,19 @@ spec fn is_sound(state: State, agent: Agent, now: BusinessTime, best: Candidate?
     and found.ms_left == ticket.ms_left(now)
 }
 
-// If the ticket is eligible, `best` is at least as urgent.
+// If the ticket is eligible, it doesn't come before `best`.
 spec fn is_covered(
   state: State,
   agent: Agent,
   now: BusinessTime,
   best: Candidate?,
+  id: Text,
   ticket: Ticket,
 ) -> Bool {
   if is_eligible(state, agent, ticket, now) {
-    best is some(found) and found.ms_left <= ticket.ms_left(now)
+    best is some(found)
+      and found.ms_left <= ticket.ms_left(now)
+      and if found.ms_left == ticket.ms_left(now) { found.id <= id }
   }
 }
 
@@ -98,7 +102,7 @@ fn most_urgent(state: State, agent: Agent, now: BusinessTime) -> Text? {
     invariant every id: Text {
       if state.tickets.row(id) is some(other)
           and agent.languages[..done].has(other.terms.language) {
-        is_covered(state, agent, now, best, other)
+        is_covered(state, agent, now, best, id, other)
       }
     }
 
@@ -118,7 +122,7 @@ fn most_urgent_in_language(
   claim is_sound(state, agent, now, result)
   claim every id: Text {
     if state.tickets.row(id) is some(other) and other.terms.language == language {
-      is_covered(state, agent, now, result, other)
+      is_covered(state, agent, now, result, id, other)
     }
   }
 
@@ -128,7 +132,7 @@ fn most_urgent_in_language(
       if state.tickets.row(id) is some(other)
           and other.terms.language == language
           and not _rest.has(other.terms.topic) {
-        is_covered(state, agent, now, best, other)
+        is_covered(state, agent, now, best, id, other)
       }
     }
 
@@ -151,7 +155,7 @@ fn most_urgent_in_queue(
     if state.tickets.row(id) is some(other)
         and other.terms.language == language
         and other.terms.topic == topic {
-      is_covered(state, agent, now, result, other)
+      is_covered(state, agent, now, result, id, other)
     }
   }
 
@@ -163,7 +167,7 @@ fn most_urgent_in_queue(
           and other.terms.language == language
           and other.terms.topic == topic
           and not _rest.rows_left().has(id) {
-        is_covered(state, agent, now, best, other)
+        is_covered(state, agent, now, best, id, other)
       }
     }
 

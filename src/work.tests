@@ -1,5 +1,5 @@
 import tasks
-import server/scenarios { TestClient, day, move_clock }
+import server/scenarios { TestClient, day, kill, move_clock, start }
 import ./scenes { hire, log_in, next, open_ticket, profile, sign_up, with_desk }
 
 test "a ticket starts with experts, and widens on its tier's schedule" with scenarios {
@@ -48,6 +48,23 @@ test "tickets opened overnight are tied, and go oldest first" with scenarios {
     move_clock(10h)
     ids = ["fr", "en", "fr", "en"].map(language => open_ticket(ann, language: language))
     for id in ids { expect next(eve) == id }
+  })
+}
+
+// The claims give a tie to the lowest id, so they rest on this.
+test "the oldest of tied tickets goes first, even if the machine's clock was set back"
+    with scenarios {
+  with_desk(() => {
+    (ann, eve) = (sign_up("ann"), hire("eve"))
+    move_clock(12h)
+    first = open_ticket(ann)
+    move_clock(-1h)
+    second = open_ticket(ann)
+    kill()
+    move_clock(-1h)
+    start([])
+    third = open_ticket(ann)
+    expect next(eve) == first and next(eve) == second and next(eve) == third
   })
 }
 
