@@ -1,6 +1,6 @@
 // What `State.rules` asks of each change. These look only at the rows that changed.
 import ./skills { Agent }
-import ./state { State }
+import ./state { MessageKind, State }
 import ./ticket { Ticket }
 
 const max_topics = 200
@@ -68,9 +68,44 @@ pub fn clocks_stay(before: State, after: State, now: Moment) -> Bool {
 }
 
 pub fn waits_for_customer(before: State, after: State, user_id: Str) -> Bool {
-  after.tickets.all_changes(before.tickets, (_, old_row, new_row) => {
+  after.tickets.all_changes(before.tickets, (id, old_row, new_row) => {
     restarts = old_row?.status is some(:awaiting_customer) and new_row?.status is some(:running(_))
-    not restarts or old_row?.terms.customer == some(user_id)
+    not restarts
+      or (old_row?.terms.customer == some(user_id)
+        and added_message(before, after, id) == :from_customer)
+  })
+}
+
+pub fn stops_for_question(before: State, after: State, user_id: Str) -> Bool {
+  after.tickets.all_changes(before.tickets, (id, old_row, new_row) => {
+    stops = new_row?.status is some(:awaiting_customer) and old_row?.status != new_row?.status
+    not stops or (old_row?.agent == some(user_id) and added_message(before, after, id) == :question)
+  })
+}
+
+pub fn closes_with_reply(before: State, after: State, user_id: Str) -> Bool {
+  after.tickets.all_changes(before.tickets, (id, old_row, new_row) => {
+    new_row?.status is not some(:replied)
+      or (old_row?.agent == some(user_id) and added_message(before, after, id) == :reply)
+  })
+}
+
+// Returns the kind of the message that the change added to a ticket, if it added one.
+fn added_message(before: State, after: State, id: Str) -> MessageKind? {
+  after.message_kind(id, before.messages.count_under(id))
+}
+
+// The rules above ask for a message where a status changes, and this one asks the reverse.
+pub fn messages_take_effect(before: State, after: State, user_id: Str) -> Bool {
+  after.messages.all_changes(before.messages, ((id, position), _, _) => {
+    kind = after.message_kind(id, position) else return false
+    ticket = after.tickets.get(id) else return false
+    is_agent = before.tickets.get(id)?.agent == some(user_id)
+    match kind {
+      :from_customer => ticket.terms.customer == user_id and ticket.status is :running(_)
+      :question => is_agent and ticket.status is :awaiting_customer
+      :reply => is_agent and ticket.status is :replied
+    }
   })
 }
 

@@ -42,6 +42,20 @@ pub MessageKind is Json
 
 pub data Message { kind: MessageKind, author: Text, at: Moment, text: MessageText }
 
+// Tells the rules what kind each message is, without letting them read it. Most messages are a
+// customer's, so those are left out.
+pub data MessageIndexes { question: store.Index<(Text, Int)>, reply: store.Index<(Text, Int)> }
+
+pub MessageIndexes is store.Indexes<(Text, Int), Private<Message>> {
+  fn add_keys(edit self, key: (Text, Int), stored: Private<Message>) {
+    match stored.read_for_index(@question).kind {
+      :from_customer => {}
+      :question => @question.add_unique(key)
+      :reply => @reply.add_unique(key)
+    }
+  }
+}
+
 pub type State {
   pub topics: store.Table<Text, Offered> = store.Table(),
   pub languages: store.Table<Text, Offered> = store.Table(),
@@ -52,7 +66,8 @@ pub type State {
   pub tickets: store.Table<Text, Ticket, store.InMemory, TicketIndexes> = store.Table(),
 
   // By ticket and position. A row's owner is its ticket, and only access.stet can look inside it.
-  pub messages: store.Table<(Text, Int), Private<Message>> = store.Table(),
+  pub messages: store.Table<(Text, Int), Private<Message>, store.InMemory, MessageIndexes> =
+    store.Table(),
 }
 
 pub State is store.Tables
@@ -97,6 +112,14 @@ pub fn State.open_tickets_of(self, agent_id: Str) -> Int {
   @tickets.count_by(it => it.agent, agent_id)
 }
 
+// Returns none if the ticket has no message at this position.
+pub fn State.message_kind(self, ticket_id: Str, position: Int) -> MessageKind? {
+  key = (ticket_id, position)
+  if not @messages.has(key) { return none }
+  if @messages.find(it => it.question, key) is not none { return :question }
+  if @messages.find(it => it.reply, key) is not none { :reply } else { :from_customer }
+}
+
 pub fn State.add_message(
   edit self,
   tx: Tx,
@@ -104,6 +127,8 @@ pub fn State.add_message(
   kind: MessageKind,
   take text: MessageText,
 ) {
+  claim @message_kind(ticket_id, (old self).messages.count_under(ticket_id)) == kind
+
   message = Message { kind, author: tx.user_id, at: tx.now, text }
   @messages.insert((ticket_id, @messages.count_under(ticket_id)), Private(ticket_id, message))
 }
@@ -189,16 +214,34 @@ pub State is saved_state.Stored {
     proved require closed_stay
 
     waits_for_customer = tx.keeps_rule(
-      "only the customer starts a stopped clock",
+      "only its customer's message starts a stopped clock",
       changes.waits_for_customer(before, after, tx.user_id),
     )
     proved require waits_for_customer
+
+    stops_for_question = tx.keeps_rule(
+      "only its agent's question stops a ticket's clock",
+      changes.stops_for_question(before, after, tx.user_id),
+    )
+    proved require stops_for_question
+
+    closes_with_reply = tx.keeps_rule(
+      "only its agent's reply closes a ticket as replied",
+      changes.closes_with_reply(before, after, tx.user_id),
+    )
+    proved require closes_with_reply
 
     messages_stay = tx.keeps_rule(
       "a message is never changed or removed",
       after.messages.all_old_rows(before.messages, _ => false),
     )
     proved require messages_stay
+
+    messages_take_effect = tx.keeps_rule(
+      "a question stops the clock, an answer starts it, and a reply closes the ticket",
+      changes.messages_take_effect(before, after, tx.user_id),
+    )
+    proved require messages_take_effect
 
     is_understood = tx.keeps_rule(
       "a ticket's agent speaks its language",

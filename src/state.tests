@@ -203,10 +203,78 @@ test "a closed ticket never changes" {
     == "a closed ticket never changes"
 }
 
-test "only the customer starts a stopped clock" {
+// Gives the ticket "a", which Eve holds, a new status without moving its clock, and adds a message
+// if there's a kind.
+fn rule_broken_by_saying(user_id: Str, kind: MessageKind?, from: Status, to: Status) -> Text {
   var before = with_tickets()
-  before.tickets.put("a", Ticket { terms, status: :awaiting_customer, agent: "eve" })
-  expect rule_broken_by(before, "ann", ticket => ticket.status = :running(60_000)) == ""
-  expect rule_broken_by(before, "eve", ticket => ticket.status = :running(60_000))
-    == "only the customer starts a stopped clock"
+  before.tickets.put("a", Ticket { terms, status: from, counted: 60_000, agent: "eve" })
+  for earlier in MessageKind.all {
+    before.add_message(saved_state.fake_tx("ann", Moment.epoch()), "a", earlier, "Earlier")
+  }
+
+  broken_rule(before, user_id, supervisor_role, state => {
+    agent: Text? = if to is :replied { none } else { "eve" }
+    state.tickets.put("a", Ticket { terms, status: to, counted: 60_000, agent })
+    if kind is some(said) {
+      state.add_message(saved_state.fake_tx(user_id, Moment.epoch()), "a", said, "Hello")
+    }
+  })
+}
+
+const running = Status.running(60_000)
+
+test "each change of status that needs a message takes the right kind, from the right person" {
+  (from, to, right_user, right_kind, rule) = each(
+    (
+      Status.awaiting_customer,
+      running,
+      "ann",
+      MessageKind.from_customer,
+      "only its customer's message starts a stopped clock",
+    ),
+    (
+      running,
+      Status.awaiting_customer,
+      "eve",
+      MessageKind.question,
+      "only its agent's question stops a ticket's clock",
+    ),
+    (
+      running,
+      Status.replied,
+      "eve",
+      MessageKind.reply,
+      "only its agent's reply closes a ticket as replied",
+    ),
+  )
+
+  for user_id in ["ann", "eve", "max"] {
+    expect rule_broken_by_saying(user_id, none, from, to) == rule
+    for kind in MessageKind.all {
+      is_right = user_id == right_user and kind == right_kind
+      expect rule_broken_by_saying(user_id, kind, from, to) == if is_right { "" } else { rule }
+    }
+  }
+}
+
+test "a question stops the clock, an answer starts it, and a reply closes the ticket" {
+  rule = "a question stops the clock, an answer starts it, and a reply closes the ticket"
+  paused = Status.awaiting_customer
+  expect rule_broken_by_saying("eve", :question, running, running) == rule
+  expect rule_broken_by_saying("ann", :from_customer, paused, paused) == rule
+  expect rule_broken_by_saying("eve", :reply, running, running) == rule
+
+  // A second question or a reminder leaves the status as it is, but not just anyone may send one.
+  expect rule_broken_by_saying("eve", :question, paused, paused) == ""
+  expect rule_broken_by_saying("max", :question, paused, paused) == rule
+  expect rule_broken_by_saying("ann", :from_customer, running, running) == ""
+  expect rule_broken_by_saying("eve", :from_customer, running, running) == rule
+
+  tx = saved_state.fake_tx("ann", Moment.epoch())
+  expect broken_rule(
+    State {},
+    "ann",
+    0,
+    state => state.add_message(tx, "a", :from_customer, "Help"),
+  ) == rule
 }
