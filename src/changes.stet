@@ -52,6 +52,10 @@ pub fn past_stays(before: State, after: State, now: Moment) -> Bool {
   after.calendar == before.calendar or after.clock == before.clock.advanced(before.calendar, now)
 }
 
+pub fn follows_calendar(before: State, after: State, now: Moment) -> Bool {
+  after.clock == before.clock or after.clock == before.clock.advanced(before.calendar, now)
+}
+
 pub fn terms_stay(before: State, after: State) -> Bool {
   after.tickets.all_changes(before.tickets, (_, old_row, new_row) => {
     old_row is none or new_row?.terms == old_row?.terms
@@ -64,6 +68,21 @@ pub fn clocks_stay(before: State, after: State, now: Moment) -> Bool {
   after.tickets.all_changes(before.tickets, (_, old_row, new_row) => {
     after.clock.read_at == some(now)
       and new_row?.used_ms(reading) == some(old_row?.used_ms(reading) else 0)
+  })
+}
+
+pub fn opens_as_offered(before: State, after: State, user_id: Str) -> Bool {
+  after.tickets.all_changes(before.tickets, (_, old_row, new_row) => {
+    if old_row is not none { return true }
+
+    new_row is some(ticket)
+      and ticket.is_queued()
+      and ticket.terms.customer == user_id
+      and before.topics.has(ticket.terms.topic)
+      and before.languages.has(ticket.terms.language)
+      and before.tiers.get(ticket.terms.tier) is some(tier)
+      and tier.is_offered
+      and ticket.terms.promised_hours == tier.hours
   })
 }
 
@@ -106,6 +125,20 @@ pub fn messages_take_effect(before: State, after: State, user_id: Str) -> Bool {
       :question => is_agent and ticket.status is :awaiting_customer
       :reply => is_agent and ticket.status is :replied
     }
+  })
+}
+
+pub fn withdraws_own(before: State, after: State, user_id: Str) -> Bool {
+  after.tickets.all_changes(before.tickets, (_, old_row, new_row) => {
+    new_row?.status is not some(:withdrawn) or old_row?.terms.customer == some(user_id)
+  })
+}
+
+pub fn releases_own(before: State, after: State, user_id: Str) -> Bool {
+  after.tickets.all_changes(before.tickets, (_, old_row, new_row) => {
+    holder = old_row?.agent else return true
+    is_released = new_row is some(ticket) and ticket.is_open() and ticket.agent is none
+    not is_released or holder == user_id
   })
 }
 

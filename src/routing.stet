@@ -35,6 +35,17 @@ spec fn is_right_choice(state: State, agent: Agent, now: BusinessTime, choice: T
     }
 }
 
+// Each ticket that a change hands to an agent is the right choice for them.
+pub spec fn assigns_most_urgent(before: State, after: State) -> Bool {
+  every id: Text {
+    if after.tickets.row(id)?.agent is some(agent_id)
+        and before.tickets.row(id)?.agent != some(agent_id) {
+      before.agents.row(agent_id) is some(agent)
+        and is_right_choice(before, agent, after.clock.reading, id)
+    }
+  }
+}
+
 // Gives an agent their next ticket, and returns its id, or none if no ticket is eligible.
 pub fn assign_next(edit state: State, agent_id: Str, now: BusinessTime) -> Text? {
   claim succeeds

@@ -5,6 +5,7 @@ import server/saved_state { Tx }
 import server/store
 import ./calendar { BusinessTime, Calendar, DeskClock }
 import ./changes
+import ./routing
 import ./skills { Agent, Code, Grade, Schedule }
 import ./ticket { Hours, Ticket }
 
@@ -195,6 +196,12 @@ pub State is saved_state.Stored {
       tx.keeps_rule("the desk's clock never goes back", after.clock.reading >= before.clock.reading)
     proved require goes_forward
 
+    follows_calendar = tx.keeps_rule(
+      "the desk's clock moves only by the business time that has passed",
+      changes.follows_calendar(before, after, tx.now),
+    )
+    proved require follows_calendar
+
     terms_stay = tx.keeps_rule(
       "a ticket is never removed, and its terms never change",
       changes.terms_stay(before, after),
@@ -206,6 +213,12 @@ pub State is saved_state.Stored {
       changes.clocks_stay(before, after, tx.now),
     )
     proved require clocks_stay
+
+    opens_as_offered = tx.keeps_rule(
+      "a new ticket is its sender's, is in the queue, and has what's offered",
+      changes.opens_as_offered(before, after, tx.user_id),
+    )
+    proved require opens_as_offered
 
     closed_stay = tx.keeps_rule(
       "a closed ticket never changes",
@@ -230,6 +243,18 @@ pub State is saved_state.Stored {
       changes.closes_with_reply(before, after, tx.user_id),
     )
     proved require closes_with_reply
+
+    may_withdraw = tx.keeps_rule(
+      "only its customer or a supervisor withdraws a ticket",
+      is_supervisor or changes.withdraws_own(before, after, tx.user_id),
+    )
+    proved require may_withdraw
+
+    may_release = tx.keeps_rule(
+      "only its agent or a supervisor releases a ticket",
+      is_supervisor or changes.releases_own(before, after, tx.user_id),
+    )
+    proved require may_release
 
     messages_stay = tx.keeps_rule(
       "a message is never changed or removed",
@@ -260,5 +285,10 @@ pub State is saved_state.Stored {
       changes.assigns_fairly(before, after, tx.user_id),
     )
     proved require is_fair
+
+    // This is only proved, since checking it would mean searching the queues a second time.
+    if not tx.skips_proof {
+      proved require routing.assigns_most_urgent(before, after)
+    }
   }
 }

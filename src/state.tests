@@ -64,6 +64,20 @@ test "the desk's clock never goes back" {
     == "the desk's clock never goes back"
 }
 
+test "the desk's clock moves only by the business time that has passed" {
+  rule = "the desk's clock moves only by the business time that has passed"
+  before = State { clock: DeskClock { read_at: Moment.epoch() - 24h } }
+  expect broken_rule(before, "ann", 0, state => { _ = state.advance_clock(Moment.epoch()) }) == ""
+
+  // These count an hour that hasn't come yet, and skip a day that has gone.
+  expect broken_rule(before, "ann", 0, state => {
+    _ = state.advance_clock(Moment.epoch() + 10h)
+    _ = state.advance_clock(Moment.epoch())
+  }) == rule
+
+  expect broken_rule(before, "ann", 0, state => state.clock.read_at = Moment.epoch()) == rule
+}
+
 const expert = Agent {
   languages: ["en"],
   skills: Map.of_pairs([("billing", :expert)]),
@@ -74,6 +88,8 @@ const expert = Agent {
 // Eve and Max are experts in billing, speak English, and have room for one ticket each.
 fn staffed() -> State {
   var state = State {}
+  state.topics.put("billing", Offered {})
+  state.languages.put("en", Offered {})
   state.tiers.put("gold", gold)
   for id in ["eve", "max"] { state.agents.put(id, expert) }
   state
@@ -139,15 +155,37 @@ test "a ticket's clock starts at 0, and no change moves it" {
     == rule
 }
 
-fn add_tickets(edit state: State, count: Int, status: Status) {
+fn open_ticket(edit state: State, ticket: Ticket) {
   _ = state.advance_clock(Moment.epoch())
-  for i in 0..count { state.tickets.put("{i}", Ticket { terms, status }) }
+  state.tickets.put("new", ticket)
+}
+
+test "a new ticket is its sender's, is in the queue, and has what's offered" {
+  rule = "a new ticket is its sender's, is in the queue, and has what's offered"
+  var before = staffed(), ticket = Ticket(terms, 0)
+  expect broken_rule(before, "ann", 0, state => open_ticket(edit state, ticket)) == ""
+
+  match each(0..7) {
+    0 => ticket.terms.customer = "bo"
+    1 => ticket.status = :awaiting_customer
+    2 => ticket.terms.topic = "login"
+    3 => ticket.terms.language = "fr"
+    4 => ticket.terms.tier = "tin"
+    5 => ticket.terms.promised_hours = 5
+    else => before.tiers.put("gold", Tier { ..gold, is_offered: false })
+  }
+
+  expect broken_rule(before, "ann", 0, state => open_ticket(edit state, ticket)) == rule
 }
 
 test "a customer's tickets are bounded" {
   (limit, status) = each((200, Status.running(0)), (10_000, Status.withdrawn))
-  expect broken_rule(staffed(), "ann", 0, state => add_tickets(edit state, limit, status)) == ""
-  expect broken_rule(staffed(), "ann", 0, state => add_tickets(edit state, limit + 1, status))
+  var before = staffed()
+  for i in 1..limit { before.tickets.put("{i}", Ticket { terms, status }) }
+  expect broken_rule(before, "ann", 0, state => open_ticket(edit state, Ticket(terms, 0))) == ""
+
+  before.tickets.put("last", Ticket { terms, status })
+  expect broken_rule(before, "ann", 0, state => open_ticket(edit state, Ticket(terms, 0)))
     == "You have too many tickets."
 }
 
@@ -155,6 +193,26 @@ fn with_ticket_held_by_eve() -> State {
   var state = with_tickets()
   _ = state.tickets.update("a", ticket => ticket.agent = "eve")
   state
+}
+
+test "who may withdraw a ticket, and who may release one" {
+  (ticket, allowed, rule) = each(
+    (
+      Ticket { terms, status: :withdrawn, counted: 60_000 },
+      "ann",
+      "only its customer or a supervisor withdraws a ticket",
+    ),
+    (Ticket(terms, 0), "eve", "only its agent or a supervisor releases a ticket"),
+  )
+
+  for (user_id, role) in [("ann", 0), ("eve", 0), ("max", 0), ("sue", supervisor_role)] {
+    expect broken_rule(
+      with_ticket_held_by_eve(),
+      user_id,
+      role,
+      state => state.tickets.put("a", ticket),
+    ) == if user_id == allowed or user_id == "sue" { "" } else { rule }
+  }
 }
 
 test "a ticket's agent speaks its language" {
