@@ -3,8 +3,8 @@ import json { Json }
 import server/http { Request, Staff }
 import server/verbs { Verbs }
 import ./calendar { BusinessTime }
+import ./coverage { Gap }
 import ./paging { PageSize }
-import ./skills { Grade }
 import ./state { database, State }
 import ./ticket { Ticket }
 import ./tickets { TicketView }
@@ -56,57 +56,11 @@ fn list_late(_: Staff<Text>, request: Request, window: Window) -> LateReport {
   LateReport { total: late.size, tickets: views }
 }
 
-// A topic in a language. `stuck_tickets` counts those in the queue that nobody on duty may take.
-data Gap { topic: Text, language: Text, best_grade_on_duty: Grade?, stuck_tickets: Int }
-Gap is Json { writes_null = true }
-
-// Returns each skill that has a stuck ticket, or that's offered while nobody on duty has it at all.
-// Those with the most stuck tickets come first. An agent who has no room still counts as qualified.
-fn gaps(state: State, now: BusinessTime) -> List<Gap> {
-  best = best_grades_on_duty(state)
-  var stuck = Map<(Text, Text), Int>()  // by topic and language
-  for topic in state.topics.all().keys() {
-    for language in state.languages.all().keys() {
-      if best.get(language)?.get(topic) is none { stuck[(topic, language)] = 0 }
-    }
-  }
-
-  for row in state.tickets.all_by(it => it.queue) {
-    ticket = row.value()
-    (topic, language) = (ticket.terms.topic, ticket.terms.language)
-    is_covered = best.get(language)?.get(topic) is some(grade)
-      and grade.rank >= state.required_grade(ticket, now).rank
-    if not is_covered { stuck.increment((topic, language)) }
-  }
-
-  found = stuck.map(((topic, language), stuck_tickets) => {
-    Gap { topic, language, best_grade_on_duty: best.get(language)?.get(topic), stuck_tickets }
-  })
-
-  found.sorted_by(gap => (-gap.stuck_tickets, gap.topic[..], gap.language[..]))
-}
-
-// The result is by language, and then by topic.
-fn best_grades_on_duty(state: State) -> Map<Text, Map<Text, Grade>> {
-  var best = Map<Text, Map<Text, Grade>>()
-  for row in state.agents.all() {
-    agent = row.value()
-    if not agent.is_on_duty { continue }
-    for language in agent.languages {
-      edit by_topic = best.get_or_insert(language, Map())
-      for topic, grade in agent.skills {
-        if by_topic.get(topic) is some(known) and known.rank >= grade.rank { continue }
-        by_topic[topic] = grade
-      }
-    }
-  }
-
-  best
-}
-
 data GapReport is Json { gaps: List<Gap> }
 
 fn list_gaps(_: Staff<Text>, request: Request) -> GapReport {
   asked_at = Clock.now()
-  database.read(request, state => GapReport { gaps: gaps(state, state.business_time(asked_at)) })
+  database.read(request, state => GapReport {
+    gaps: coverage.gaps(state, state.business_time(asked_at)),
+  })
 }

@@ -1,5 +1,5 @@
 import server/scenarios { TestClient, day, move_clock }
-import ./scenes { hire, log_in, next, open_ticket, sign_up, with_desk }
+import ./scenes { hire, log_in, next, open_ticket, profile, sign_up, with_desk }
 
 test "late tickets are listed most overdue first, until they're closed" with scenarios {
   with_desk(() => {
@@ -66,5 +66,44 @@ test "a gap follows who's on duty, and how far its tickets have widened" with sc
     expect boss.delete("/topics/billing").status() == 204
     expect gaps_seen(boss) == ["billing en nobody 1"]
     expect ada.get("/reports/gaps").status() == 403
+  })
+}
+
+test "gaps are listed by their stuck tickets, and then by topic and language" with scenarios {
+  with_desk(() => {
+    (boss, ann) = (log_in("boss"), sign_up("ann"))
+    for (topic, language) in [
+      ("login", "fr"),
+      ("billing", "fr"),
+      ("login", "en"),
+      ("login", "fr"),
+    ] {
+      _ = open_ticket(ann, "gold", topic, language)
+    }
+
+    expect gaps_seen(boss)
+      == ["login fr nobody 2", "billing fr nobody 1", "login en nobody 1", "billing en nobody 0"]
+  })
+}
+
+test "a gap shows the best grade of those on duty who speak its language" with scenarios {
+  with_desk(() => {
+    (boss, ann) = (log_in("boss"), sign_up("ann"))
+    _ = (
+      hire("ned", "novice"),
+      hire("ada", "advanced"),
+      hire("ian", "intermediate"),
+      hire("eve"),
+      hire("max"),
+    )
+    expect boss.put("/agents/eve/duty", `{"is_on_duty":false}`).status() == 204
+    expect boss.put("/agents/max", profile("expert", 1).replace("en", "fr")).status() == 204
+    expect boss.delete("/topics/login").status() == 204
+
+    // Only the first has widened as far as Ada.
+    _ = open_ticket(ann)
+    move_clock(30m)
+    _ = open_ticket(ann)
+    expect gaps_seen(boss) == ["billing en advanced 1"]
   })
 }

@@ -7,7 +7,7 @@ import ./ticket { Ticket }
 pub type Refusal = not_an_agent | off_duty | no_room
 
 // The spec's rule for who may be given a ticket, written apart from the code that applies it.
-spec fn is_eligible(state: State, agent: Agent, ticket: Ticket, now: BusinessTime) -> Bool {
+pub spec fn is_eligible(state: State, agent: Agent, ticket: Ticket, now: BusinessTime) -> Bool {
   ticket.agent is none
     and ticket.status is :running(_)
     and agent.languages.has(ticket.terms.language)
