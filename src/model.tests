@@ -1,9 +1,9 @@
 // Runs generated histories on the server and on a plain model of the spec, and compares the two
 // after each step. The model ticks every ticket's clock a minute at a time, and calls none of the
 // server's code.
-import json
-import server/scenarios { TestClient, kill, move_clock, start }
-import ./scenes { log_in, open_ticket, sign_up, with_desk }
+import json { Json }
+import server/scenarios { TestClient, checkpoint, kill, move_clock, start }
+import ./scenes { log_in, sign_up, with_desk }
 
 type Topic = billing | login
 type Language = en | fr
@@ -11,24 +11,53 @@ type Tier = gold | basic
 type Person = eve | max
 type Rank = Int where 0 <= it <= 4  // 0 is no skill at all, and 4 is expert.
 type Room = Int where 1 <= it <= 3
+type Promise = Int where 1 <= it <= 8  // in hours
+type DayOfMarch = Int where 1 <= it <= 9
 
 const grade_names = ["", "novice", "intermediate", "advanced", "expert"]
 
 data ModelAgent { speaks: Language, is_bilingual: Bool, billing: Rank, login: Rank, room: Room }
+
+// Each wait is from the step before, and a grade that has none is left out of the schedule.
+data ModelTier { hours: Promise, advanced: Wait?, intermediate: Wait?, novice: Wait? }
+
+// None of these changes its clocks. calendar.tests has those that do.
+table Place | time_zone: Str     | minutes_ahead: Int {
+  utc       | "UTC"              | 0
+  kolkata   | "Asia/Kolkata"     | 330
+  honolulu  | "Pacific/Honolulu" | -600
+}
+
+type Shift = office | split | nights
+data ModelCalendar { place: Place, shift: Shift, works_weekends: Bool, holiday: DayOfMarch? }
 
 data ModelTicket {
   id: Text,
   topic: Topic,
   language: Language,
   tier: Tier,
+  hours: Promise,
   minutes: Int = 0,
   holder: Person? = none,
   is_paused: Bool = false,
-  is_closed: Bool = false,
+  closed_as: Text? = none,
 }
 
+// This starts as `with_desk` leaves the server.
 data Model {
-  minute: Int = 9 * 60,  // since Monday began
+  monday_ms: Int,        // when 1 March began, in UTC
+  minute: Int = 9 * 60,  // since then
+  calendar: ModelCalendar = ModelCalendar {
+    place: :utc,
+    shift: :office,
+    works_weekends: false,
+    holiday: none,
+  },
+  tiers: List<ModelTier> = [
+    ModelTier { hours: 2, advanced: :half_hour, intermediate: none, novice: :hour },
+    ModelTier { hours: 8, advanced: none, intermediate: none, novice: none },
+  ],
+  is_offered: List<Bool> = [true, true],  // by topic
   agents: List<ModelAgent>,
   on_duty: List<Bool> = [true, true],
   tickets: List<ModelTicket> = [],
@@ -40,42 +69,73 @@ fn ModelAgent.rank(self, topic: Topic) -> Rank {
   if topic is :billing { @billing } else { @login }
 }
 
-fn ModelAgent.can_take(self, ticket: ModelTicket) -> Bool {
-  needed = if ticket.tier is :basic or ticket.minutes < 30 {
-    4
-  } else if ticket.minutes < 90 {
-    3
-  } else {
-    1
+// Returns the minute at which each rank is let in.
+fn ModelTier.steps(self) -> List<(Int, Int)> {
+  var steps = List<(Int, Int)>(), minute = 0
+  for (wait, rank) in [(@advanced, 3), (@intermediate, 2), (@novice, 1)] {
+    minute += wait?.minutes else continue
+    steps.push((minute, rank))
   }
 
-  @understands(ticket.language) and @rank(ticket.topic) >= needed
+  steps
 }
 
-fn ModelTicket.left(self) -> Int {
-  (if @tier is :gold { 120 } else { 480 }) - @minutes
+fn Model.rank_needed(self, ticket: ModelTicket) -> Int {
+  @tiers[Int(ticket.tier)].steps().last_where(((minute, _)) => minute <= ticket.minutes)?.1 else 4
 }
 
-fn ModelTicket.is_waiting(self) -> Bool { @holder is none and not @is_paused and not @is_closed }
+fn Model.can_take(self, agent: ModelAgent, ticket: ModelTicket) -> Bool {
+  agent.understands(ticket.language) and agent.rank(ticket.topic) >= @rank_needed(ticket)
+}
+
+fn ModelTicket.left(self) -> Int { @hours * 60 - @minutes }
+
+fn ModelTicket.is_running(self) -> Bool { not @is_paused and @closed_as is none }
+
+fn ModelTicket.is_waiting(self) -> Bool { @holder is none and @is_running() }
+
+fn ModelTicket.status(self) -> Text {
+  if @closed_as is some(status) { return status }
+  if @is_paused { "awaiting_customer" } else if @holder is none { "queued" } else { "assigned" }
+}
+
+// Returns the hours at which the desk opens and closes.
+fn Shift.openings(self) -> List<(Int, Int)> {
+  match self {
+    :office => [(9, 17)]
+    :split => [(8, 10), (11, 16)]
+    :nights => [(0, 6), (22, 24)]
+  }
+}
+
+fn ModelCalendar.days_a_week(self) -> Int {
+  if @works_weekends { 7 } else { 5 }
+}
 
 fn Model.is_open(self) -> Bool {
-  @minute / 1_440 % 7 < 5 and 9 * 60 <= @minute % 1_440 < 17 * 60
+  local = @minute + @calendar.place.minutes_ahead
+  (day, hour) = (local.floor_div(1_440), local.floor_mod(1_440) / 60)
+  day.floor_mod(7) < @calendar.days_a_week()
+    and @calendar.holiday != some(day + 1)
+    and @calendar.shift.openings().any(((opens, closes)) => opens <= hour < closes)
 }
 
-// A wait goes on until the desk is open. Requests take a few milliseconds, so a clock that was read
-// at night would be just short of the model's whole minute.
-fn Model.pass(edit self, minutes: Int) {
-  began = @minute
-  while @minute < began + minutes or not @is_open() {
+// Requests take a few milliseconds, and the model only has whole minutes. So whatever starts a
+// clock is sent this long before the model's minute, and all else just after it. The server's
+// clocks are then a little ahead of the model's, and never behind, even when they're read at night.
+const head_start = 500ms
+
+fn Model.pass(edit self, minutes: Int, short_by: Duration = 0s) {
+  for _ in 0..minutes {
     is_open = @is_open()
     for edit ticket in @tickets {
-      if is_open and not ticket.is_paused and not ticket.is_closed { ticket.minutes += 1 }
+      if is_open and ticket.is_running() { ticket.minutes += 1 }
     }
 
     @minute += 1
   }
 
-  move_clock(1m * (@minute - began))
+  move_clock(Duration.from_ms(@monday_ms + @minute * 60_000 - checkpoint().at) - short_by)
 }
 
 table Wait  | minutes: Int {
@@ -96,6 +156,9 @@ type Step =
   | pass(Wait)
   | toggle_duty(Person)
   | retrain(Person, ModelAgent)
+  | set_tier(Tier, ModelTier)
+  | set_calendar(ModelCalendar)
+  | toggle_topic(Topic)
   | crash
 
 type Steps = List<Step> where it.size <= 40
@@ -122,6 +185,47 @@ fn Cast.set_duty(self, person: Person, is_on_duty: Bool) {
   expect @boss.put("/agents/{person.name}/duty", body).status() == 204
 }
 
+data StepBody is Json { after_minutes: Int, grade: Text }
+
+fn Cast.set_tier(self, name: Tier, tier: ModelTier) {
+  widening = tier.steps()
+    .map(((after_minutes, rank)) => StepBody { after_minutes, grade: grade_names[rank] })
+  body = json.object().put("hours", tier.hours).put("widening", widening)
+  expect @boss.put("/tiers/{name.name}", body.finish()).status() == 204
+}
+
+data OpeningBody is Json { day: Text, opens: Text, closes: Text }
+
+fn Cast.set_calendar(self, calendar: ModelCalendar) {
+  days = "monday tuesday wednesday thursday friday saturday sunday".words().list()
+  hours = days[..calendar.days_a_week()].flat_map(day => {
+    calendar.shift.openings().map(((opens, closes)) => OpeningBody {
+      day,
+      opens: "{opens.zero_pad(2)}:00",
+      closes: "{closes.zero_pad(2)}:00",
+    })
+  })
+
+  holidays: List<Text> = if calendar.holiday is some(day) { ["2027-03-0{day}"] } else { [] }
+  body = json.object()
+    .put("time_zone", calendar.place.time_zone)
+    .put("hours", hours)
+    .put("holidays", holidays)
+  expect @boss.put("/calendar", body.finish()).status() == 204
+}
+
+fn Model.open(edit self, cast: Cast, topic: Topic, language: Language, tier: Tier) {
+  @pass(1, short_by: head_start)
+  body =
+    json.object().put("topic", topic.name).put("language", language.name).put("tier", tier.name)
+  reply = cast.customer.post("/tickets", body.put("text", "Help").finish())
+  expect reply.status() == if @is_offered[Int(topic)] { 201 } else { 400 }
+  if reply.status() != 201 { return }
+
+  hours = @tiers[Int(tier)].hours
+  @tickets.push(ModelTicket { id: reply.text_at("id"), topic, language, tier, hours })
+}
+
 fn Model.ask_next(edit self, cast: Cast, person: Person) {
   reply = cast.agents[Int(person)].post("/next", "")
   agent = @agents[Int(person)]
@@ -130,13 +234,13 @@ fn Model.ask_next(edit self, cast: Cast, person: Person) {
     return
   }
 
-  eligible = @tickets.filter(ticket => ticket.is_waiting() and agent.can_take(ticket))
+  eligible = @tickets.filter(ticket => ticket.is_waiting() and @can_take(agent, ticket))
   if eligible.is_empty() {
     expect reply.status() == 204
     return
   }
 
-  // The spec leaves ties open, so any of the most urgent will do.
+  // Parts of a minute break a tie, and the model has none, so any of the most urgent will do.
   edit given =
     @tickets.first_where(ticket => ticket.id == reply.text_at("id")) else panic("no such ticket")
   expect eligible.has(given) and eligible.all(other => given.left() <= other.left())
@@ -145,6 +249,7 @@ fn Model.ask_next(edit self, cast: Cast, person: Person) {
 
 fn Model.act(edit self, cast: Cast, verb: Verb, choice: u8) {
   if @tickets.is_empty() { return }
+  if verb is :messages { @pass(1, short_by: head_start) }
   edit ticket = @tickets[choice % @tickets.size]
   is_customers = verb is :messages | :withdraw
   client = if is_customers { cast.customer } else { cast.agents[Int(ticket.holder else :eve)] }
@@ -152,7 +257,7 @@ fn Model.act(edit self, cast: Cast, verb: Verb, choice: u8) {
   expect status
     == if not is_customers and ticket.holder is none {
       404
-    } else if ticket.is_closed {
+    } else if ticket.closed_as is not none {
       409
     } else {
       200
@@ -166,15 +271,13 @@ fn Model.act(edit self, cast: Cast, verb: Verb, choice: u8) {
     ticket.holder = none
   }
 
-  if verb is :reply | :withdraw { ticket.is_closed = true }
+  if verb is :reply { ticket.closed_as = "replied" }
+  if verb is :withdraw { ticket.closed_as = "withdrawn" }
 }
 
 fn Model.take_step(edit self, cast: Cast, step: Step) {
   match step {
-    :open(topic, language, tier) => {
-      id = open_ticket(cast.customer, tier.name, topic.name, language.name)
-      @tickets.push(ModelTicket { id, topic, language, tier })
-    }
+    :open(topic, language, tier) => @open(cast, topic, language, tier)
     :ask_next(person) => @ask_next(cast, person)
     :act(verb, choice) => @act(cast, verb, choice)
     :pass(wait) => @pass(wait.minutes)
@@ -191,11 +294,28 @@ fn Model.take_step(edit self, cast: Cast, step: Step) {
         }
       }
     }
+    :set_tier(name, tier) => {
+      cast.set_tier(name, tier)
+      @tiers[Int(name)] = tier
+    }
+    :set_calendar(calendar) => {
+      if not @is_open() { @pass(1, short_by: head_start) }
+      cast.set_calendar(calendar)
+      @calendar = calendar
+    }
+    :toggle_topic(topic) => {
+      path = "/topics/{topic.name}"
+      reply = if @is_offered[Int(topic)] { cast.boss.delete(path) } else { cast.boss.put(path, "") }
+      expect reply.status() == 204
+      @is_offered[Int(topic)] = not @is_offered[Int(topic)]
+    }
     :crash => {
       kill()
       start([])
     }
   }
+
+  if checkpoint().at < @monday_ms + @minute * 60_000 { @pass(0) }  // This ends a head start.
 }
 
 fn Model.compare_tickets(self, cast: Cast) {
@@ -203,11 +323,15 @@ fn Model.compare_tickets(self, cast: Cast) {
   expect listed.int_at("tickets.size") == @tickets.size
   for i, ticket in @tickets.reversed() {
     expect listed.int_at("tickets.{i}.minutes_left") == ticket.left()
+    expect listed.int_at("tickets.{i}.minutes_used") == ticket.minutes
+    expect listed.json_at("tickets.{i}.is_late") == json.encode(ticket.left() < 0)
+    expect listed.text_at("tickets.{i}.status") == ticket.status()
+    expect listed.text_at("tickets.{i}.required_grade") == grade_names[@rank_needed(ticket)]
     expect listed.json_at("tickets.{i}.agent") == json.encode(ticket.holder?.name)
   }
 
   late = @tickets
-    .filter(ticket => not ticket.is_closed and ticket.left() < 0)
+    .filter(ticket => ticket.closed_as is none and ticket.left() < 0)
     .sorted_by(ticket => ticket.left())
   report = cast.boss.get("/reports/late")
   expect report.int_at("tickets.size") == late.size
@@ -218,39 +342,35 @@ fn Model.compare_tickets(self, cast: Cast) {
 
 fn Model.compare_gaps(self, cast: Cast) {
   present = Person.all.filter(person => @on_duty[Int(person)]).map(person => @agents[Int(person)])
-  var expected = List<Text>()
+  var expected = List<(Int, Text)>()
   for topic in Topic.all {
     for language in Language.all {
       stuck = @tickets.count(ticket => {
         ticket.is_waiting()
           and (ticket.topic, ticket.language) == (topic, language)
-          and not present.any(agent => agent.can_take(ticket))
+          and not present.any(agent => @can_take(agent, ticket))
       })
 
-      is_known = present.any(agent => agent.understands(language) and agent.rank(topic) > 0)
-      if stuck > 0 or not is_known { expected.push("{topic.name} {language.name} {stuck}") }
+      ranks = present.filter(agent => agent.understands(language)).map(agent => agent.rank(topic))
+      best = ranks.max() else 0
+      if stuck > 0 or (best == 0 and @is_offered[Int(topic)]) {
+        grade = if best == 0 { "null" } else { grade_names[best] }
+        expected.push((-stuck, "{topic.name} {language.name} {grade} {stuck}"))
+      }
     }
   }
 
   report = cast.boss.get("/reports/gaps")
   shown = List.filled_by(report.int_at("gaps.size"), i => {
-    ["topic", "language", "stuck_tickets"]
+    ["topic", "language", "best_grade_on_duty", "stuck_tickets"]
       .map(field => report.json_at("gaps.{i}.{field}").replace(`"`, ""))
       .join(" ")
   })
 
-  expect shown.sorted() == expected
+  expect shown == expected.sorted().map(((_, line)) => line)
 }
 
-// It starts with a few tickets, and ends with everyone asking, so that short histories test routing
-// too.
-test "the server agrees with a plain model of the desk" (
-  first: ModelAgent,
-  second: ModelAgent,
-  backlog: [(Topic, Language, Tier, Wait); 4],
-  steps: Steps,
-) with scenarios {
-  set_time_limit(5m)
+fn compare_history(first: ModelAgent, second: ModelAgent, history: [Step]) {
   with_desk(() => {
     cast = Cast {
       boss: log_in("boss"),
@@ -258,21 +378,82 @@ test "the server agrees with a plain model of the desk" (
       agents: [sign_up("eve"), sign_up("max")],
     }
 
-    var model = Model { agents: [first, second] }
+    var model = Model {
+      monday_ms: checkpoint().at / 86_400_000 * 86_400_000,
+      agents: [first, second],
+    }
+
     for person in Person.all {
       cast.set_profile(person, model.agents[Int(person)])
       cast.set_duty(person, true)
     }
 
-    opening = backlog.flat_map(((topic, language, tier, wait)) => [
-      Step.open(topic, language, tier),
-      :pass(wait),
-    ])
-    asking = Person.all.map(person => Step.ask_next(person))
-    for step in opening + asking + steps + asking {
+    for step in history {
       model.take_step(cast, step)
       model.compare_tickets(cast)
       model.compare_gaps(cast)
     }
   })
+}
+
+// It starts with a few tickets, a new tier and a new calendar, and ends with everyone asking, so
+// that short histories test all of those too.
+test "the server agrees with a plain model of the desk" (
+  first: ModelAgent,
+  second: ModelAgent,
+  backlog: [(Topic, Language, Tier, Wait); 4],
+  new_tier: ModelTier,
+  new_calendar: ModelCalendar,
+  steps: Steps,
+) with scenarios {
+  set_time_limit(5m)
+  opening = backlog.flat_map(((topic, language, tier, wait)) => [
+    Step.open(topic, language, tier),
+    :pass(wait),
+  ])
+  changing: List<Step> = [:set_tier(:basic, new_tier), :set_calendar(new_calendar)]
+  asking = Person.all.map(person => Step.ask_next(person))
+  compare_history(first, second, opening[..4] + changing + opening[4..] + asking + steps + asking)
+}
+
+// Generated histories may miss some of this, so it's written out.
+test "the server agrees with the model through a night, a new schedule and a new calendar"
+    with scenarios {
+  eve = ModelAgent { speaks: :en, is_bilingual: false, billing: 2, login: 0, room: 2 }
+  max = ModelAgent { speaks: :fr, is_bilingual: true, billing: 1, login: 4, room: 1 }
+  tier = ModelTier { hours: 1, advanced: :minute, intermediate: :short, novice: :half_hour }
+  nights = ModelCalendar { place: :utc, shift: :nights, works_weekends: true, holiday: 3 }
+  kolkata = ModelCalendar { place: :kolkata, shift: :office, works_weekends: false, holiday: none }
+  compare_history(eve, max, [
+    // Eve is intermediate, so the new schedule lets her in after 30 minutes.
+    :open(:billing, :en, :basic),
+    :pass(:short),
+    :set_tier(:basic, tier),
+    :ask_next(:eve),
+    :pass(:minute),
+    :ask_next(:eve),
+
+    // After closing time, she asks a question and it's answered, and another ticket is opened.
+    :pass(:shift),
+    :pass(:hour),
+    :act(:question, 0),
+    :pass(:hour),
+    :act(:messages, 0),
+    :open(:login, :fr, :basic),
+    :open(:billing, :fr, :gold),
+    :ask_next(:max),
+    :crash,
+
+    // The first calendar opens at 22:00. The second closes the desk in the middle of that shift,
+    // and the first then opens it again, until its holiday.
+    :set_calendar(nights),
+    :pass(:shift),
+    :set_calendar(kolkata),
+    :pass(:half_hour),
+    :set_calendar(nights),
+    :toggle_topic(:billing),
+    :pass(:days),
+    :act(:reply, 1),
+    :ask_next(:max),
+  ])
 }
