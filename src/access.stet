@@ -11,7 +11,7 @@ import ./state { admin_role, Message, State, supervisor_role }
 import ./ticket { Event, Ticket }
 
 // Who is asking.
-pub check Viewer { pub readonly id: Text, is_supervisor: Bool }
+pub check Viewer { pub readonly id: Text, pub readonly is_supervisor: Bool }
 
 pub fn viewer_for(caller: http.SignedIn<Text>) -> Viewer {
   claim result.id == caller.id and result.is_supervisor == (caller.role >= supervisor_role)
@@ -44,6 +44,13 @@ pub fn ticket(state: State, viewer: Viewer, id: Str) -> Ticket {
   claim if succeeds { state.tickets.row(id) == some(result) }
   claim if succeeds {
     viewer.is_supervisor or result.terms.customer == viewer.id or result.agent == some(viewer.id)
+  }
+
+  claim if state.tickets.row(id) is some(stored)
+      and (viewer.is_supervisor
+        or stored.terms.customer == viewer.id
+        or stored.agent == some(viewer.id)) {
+    succeeds
   }
 
   found = error.found(state.tickets.get(id))

@@ -15,6 +15,7 @@ import ./accounts
 import ./business_hours
 import ./catalog
 import ./conversation
+import ./privacy
 import ./reports
 import ./staff
 import ./state { admin_role, database, supervisor_role }

@@ -5,7 +5,7 @@ import server/access_test { Customer }
 import server/request_search
 import server/scenarios { Reply, TestClient, anonymous, kill, move_clock, start }
 import server/two_worlds
-import ./scenes { hire, log_in, next, open_ticket, sign_up, with_desk }
+import ./scenes { hire, log_in, next, open_ticket, profile, sign_up, with_desk }
 
 test "a ticket's clock runs on while the server is down" with scenarios {
   with_desk(() => {
@@ -91,12 +91,68 @@ test "no sequence of requests breaks a rule" (seed: request_search.Seed) with sc
   request_search.run(with_desk, seed, set_up_customer)
 }
 
+const secret_ticket =
+  `{"topic":"billing","language":"en","tier":"gold","text":"My card was stolen"}`
+
 // Ann opens a ticket in only one of two worlds, and the others have to be sent the same in both.
 test "another customer can't tell that Ann has a ticket" with scenarios {
   two_worlds.run(with_desk, worlds => {
     (ann, bo) = (sign_up("ann"), sign_up("bo"))
     _ = open_ticket(bo)
-    body = `{"topic":"billing","language":"en","tier":"gold","text":"My card was stolen"}`
-    _ = worlds.secretly(owner: ann, outsiders: [bo, anonymous()], () => ann.post("/tickets", body))
+    _ = worlds.secretly(
+      owner: ann,
+      outsiders: [bo, anonymous()],
+      () => ann.post("/tickets", secret_ticket),
+    )
+  })
+}
+
+// Each of them misses one thing that it takes, so not even `POST /next` may tell them.
+test "an agent who can't be given Ann's ticket can't tell that it's in the queue" with scenarios {
+  set_time_limit(2m)
+  two_worlds.run(with_desk, worlds => {
+    (boss, ann) = (log_in("boss"), sign_up("ann"))
+    (novice, french, resting, full) =
+      (hire("ned", "novice"), hire("max"), hire("ada"), hire("eve", capacity: 1))
+    expect boss.put("/agents/max", profile("expert", 3).replace("en", "fr")).status() == 204
+    expect boss.put("/agents/ada/duty", `{"is_on_duty":false}`).status() == 204
+    other = open_ticket(sign_up("bo"))
+    expect next(full) == other
+
+    outsiders = [novice, french, resting, full]
+    id = worlds
+      .secretly(owner: ann, outsiders, () => ann.post("/tickets", secret_ticket))
+      .text_at("id")
+    for agent in outsiders { _ = agent.post("/next", "") }
+    act_on(id, outsiders)
+  })
+}
+
+fn act_on(id: Str, clients: [TestClient]) {
+  for client in clients {
+    for verb in ["messages", "question", "reply", "release", "withdraw"] {
+      _ = client.post("/tickets/{id}/{verb}", `{"text":"Hello"}`)
+    }
+  }
+}
+
+// Max is as well qualified as Eve, and had the ticket until he released it.
+test "an agent can't tell what becomes of a ticket that another agent holds" with scenarios {
+  set_time_limit(2m)
+  (by_customer, verb) =
+    each((true, "messages"), (true, "withdraw"), (false, "question"), (false, "reply"))
+  two_worlds.run(with_desk, worlds => {
+    (ann, eve, max) = (sign_up("ann"), hire("eve"), hire("max"))
+    (other, id) = (open_ticket(sign_up("bo")), open_ticket(ann))
+    expect next(max) == other and next(max) == id
+    expect max.post("/tickets/{id}/release", "").status() == 200 and next(eve) == id
+
+    sender = if by_customer { ann } else { eve }
+    _ = worlds.secretly(
+      owner: ann,
+      outsiders: [max],
+      () => sender.post("/tickets/{id}/{verb}", `{"text":"My PIN is 1234"}`),
+    )
+    act_on(id, [max])
   })
 }
