@@ -24,6 +24,7 @@ import ./work
 
 // A message can only be read by someone who may see its ticket, whichever route tries.
 claim never uses private_rows.read_as except [access.messages]
+claim never uses private_rows.Private.read_for_index except [state.MessageIndexes.add_keys]
 
 fn add_routes(edit router: http.Router<Text>) {
   accounts.add_routes(edit router)

@@ -77,6 +77,8 @@ pub const database = saved_state.Database<State>.new()
 
 // Returns what the desk's clock shows, for a read.
 pub fn State.business_time(self, now: Moment) -> BusinessTime {
+  claim result == @clock.reading + @calendar.count_open(@clock.read_at else now, now)
+
   @clock.advanced(@calendar, now).reading
 }
 
@@ -106,10 +108,17 @@ pub fn State.qualifies(self, agent: Agent, ticket: Ticket, now: BusinessTime) ->
 }
 
 pub fn State.speaks(self, agent_id: Str, language: Code) -> Bool {
+  claim result == (@agents.row(agent_id) is some(row) and row.languages.any(it => it == language))
+
   @agents.get(agent_id) is some(agent) and agent.languages.has(language)
 }
 
 pub fn State.open_tickets_of(self, agent_id: Str) -> Int {
+  // It counts just the tickets that they hold, including those that await their customers.
+  spec held = @tickets.rows_with(it => it.agent, agent_id)
+  claim result == min(held.size(), 1 << 50)
+  claim every id: Text { held.has(id) == (@tickets.row(id)?.agent == some(agent_id)) }
+
   @tickets.count_by(it => it.agent, agent_id)
 }
 

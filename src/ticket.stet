@@ -31,7 +31,11 @@ pub fn Ticket.new(take terms: Terms, now: BusinessTime) -> Ticket {
   Ticket { terms, status: :running(now) }
 }
 
-pub fn Ticket.is_open(self) -> Bool { @status is :running(_) | :awaiting_customer }
+pub fn Ticket.is_open(self) -> Bool {
+  claim result == (@status is not :replied | :withdrawn)
+
+  @status is :running(_) | :awaiting_customer
+}
 
 // Returns whether the ticket is waiting for an agent to take it.
 pub fn Ticket.is_queued(self) -> Bool { @agent is none and @status is :running(_) }
