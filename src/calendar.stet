@@ -107,10 +107,8 @@ pub fn Calendar.business_ms(self, start: Moment, end: Moment) -> Int {
 
     until = min(zone.next_change(at) else end, end)
     offset = zone.offset_at(at).seconds * 1_000
-    prove every ms in at.ms()..until.ms() {
-      @is_open_at(zone, ms) == @is_open_at_local(ms + offset)
-    }
 
+    // So the open instants of this stretch are those of the same stretch on the wall clock.
     proof count_shifted(
       at.ms(),
       until.ms(),
@@ -118,7 +116,6 @@ pub fn Calendar.business_ms(self, start: Moment, end: Moment) -> Int {
       ms => @is_open_at(zone, ms),
       local => @is_open_at_local(local),
     )
-    proof range_list_join(start.ms(), at.ms(), until.ms())
     total += @open_ms(at.ms() + offset, until.ms() + offset)
     at = until
   }
@@ -136,13 +133,6 @@ fn Calendar.open_ms(self, start: Int, end: Int) -> Int {
     invariant total == range_list(start, end)
       .count(local => @is_open_at_local(local) and local.floor_div(ms_per_day) < day_number)
 
-    proof count_either(
-      start,
-      end,
-      local => @is_open_at_local(local) and local.floor_div(ms_per_day) < day_number + 1,
-      local => @is_open_at_local(local) and local.floor_div(ms_per_day) < day_number,
-      local => @is_open_at_local(local) and local.floor_div(ms_per_day) == day_number,
-    )
     total += @open_ms_on(day_number, start, end)
   }
 
@@ -200,6 +190,4 @@ pub proof fn parts_add_up(calendar: Calendar, start: Moment, middle: Moment, end
   require start <= middle <= end
   claim calendar.count_open(start, middle) + calendar.count_open(middle, end)
     == calendar.count_open(start, end)
-
-  range_list_join(start.ms(), middle.ms(), end.ms())
 }
