@@ -22,6 +22,9 @@
    never loses or gains time when the ticket changes.
 6. A ticket is never lost, and what it was promised never changes.
 7. A ticket is seen only by its customer, its agent and supervisors.
+8. Only its agent's question makes a ticket await its customer, and only the customer's message
+   starts its clock again. Only its agent's reply closes it as replied.
+9. Supervisors are shown every late ticket and every gap, and nothing else as one.
 
 ## Other rules
 - A ticket widens by its own clock, so not at night or while the customer owes an answer.
@@ -41,6 +44,8 @@
 - A ticket that was already late when a question stopped its clock stays on the late list.
 - A topic and language is a gap if a ticket in its queue has no qualified agent on duty, or if it's
   offered and nobody on duty has it at any grade. An agent who has no room still counts as qualified.
+- A write that's repeated with its `idempotency-key` shows an agent the ticket as they saw it then,
+  even if they've lost it since. That ends if they stop being an agent.
 - A profile may name a topic or a language that isn't offered, so that its old tickets can be served.
 - A member whose name is an email address can't be made an agent or a supervisor, since nothing
   confirms that the address is theirs.

@@ -70,34 +70,72 @@ Bodies are JSON, and an error has a code in `error` and a `message`. A write tha
 
 ## What's proved
 
-These hold for every input, taking the library's store and sign-in on trust. They're stated in terms
-of the desk's clock, a running count of business time.
+These hold for every input. They take the library's store, sign-in and time zones on trust, and say
+nothing of a call that panics or never ends.
 
-- An agent on duty with room is given an eligible ticket with the least time left, and gets none
+**Who gets a ticket**
+- An agent on duty with room is given the eligible ticket with the least time left, and gets none
   only if no ticket is eligible. Eligible means that it's in the queue, they speak its language, and
   their grade in its topic is expert or one that its schedule has reached.
+- A tie goes to the lowest id. That later tickets have higher ids is the library's promise, and is
+  only tested here.
+- No route gives an agent any other ticket than that one, or gives them one unless they asked, are
+  on duty and stay within their capacity.
 - No route leaves a ticket with an agent who doesn't speak its language.
-- No route gives an agent a ticket unless they asked, it was in the queue, and they're qualified,
-  on duty and within their capacity.
-- A ticket's clock starts at 0, and no change makes it jump. It moves with the desk's clock, except
-  that it stands still from a question until the customer writes, and once the ticket is closed.
+
+**Clocks**
+- The business time between two moments is the number of milliseconds in which the time zone's wall
+  clock shows an opening, on a day that isn't a holiday.
+- The desk has one running count of business time. A change can only move it on by the business
+  time since it was last saved, by the calendar that was in force. It never goes back.
+- A ticket's clock starts at 0, and no change makes it jump. It shows whole minutes, and moves with
+  the desk's unless the ticket awaits its customer or is closed.
+- A clock stops for the customer only when the ticket's agent asks a question, and every question
+  stops it. It goes on only when the customer writes, and every message of theirs leaves it running.
+
+**A ticket's life**
+- A new ticket is in the queue, belongs to whoever sent it, has a topic, a language and a tier that
+  are offered, and is promised that tier's hours.
+- A ticket is closed as replied only with its agent's reply, and every reply closes it. Only its
+  customer or a supervisor withdraws it, and only its agent or a supervisor releases it.
 - No route removes a ticket or a message, changes what a ticket was promised, or changes a closed one.
-- The late list is drawn from exactly the open tickets that are past their promise.
-- A message's text is only read from the store for its ticket's customer, its agent or a supervisor.
+
+**Reports**
+- The late list has exactly the open tickets that are past their promise. The most overdue come
+  first, and a tie goes to the lowest id. Cutting it into pages, and that no ticket is listed twice,
+  are only tested.
+- The gaps report lists a topic and language, once, exactly if it has a ticket in the queue for which
+  nobody on duty is eligible, or it's offered and nobody on duty has it at all. Each row has the
+  number of those tickets and the best grade on duty. The most tickets come first, and a tie goes by
+  topic and then language.
+
+**Who sees a ticket**
+- Looking a ticket up by its id works for its customer, its agent and supervisors. For anyone else
+  the refusal is the same whatever the ticket holds, and whether or not it exists. That each route
+  uses this lookup, and passes it the real caller, is only tested.
+- A message's text is only read from the store for those same people. The one exception is an index,
+  which looks at each message to record its kind.
+
+## What's checked at run time
 
 Who may change the catalog, the calendar and agents' profiles, and the limits on how many of those
-and of tickets there are, is checked at run time on every change.
+and of tickets there are, is checked on every change. So are the proved rules in `State.rules`,
+except that the ticket given was the most urgent, which would take a second search.
 
 ## What's only tested
 
-- How the calendar turns real time into business time. That's compared with watching the wall clock
-  minute by minute, across holidays and changes of clocks.
-- The gaps report, the order and paging of the late list, and that a tie goes to the oldest ticket.
-- Who may use each route, who sees a ticket's other fields, and the JSON that's sent.
-- That each route calls the right one of the proved functions, as `/question` has to for the clock
-  to stop.
+- That each route does what it's asked: it accepts a valid request, saves the text and the settings
+  that were sent, and sends the right JSON. A server that refused everything would keep every rule
+  above that's about all routes.
+- That the read routes pass the present time to the proved functions, and send what those return.
+- Who may use each route, and that the lists of a customer's and an agent's tickets have only theirs.
+- That no reply gives a ticket away to another customer, to an agent who can't be given it, or to an
+  agent while another holds it. That's tested by playing a scene with and without the secret.
+- The order of the grades, reading a calendar's JSON, the standard calendar, and the limit on a
+  ticket's messages.
 - That nothing acknowledged is lost in a crash, and that callers who act at once don't clash.
 
-Generated histories also run the whole server against a plain model of the spec. With 100,000 tickets
-in one queue and 2,000 agents, `POST /next` took about 50 ms, a report up to 150 ms, and the server
-about 190 MB.
+Generated histories also run the whole server against a plain model of the spec, by day and by
+night, while tiers, calendars, topics and agents change. With 100,000 tickets in one queue and 2,000
+agents, `POST /next` took about 50 ms, a report up to 150 ms, and the server about 190 MB. Those
+tickets had no questions or replies, each of which also takes an entry in an index.
