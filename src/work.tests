@@ -110,3 +110,18 @@ test "agents who ask at once get different tickets, and no more than they have r
     expect replies.count(reply => reply.status() == 409) == 3
   })
 }
+
+test "a repeated request shows a lost ticket only as it was, and only to an agent" with scenarios {
+  with_desk(() => {
+    (boss, ann, eve) = (log_in("boss"), sign_up("ann"), hire("eve"))
+    id = open_ticket(ann)
+    repeater = eve.with_header("idempotency-key", "first")
+    first = repeater.post("/next", "")
+    expect first.text_at("id") == id
+    expect boss.post("/tickets/{id}/withdraw", "").status() == 200
+    expect repeater.post("/next", "").body == first.body
+
+    expect boss.delete("/agents/eve").status() == 204
+    expect repeater.post("/next", "").text_at("error") == "already_done"
+  })
+}
