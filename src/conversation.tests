@@ -125,3 +125,39 @@ test "when a reply and a withdrawal cross, only one closes the ticket" with scen
       == if is_replied { 2 } else { 1 }
   })
 }
+
+// Sends the longest messages that there are, withdrawing each ticket once it's full, until the
+// server refuses one or has taken 25 MB. Returns the last reply.
+fn flood(customer: TestClient) -> Reply {
+  longest = json.object().put("text", "x".repeat(10_000)).finish()
+  var id = open_ticket(customer)
+  for sent in 1..2_500 {
+    reply = customer.post("/tickets/{id}/messages", longest)
+    if reply.status() != 200 { return reply }
+    if sent % 199 == 0 {
+      expect customer.post("/tickets/{id}/withdraw", "").status() == 200
+      id = open_ticket(customer)
+    }
+  }
+
+  customer.post("/tickets/{id}/messages", longest)
+}
+
+test "one customer can't fill the server" with scenarios {
+  set_time_limit(2m)
+  with_desk(() => {
+    (ann, mal, eve) = (sign_up("ann"), sign_up("mal"), hire("eve"))
+    id = open_ticket(mal)
+    expect next(eve) == id
+    refused = flood(mal)
+    expect refused.status() == 409 and refused.text_at("error") == "too_much_text"
+
+    // Nobody else is held up, and nor is a ticket that Mal already has.
+    longest = json.object().put("text", "x".repeat(10_000)).finish()
+    expect ann.post("/tickets/{open_ticket(ann)}/messages", longest).status() == 200
+    expect eve.post("/tickets/{id}/question", longest).status() == 200
+    expect mal.post("/tickets/{id}/messages", longest).text_at("status") == "assigned"
+    expect mal.post("/tickets/{id}/messages", longest).text_at("error") == "too_much_text"
+    expect eve.post("/tickets/{id}/reply", longest).status() == 200
+  })
+}
