@@ -67,8 +67,13 @@ pub type State {
   pub tickets: store.Table<Text, Ticket, store.InMemory, TicketIndexes> = store.Table(),
 
   // By ticket and position. A row's owner is its ticket, and only access.stet can look inside it.
-  pub messages: store.Table<(Text, Int), Private<Message>, store.InMemory, MessageIndexes> =
-    store.Table(),
+  // Only `add_message` can add one.
+  pub readonly messages: store.Table<(
+    Text,
+    Int,
+  ), Private<Message>, store.InMemory, MessageIndexes> = store.Table(),
+
+  pub readonly bytes_sent: store.Table<Text, Size> = store.Table(),  // by customer
 }
 
 pub State is store.Tables
@@ -130,6 +135,8 @@ pub fn State.message_kind(self, ticket_id: Str, position: Int) -> MessageKind? {
   if @messages.find(it => it.reply, key) is not none { :reply } else { :from_customer }
 }
 
+// Messages stay in memory for good, so each customer has an allowance for them. An answer to a
+// question is free, so that no ticket gets stuck at the limit.
 pub fn State.add_message(
   edit self,
   tx: Tx,
@@ -137,7 +144,13 @@ pub fn State.add_message(
   kind: MessageKind,
   take text: MessageText,
 ) {
-  claim @message_kind(ticket_id, (old self).messages.count_under(ticket_id)) == kind
+  spec position = (old self).messages.count_under(ticket_id)
+  spec is_free =
+    kind is not :from_customer or (old self).message_kind(ticket_id, position - 1) == :question
+  spec total = ((old self).bytes_sent.row(tx.user_id) else 0) + (old text).size + 200
+  claim succeeds == (is_free or total <= 20_000_000)
+  claim if succeeds and not is_free { @bytes_sent.row(tx.user_id) == some(total) }
+  claim if succeeds { @message_kind(ticket_id, position) == kind }
 
   message = Message { kind, author: tx.user_id, at: tx.now, text }
   @messages.insert((ticket_id, @messages.count_under(ticket_id)), Private(ticket_id, message))
@@ -159,6 +172,7 @@ pub State is saved_state.Stored {
       agents: _,
       tickets: _,
       messages: _,
+      bytes_sent: _,
     } = after
 
     is_supervisor = tx.role >= supervisor_role
