@@ -1,4 +1,5 @@
 // The stored data, and the rules that every change to it has to follow.
+import error
 import json { Json }
 import server/private_rows { Private }
 import server/saved_state { Tx }
@@ -150,10 +151,38 @@ pub fn State.add_message(
   spec total = ((old self).bytes_sent.row(tx.user_id) else 0) + (old text).size + 200
   claim succeeds == (is_free or total <= 20_000_000)
   claim if succeeds and not is_free { @bytes_sent.row(tx.user_id) == some(total) }
-  claim if succeeds { @message_kind(ticket_id, position) == kind }
+
+  is_answer = @message_kind(ticket_id, @messages.count_under(ticket_id) - 1) == :question
+  if kind is :from_customer and not is_answer {
+    use_allowance(edit @bytes_sent, tx.user_id, text.size + bytes_per_message)
+  }
+
+  @store_message(tx, ticket_id, kind, text)
+}
+
+fn State.store_message(
+  edit self,
+  tx: Tx,
+  ticket_id: Str,
+  kind: MessageKind,
+  take text: MessageText,
+) {
+  claim @message_kind(ticket_id, (old self).messages.count_under(ticket_id)) == kind
 
   message = Message { kind, author: tx.user_id, at: tx.now, text }
   @messages.insert((ticket_id, @messages.count_under(ticket_id)), Private(ticket_id, message))
+}
+
+const max_bytes_each = 20_000_000
+const bytes_per_message = 200  // about what one takes besides its text
+
+fn use_allowance(edit bytes_sent: store.Table<Text, Size>, customer: Str, bytes: Size) {
+  total = (bytes_sent.get(customer) else 0) + bytes
+  if total > max_bytes_each {
+    fail error.conflict("You've sent as much text as one customer may.", code: "too_much_text")
+  }
+
+  bytes_sent.put(customer, total)
 }
 
 pub State is saved_state.Stored {

@@ -336,3 +336,18 @@ test "a question stops the clock, an answer starts it, and a reply closes the ti
     state => state.add_message(tx, "a", :from_customer, "Help"),
   ) == rule
 }
+
+// A quota also refuses honest customers, so these are the largest that the other limits allow.
+test "a customer's allowance has room for all their tickets, or for the longest messages" {
+  (count, size) = each((10_000, 1_800), (1_960, 10_000))
+  var state = State {}
+  tx = saved_state.fake_tx("ann", Moment.epoch())
+  for i in 0..count {
+    state.add_message(tx, "{i}", :from_customer, "x".repeat(size))
+  }
+
+  expect state.add_message(tx, "last", :from_customer, "x".repeat(size)) fails error.Error {
+    status: 409,
+    ..,
+  }
+}
