@@ -161,3 +161,14 @@ test "one customer can't fill the server" with scenarios {
     expect eve.post("/tickets/{id}/reply", longest).status() == 200
   })
 }
+
+test "a customer who has used up their messages can still be asked a question" with scenarios {
+  with_desk(() => {
+    (ann, eve) = (sign_up("ann"), hire("eve"))
+    id = open_ticket(ann)
+    for _ in 1..200 { expect say(ann, id, "messages").status() == 200 }
+    expect next(eve) == id and say(eve, id, "question").status() == 200
+    move_clock(day)
+    expect ann.get("/tickets/{id}").int_at("minutes_used") == 0
+  })
+}
