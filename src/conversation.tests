@@ -172,3 +172,24 @@ test "a customer who has used up their messages can still be asked a question" w
     expect ann.get("/tickets/{id}").int_at("minutes_used") == 0
   })
 }
+
+test "whether a message fits depends only on how many its own side has sent" with scenarios {
+  sides = List.filled_by(3, _ => each("question", "messages"))
+  with_desk(() => {
+    (ann, eve) = (sign_up("ann"), hire("eve"))
+    id = open_ticket(ann)
+    expect next(eve) == id
+    var sent = Map.of_pairs([("question", 0), ("messages", 1)]), is_owed = false
+    for verb in sides {
+      is_question = verb == "question"
+      for _ in 0..101 {
+        fits = (sent.get(verb) else 0) < 200 or (is_owed and not is_question)
+        status = say(if is_question { eve } else { ann }, id, verb).status()
+        expect status == if fits { 200 } else { 409 }
+        if not fits { break }
+        sent.increment(verb)
+        is_owed = is_question
+      }
+    }
+  })
+}
