@@ -54,6 +54,7 @@
   holidays. A tier promises at most 10,000 hours, and a schedule's step is within 1,000,000 minutes.
 - An agent has at most 20 languages, 200 topics and room for 100 tickets.
 - A customer has at most 200 open tickets, and 10,000 in all. A message has at most 10,000 bytes. A
-  ticket has at most 200 messages, apart from an answer that's owed and the reply.
+  ticket has at most 200 questions, and 200 messages from its customer. An answer that's owed is
+  taken even past that.
 - A customer may send 20,000,000 bytes in all, where a message counts as its text and 200 more. An
   answer that's owed is free, and so is whatever was saved by a build that had no such limit.

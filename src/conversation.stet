@@ -44,7 +44,10 @@ fn add_from_customer(caller: SignedIn<Text>, request: Request, id: Str, draft: D
   database.write(request, caller, (state, tx) => {
     is_owed = state.tickets.get(id)?.status == some(:awaiting_customer)
     response = apply(edit state, tx, id, :customer_wrote)
-    if not is_owed { require_room_for_message(state, id) }
+    if not is_owed {
+      require_room(state.messages.count_under(id) - questions_on(state, id))
+    }
+
     state.add_message(tx, id, :from_customer, draft.text)
     response
   })
@@ -54,7 +57,7 @@ fn add_from_customer(caller: SignedIn<Text>, request: Request, id: Str, draft: D
 fn ask(caller: SignedIn<Text>, request: Request, id: Str, draft: Draft) -> Response {
   database.write(request, caller, (state, tx) => {
     response = apply(edit state, tx, id, :asked)
-    require_room_for_message(state, id)
+    require_room(questions_on(state, id))
     state.add_message(tx, id, :question, draft.text)
     response
   })
@@ -90,11 +93,16 @@ fn apply(edit state: State, tx: Tx, id: Str, event: Event) -> Response {
   http.json_of(200, tickets.view(state, tx.members, id, changed, now))
 }
 
-// An answer that's owed and the reply are let past this limit, so that no ticket gets stuck at it.
+fn questions_on(state: State, id: Str) -> Int {
+  state.messages.all_by(it => it.question).under(id).count()
+}
+
+// The customer and the agents each have this many on a ticket, so that neither can silence the
+// other. An answer that's owed and the reply are let past it, so that no ticket gets stuck.
 const max_messages = 200
 
-fn require_room_for_message(state: State, id: Str) {
-  if state.messages.count_under(id) >= max_messages {
+fn require_room(already_sent: Int) {
+  if already_sent >= max_messages {
     fail error.conflict("This ticket has too many messages.", code: "too_many_messages")
   }
 }

@@ -101,8 +101,8 @@ test "a ticket at its limit of messages can still be answered and closed" with s
     (ann, eve) = (sign_up("ann"), hire("eve"))
     id = open_ticket(ann)
     expect next(eve) == id
-    for _ in 1..199 { expect say(ann, id, "messages").status() == 200 }
-    expect say(eve, id, "question").status() == 200
+    for _ in 1..200 { expect say(ann, id, "messages").status() == 200 }
+    for _ in 0..200 { expect say(eve, id, "question").status() == 200 }
     expect say(ann, id, "messages").status() == 200
     expect say(ann, id, "messages").text_at("error") == "too_many_messages"
     expect say(eve, id, "question").text_at("error") == "too_many_messages"
