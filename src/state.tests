@@ -2,6 +2,9 @@
 // would notice if a rule were weakened or removed.
 import ./ticket { Status, Terms }
 
+// Other modules' tests can't build a State themselves.
+pub fn empty_desk() -> State { State {} }
+
 // Returns the name or the message of the rule that an edit breaks, or "" if it breaks none.
 fn broken_rule(before: State, user_id: Str, role: Int, make_edit: fn(edit State)) -> Text {
   var after = copy before, tx = saved_state.fake_tx(user_id, Moment.epoch(), role)
