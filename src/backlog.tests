@@ -7,9 +7,14 @@ import ./ticket { Terms, Ticket }
 
 pub const backlog_size = 10_000
 
-// Returns a desk with that many tickets in one queue, each of which was promised an hour and opened
-// a millisecond after the last. They widen to novices after 30 minutes. Its one agent is Eve.
-pub fn backlog(grade: Grade) -> State {
+// How the tickets' clocks compare, in the order of their ids. Those that are opened overnight are
+// tied, and one that has awaited its customer can fall behind a newer one.
+pub type Order = oldest_first | tied | newest_first
+
+// Returns a desk with that many tickets in one queue. Each was promised an hour, and its clock
+// started in the desk's first 10 seconds. They widen to novices after 30 minutes, and Eve is the
+// only agent.
+pub fn backlog(grade: Grade, order: Order = :oldest_first) -> State {
   var state = empty_desk()
   widening = [Widening { after_minutes: 30, grade: :novice }]
   state.tiers.put("gold", Tier { hours: 1, widening, is_offered: true })
@@ -25,7 +30,13 @@ pub fn backlog(grade: Grade) -> State {
       opened_at: Moment.epoch(),
     }
 
-    state.tickets.insert(i.zero_pad(5), Ticket(terms, i))
+    start = match order {
+      :oldest_first => i
+      :tied => 0
+      :newest_first => backlog_size - 1 - i
+    }
+
+    state.tickets.insert(i.zero_pad(5), Ticket(terms, start))
   }
 
   state
