@@ -44,4 +44,6 @@ pub fn backlog(grade: Grade, order: Order = :oldest_first) -> State {
 
 // Fails if the work takes as long as reading a backlog would. A test measures CPU time in steps, so
 // this doesn't depend on the machine.
-pub fn cheaply(work: fn()) { tasks.isolated(limits: tasks.Limits { cpu: :total(1ms) }, work) }
+pub fn cheaply(work: fn()) {
+  tasks.isolated(limits: tasks.Limits { cpu: :total(1ms) }, work)
+}

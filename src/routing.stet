@@ -1,5 +1,6 @@
 // Which ticket an agent gets next.
 import ./calendar { BusinessTime }
+import ./lanes { Promise }
 import ./skills { Agent, Code }
 import ./state { State }
 import ./ticket { Ticket }
@@ -107,6 +108,7 @@ spec fn is_covered(
 fn most_urgent(state: State, agent: Agent, now: BusinessTime) -> Text? {
   claim is_right_choice(state, agent, now, result)
 
+  promises = lanes.promises(state)
   var best: Candidate? = none
   for done, language in agent.languages {
     invariant is_sound(state, agent, now, best)
@@ -117,7 +119,7 @@ fn most_urgent(state: State, agent: Agent, now: BusinessTime) -> Text? {
       }
     }
 
-    found = most_urgent_in_language(state, agent, now, language) else continue
+    found = most_urgent_in_language(state, promises, agent, now, language) else continue
     if found.beats(best) { best = found }
   }
 
@@ -126,10 +128,12 @@ fn most_urgent(state: State, agent: Agent, now: BusinessTime) -> Text? {
 
 fn most_urgent_in_language(
   state: State,
+  promises: [Promise],
   agent: Agent,
   now: BusinessTime,
   language: Code,
 ) -> Candidate? {
+  proved require lanes.has_every_promise(state, promises)
   claim is_sound(state, agent, now, result)
   claim every id: Text {
     if state.tickets.row(id) is some(other) and other.terms.language == language {
@@ -147,7 +151,7 @@ fn most_urgent_in_language(
       }
     }
 
-    found = most_urgent_in_queue(state, agent, now, language, topic) else continue
+    found = most_urgent_in_queue(state, promises, agent, now, language, topic) else continue
     if found.beats(best) { best = found }
   }
 
@@ -156,11 +160,13 @@ fn most_urgent_in_language(
 
 fn most_urgent_in_queue(
   state: State,
+  promises: [Promise],
   agent: Agent,
   now: BusinessTime,
   language: Code,
   topic: Code,
 ) -> Candidate? {
+  proved require lanes.has_every_promise(state, promises)
   claim is_sound(state, agent, now, result)
   claim every id: Text {
     if state.tickets.row(id) is some(other)
@@ -171,19 +177,15 @@ fn most_urgent_in_queue(
   }
 
   var best: Candidate? = none
-  for row in state.tickets.all_with_key(it => it.queue, (language, topic)) {
+  contenders = lanes.contenders(state, promises, language, topic)
+  for done, id in contenders {
     invariant is_sound(state, agent, now, best)
-    invariant every id: Text {
-      if state.tickets.row(id) is some(other)
-          and other.terms.language == language
-          and other.terms.topic == topic
-          and not _rest.rows_left().has(id) {
-        is_covered(state, agent, now, best, id, other)
-      }
+    invariant every seen in contenders[..done] {
+      if state.tickets.row(seen) is some(other) { is_covered(state, agent, now, best, seen, other) }
     }
 
-    ticket = row.value()
-    candidate = Candidate { ms_left: ticket.ms_left(now), id: row.key() }
+    ticket = state.tickets.get(id) else panic("it was just found")
+    candidate = Candidate { ms_left: ticket.ms_left(now), id }
     if candidate.beats(best) and state.qualifies(agent, ticket, now) { best = candidate }
   }
 

@@ -12,8 +12,6 @@ test "whoever asks and whenever, and whatever order a backlog is in, the answer 
   state = backlog(grade, order)
   first = if order is :newest_first { "09999" } else { "00000" }
   expected: Text? = if grade is :expert or minutes >= 30 { first } else { none }
-  cheaply(() => {
-    var after = copy state
-    expect assign_next(edit after, "eve", minutes * 60_000) == expected
-  })
+  eve = state.agents.get("eve") else panic("she's the agent")
+  cheaply(() => { expect most_urgent(state, eve, minutes * 60_000) == expected })
 }

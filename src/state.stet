@@ -8,7 +8,7 @@ import ./calendar { BusinessTime, Calendar, DeskClock }
 import ./changes
 import ./routing
 import ./skills { Agent, Code, Grade, Schedule }
-import ./ticket { Hours, Ticket }
+import ./ticket { Hours, Terms, Ticket }
 
 // Members' roles. Everyone else has role 0.
 pub const supervisor_role = 1
@@ -24,15 +24,24 @@ pub data TicketIndexes {
   customer: store.Index<Text>,
   open: store.Index<Text>,  // by customer
   agent: store.Index<Text>,
-  queue: store.Index<(Text, Text)>,  // by language and topic
+
+  // These have the tickets that are in the queue.
+  queue: store.Index<(Text, Text)>,                       // by language and topic
+  promise: store.Index<(Text, Int)>,                      // by tier and promised hours
+  lane: store.Index<(Text, Text, Text, Int, Int, Text)>,  // by all four, then `started` and id
 }
 
 pub TicketIndexes is store.Indexes<Text, Ticket> {
-  fn add_keys(edit self, _id: Text, ticket: Ticket) {
+  fn add_keys(edit self, id: Text, ticket: Ticket) {
     @customer.add(ticket.terms.customer)
     if ticket.is_open() { @open.add(ticket.terms.customer) }
     if ticket.agent is some(agent) { @agent.add(agent) }
-    if ticket.is_queued() { @queue.add((ticket.terms.language, ticket.terms.topic)) }
+    if ticket.is_queued() {
+      Terms { language, topic, tier, promised_hours, .. } = ticket.terms
+      @queue.add((language, topic))
+      @promise.add((tier, promised_hours))
+      @lane.add((language, topic, tier, promised_hours, ticket.started(), id))
+    }
   }
 }
 

@@ -45,6 +45,10 @@ pub fn Ticket.used_ms(self, now: BusinessTime) -> Int {
   if @status is :running(since) { @counted + now - since } else { @counted }
 }
 
+// When a running clock would have started, had it never stopped. Unlike the time used, this stays
+// the same as time passes, so an index can hold it.
+pub fn Ticket.started(self) -> Int { -@used_ms(0) }
+
 pub fn Ticket.ms_left(self, now: BusinessTime) -> Int {
   @terms.promised_hours * 60 * ms_per_minute - @used_ms(now)
 }

@@ -125,3 +125,17 @@ test "a repeated request shows a lost ticket only as it was, and only to an agen
     expect repeater.post("/next", "").text_at("error") == "already_done"
   })
 }
+
+test "after a tier's hours are cut, its old tickets still widen first, and its new ones are due first"
+    with scenarios {
+  with_desk(() => {
+    (ann, eve, ada) = (sign_up("ann"), hire("eve"), hire("ada", "advanced"))
+    earlier = [open_ticket(ann), open_ticket(ann), open_ticket(ann)]
+    move_clock(30m)
+    shorter = `{"hours":1,"widening":[{"after_minutes":30,"grade":"advanced"}]}`
+    expect log_in("boss").put("/tiers/gold", shorter).status() == 204
+    later = [open_ticket(ann), open_ticket(ann)]
+    expect next(ada) == earlier[0]
+    expect next(eve) == later[0] and next(eve) == later[1] and next(eve) == earlier[1]
+  })
+}

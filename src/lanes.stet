@@ -1,0 +1,117 @@
+// Finds the few tickets of a queue that could be next, however long it is. A lane is those that
+// share a tier and promised hours. The one whose clock started first is both the most urgent and
+// the furthest widened, so nobody is given another from its lane.
+import ./skills { Code }
+import ./state { State }
+import ./ticket { Ticket }
+
+pub type Promise = (Text, Int)  // a tier and its promised hours
+
+spec fn promise_of(ticket: Ticket) -> Promise { (ticket.terms.tier, ticket.terms.promised_hours) }
+
+spec fn is_in_queue(ticket: Ticket, language: Code, topic: Code) -> Bool {
+  ticket.is_queued() and ticket.terms.language == language and ticket.terms.topic == topic
+}
+
+pub spec fn has_every_promise(state: State, listed: [Promise]) -> Bool {
+  every id: Text {
+    if state.tickets.row(id) is some(ticket) and ticket.is_queued() {
+      listed.has(promise_of(ticket))
+    }
+  }
+}
+
+// Returns the promises that tickets in the queue have. Only supervisors can add to those.
+pub fn promises(state: State) -> List<Promise> {
+  claim has_every_promise(state, result)
+
+  var found = List<Promise>()
+  loop {
+    invariant every id: Text {
+      if state.tickets.row(id) is some(other)
+          and other.is_queued()
+          and found.last() is some(last)
+          and promise_of(other) <= last {
+        found.has(promise_of(other))
+      }
+    }
+
+    found.push(next_promise(state, found.last()) else return found)
+  }
+}
+
+fn next_promise(state: State, last: Promise?) -> Promise? {
+  claim every id: Text {
+    if state.tickets.row(id) is some(other)
+        and other.is_queued()
+        and (if last is some(key) { key < promise_of(other) } else { true }) {
+      result is some(next) and next <= promise_of(other)
+    }
+  }
+
+  id = try state.tickets.all_by(it => it.promise).after(last).limit(1).keys().first()
+  first = state.tickets.get(id) else panic("the index has it")
+  (first.terms.tier, first.terms.promised_hours)
+}
+
+// The first ticket is in the other's lane, and is that ticket or is ahead of it.
+spec fn leads(state: State, id: Text, other_id: Text, other: Ticket) -> Bool {
+  state.tickets.row(id) is some(ticket)
+    and promise_of(ticket) == promise_of(other)
+    and (ticket.started(), id) <= (other.started(), other_id)
+}
+
+// Returns the ids of some tickets in a queue, which include the first of each lane.
+pub fn contenders(state: State, promises: [Promise], language: Code, topic: Code) -> List<Text> {
+  proved require has_every_promise(state, promises)
+  claim every id in result {
+    state.tickets.row(id) is some(ticket) and is_in_queue(ticket, language, topic)
+  }
+
+  claim every other_id: Text {
+    if state.tickets.row(other_id) is some(other) and is_in_queue(other, language, topic) {
+      result.any(id => leads(state, id, other_id, other))
+    }
+  }
+
+  // It's quicker to read a short queue than to look for each of its lanes.
+  if state.tickets.count_by(it => it.queue, (language, topic)) <= promises.size {
+    return state.tickets.all_with_key(it => it.queue, (language, topic)).keys()
+  }
+
+  var found = List<Text>()
+  for done, promise in promises {
+    invariant every id in found {
+      state.tickets.row(id) is some(ticket) and is_in_queue(ticket, language, topic)
+    }
+
+    invariant every other_id: Text {
+      if state.tickets.row(other_id) is some(other)
+          and is_in_queue(other, language, topic)
+          and promises[..done].has(promise_of(other)) {
+        found.any(id => leads(state, id, other_id, other))
+      }
+    }
+
+    found.push(first_in_lane(state, language, topic, promise) else continue)
+  }
+
+  found
+}
+
+fn first_in_lane(state: State, language: Code, topic: Code, promise: Promise) -> Text? {
+  claim if result is some(id) {
+    state.tickets.row(id) is some(ticket) and is_in_queue(ticket, language, topic)
+  }
+
+  claim every other_id: Text {
+    if state.tickets.row(other_id) is some(other)
+        and is_in_queue(other, language, topic)
+        and promise_of(other) == promise {
+      result is some(id) and leads(state, id, other_id, other)
+    }
+  }
+
+  lane = (language, topic, promise.0, promise.1)
+  state.tickets.all_by(it => it.lane).under(lane).limit(1).keys().first()
+}
