@@ -1,4 +1,5 @@
 import server/scenarios { TestClient, day, move_clock }
+import ./backlog { backlog, backlog_size, cheaply }
 import ./scenes { hire, log_in, next, open_ticket, profile, sign_up, with_desk }
 
 test "late tickets are listed most overdue first, until they're closed" with scenarios {
@@ -106,4 +107,9 @@ test "a gap shows the best grade of those on duty who speak its language" with s
     _ = open_ticket(ann)
     expect gaps_seen(boss) == ["billing en advanced 1"]
   })
+}
+
+test "tickets that aren't late add nothing to the cost of the late list" {
+  state = backlog(:expert)
+  cheaply(() => { expect late_tickets(state, backlog_size).is_empty() })
 }
