@@ -1,5 +1,5 @@
 import server/scenarios { TestClient, day, move_clock }
-import ./backlog { backlog, backlog_size, cheaply }
+import ./backlog { backlog, backlog_size, cheaply, Order }
 import ./scenes { hire, log_in, next, open_ticket, profile, sign_up, with_desk }
 
 test "late tickets are listed most overdue first, until they're closed" with scenarios {
@@ -112,4 +112,24 @@ test "a gap shows the best grade of those on duty who speak its language" with s
 test "tickets that aren't late add nothing to the cost of the late list" {
   state = backlog(:expert)
   cheaply(() => { expect late_tickets(state, backlog_size).is_empty() })
+}
+
+test "the start of the late list is cheap, however many tickets are late or await their customers" {
+  (order, minutes, paused_every) = (each(Order.all), each(60, 61, 90), each(1, 2, backlog_size))
+  var state = backlog(:expert, order)
+  now = minutes * 60_000 + 20
+  for i in 0..backlog_size by paused_every {
+    _ = state.tickets.update(i.zero_pad(5), ticket => {
+      ticket = ticket.after(:asked, now) else panic("it's open")
+    })
+  }
+
+  late = state.tickets.all()
+    .to_list()
+    .filter(((_, ticket)) => ticket.minutes_used(now) > 60)
+    .sorted_by(((_, ticket)) => -ticket.used_ms(now))
+    .map(((id, _)) => id)
+  cheaply(() => {
+    expect late_tickets(state, now).first_items(5).map(((id, _)) => id) == late.first_items(5)
+  })
 }
