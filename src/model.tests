@@ -334,7 +334,7 @@ fn Model.compare_tickets(self, cast: Cast) {
     .filter(ticket => ticket.closed_as is none and ticket.left() < 0)
     .sorted_by(ticket => ticket.left())
   report = cast.boss.get("/reports/late")
-  expect report.int_at("tickets.size") == late.size
+  expect report.int_at("tickets.size") == late.size and report.int_at("total") == late.size
   for i, ticket in late {
     expect report.contains(ticket.id) and report.int_at("tickets.{i}.minutes_left") == ticket.left()
   }

@@ -111,7 +111,7 @@ test "a gap shows the best grade of those on duty who speak its language" with s
 
 test "tickets that aren't late add nothing to the cost of the late list" {
   state = backlog(:expert)
-  cheaply(() => { expect late_tickets(state, backlog_size).is_empty() })
+  cheaply(() => { expect late_tickets(state, backlog_size, 50).is_empty() })
 }
 
 test "the start of the late list is cheap, however many tickets are late or await their customers" {
@@ -130,6 +130,8 @@ test "the start of the late list is cheap, however many tickets are late or awai
     .sorted_by(((_, ticket)) => -ticket.used_ms(now))
     .map(((id, _)) => id)
   cheaply(() => {
-    expect late_tickets(state, now).first_items(5).map(((id, _)) => id) == late.first_items(5)
+    expect late_tickets(state, now, 5).map(((_, id)) => id) == late.first_items(5)
   })
+
+  expect late_count(state, now) == late.size
 }

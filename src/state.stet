@@ -24,6 +24,8 @@ pub data TicketIndexes {
   customer: store.Index<Text>,
   open: store.Index<Text>,  // by customer
   agent: store.Index<Text>,
+  running: store.Index<(Int, Text)>,  // by when it's due on the desk's clock, and id
+  stopped: store.Index<(Int, Text)>,  // those that await their customers, by time left and id
 
   // These have the tickets that are in the queue.
   queue: store.Index<(Text, Text)>,                       // by language and topic
@@ -36,6 +38,8 @@ pub TicketIndexes is store.Indexes<Text, Ticket> {
     @customer.add(ticket.terms.customer)
     if ticket.is_open() { @open.add(ticket.terms.customer) }
     if ticket.agent is some(agent) { @agent.add(agent) }
+    if ticket.status is :running(_) { @running.add((ticket.ms_left(0), id)) }
+    if ticket.status is :awaiting_customer { @stopped.add((ticket.ms_left(0), id)) }
     if ticket.is_queued() {
       Terms { language, topic, tier, promised_hours, .. } = ticket.terms
       @queue.add((language, topic))

@@ -1,0 +1,116 @@
+// The open tickets that are late. That includes one that awaits its customer, so that a question
+// can't hide it.
+import ./calendar { BusinessTime, ms_per_minute }
+import ./state { State }
+import ./ticket { Ticket }
+
+// A ticket's time left and its id, which decide its place on the list. So the most overdue come
+// first, and a tie goes to the oldest.
+pub type Place = (Int, Text)
+
+spec fn is_open_at(state: State, now: BusinessTime, place: Place) -> Bool {
+  state.tickets.row(place.1) is some(ticket) and ticket.is_open() and ticket.ms_left(now) == place.0
+}
+
+spec fn is_after(place: Place, last: Place?) -> Bool {
+  if last is some(earlier) { earlier < place } else { true }
+}
+
+// Returns the first `count` late tickets, or all of them if there are fewer. It reads no others.
+pub fn late_tickets(state: State, now: BusinessTime, count: Int) -> List<Place> {
+  require count >= 0
+  claim every place in result {
+    is_open_at(state, now, place) and state.tickets.row(place.1)?.is_late(now) == true
+  }
+
+  claim every j in 0..result.size {
+    every i in 0..j { result[i] < result[j] }
+  }
+
+  claim every id: Text {
+    if state.tickets.row(id) is some(ticket) and ticket.is_open() and ticket.is_late(now) {
+      result.has((ticket.ms_left(now), id))
+        or (result.size == count and is_after((ticket.ms_left(now), id), result.last()))
+    }
+  }
+
+  var found = List<Place>()
+  while found.size < count {
+    invariant found.size <= count
+    invariant every place in found { is_open_at(state, now, place) and place.0 <= late_at }
+
+    invariant every j in 0..found.size {
+      every i in 0..j { found[i] < found[j] }
+    }
+
+    invariant every id: Text {
+      if state.tickets.row(id) is some(ticket) and ticket.is_open() {
+        found.has((ticket.ms_left(now), id)) or is_after((ticket.ms_left(now), id), found.last())
+      }
+    }
+
+    next = next_open(state, now, found.last()) else break
+    if next.0 > late_at { break }
+    found.push(next)
+  }
+
+  found
+}
+
+// A ticket with this much time left, or less, shows a whole minute more than it was promised.
+const late_at = -ms_per_minute
+
+pub fn late_count(state: State, now: BusinessTime) -> Int {
+  state.tickets.all_by(it => it.running).through(now + late_at).count()
+    + state.tickets.all_by(it => it.stopped).through(late_at).count()
+}
+
+// Returns the first place after `last` that an open ticket has.
+fn next_open(state: State, now: BusinessTime, last: Place?) -> Place? {
+  claim if result is some(place) { is_open_at(state, now, place) and is_after(place, last) }
+  claim every id: Text {
+    if state.tickets.row(id) is some(other)
+        and other.is_open()
+        and is_after((other.ms_left(now), id), last) {
+      result is some(place) and place <= (other.ms_left(now), id)
+    }
+  }
+
+  running = next_running(state, now, last) else return next_stopped(state, now, last)
+  stopped = next_stopped(state, now, last) else return running
+  if running < stopped { running } else { stopped }
+}
+
+fn next_running(state: State, now: BusinessTime, last: Place?) -> Place? {
+  claim if result is some(place) { is_open_at(state, now, place) and is_after(place, last) }
+  claim every id: Text {
+    if state.tickets.row(id) is some(other)
+        and other.status is :running(_)
+        and is_after((other.ms_left(now), id), last) {
+      result is some(place) and place <= (other.ms_left(now), id)
+    }
+  }
+
+  key: Place? = if last is some((ms_left, id)) { (now + ms_left, id) } else { none }
+  id = try state.tickets.all_by(it => it.running).after(key).limit(1).keys().first()
+  place_of(state, now, id)
+}
+
+fn next_stopped(state: State, now: BusinessTime, last: Place?) -> Place? {
+  claim if result is some(place) { is_open_at(state, now, place) and is_after(place, last) }
+  claim every id: Text {
+    if state.tickets.row(id) is some(other)
+        and other.status is :awaiting_customer
+        and is_after((other.ms_left(now), id), last) {
+      result is some(place) and place <= (other.ms_left(now), id)
+    }
+  }
+
+  id = try state.tickets.all_by(it => it.stopped).after(last).limit(1).keys().first()
+  place_of(state, now, id)
+}
+
+fn place_of(state: State, now: BusinessTime, id: Text) -> Place {
+  ticket = state.tickets.get(id) else panic("the index has it")
+  (ticket.ms_left(now), id)
+}
