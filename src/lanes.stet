@@ -113,5 +113,14 @@ fn first_in_lane(state: State, language: Code, topic: Code, promise: Promise) ->
   }
 
   lane = (language, topic, promise.0, promise.1)
-  state.tickets.all_by(it => it.lane).under(lane).limit(1).keys().first()
+  first = state.tickets.all_by(it => it.lane).under(lane).limit(1).keys().first()
+
+  // The index's order within one lane is then that of its last two parts.
+  prove if first is some(id) {
+    state.tickets.row(id) is some(ticket)
+      and is_in_queue(ticket, language, topic)
+      and promise_of(ticket) == promise
+  }
+
+  first
 }
