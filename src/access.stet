@@ -77,7 +77,9 @@ pub fn Viewer.permit(self, event: Event, on: Ticket) {
 
 // This is the only way to read a message (see the claim in main.stet).
 pub fn messages(state: State, viewer: Viewer, id: Str, paging: Paging) -> store.Page<Message> {
-  claim before private_rows.read_as(owner) { owner == id and ticket(id: owner) returned _ }
+  claim before private_rows.read_as(owner) {
+    owner == id and ticket(viewer: viewer, id: owner) returned _
+  }
 
   _ = ticket(state, viewer, id)
   reader = private_rows.read_as(id)

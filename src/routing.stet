@@ -205,6 +205,14 @@ pub fn recall_tickets(edit state: State, agent_id: Str) {
     is_same_or_recalled((old state).tickets.row(id), state.tickets.row(id))
   }
 
+  // Nobody loses a ticket that they may keep.
+  claim every id: Text {
+    if (old state).tickets.row(id) is some(ticket)
+        and (ticket.agent != some(agent_id) or state.speaks(agent_id, ticket.terms.language)) {
+      state.tickets.row(id) == some(ticket)
+    }
+  }
+
   held = state.tickets.all_with_key(it => it.agent, agent_id).keys()
   for done, id in held {
     invariant every other_id: Text {
