@@ -71,6 +71,8 @@ pub MessageIndexes is store.Indexes<(Text, Int), Private<Message>> {
   }
 }
 
+pub type Messages = store.Table<(Text, Int), Private<Message>, store.InMemory, MessageIndexes>
+
 pub type State {
   pub topics: store.Table<Text, Offered> = store.Table(),
   pub languages: store.Table<Text, Offered> = store.Table(),
@@ -82,10 +84,7 @@ pub type State {
 
   // By ticket and position. A row's owner is its ticket, and only access.stet can look inside it.
   // Only `add_message` can add one.
-  pub readonly messages: store.Table<(
-    Text,
-    Int,
-  ), Private<Message>, store.InMemory, MessageIndexes> = store.Table(),
+  pub readonly messages: Messages = store.Table(),
 
   pub readonly bytes_sent: store.Table<Text, Size> = store.Table(),  // by customer
 }

@@ -126,7 +126,7 @@ test "a repeated request shows a lost ticket only as it was, and only to an agen
   })
 }
 
-test "after a tier's hours are cut, its old tickets still widen first, and its new ones are due first"
+test "when a tier's hours are cut, its old tickets widen first and its new ones are due first"
     with scenarios {
   with_desk(() => {
     (ann, eve, ada) = (sign_up("ann"), hire("eve"), hire("ada", "advanced"))
