@@ -11,6 +11,24 @@
   The agent can release it to make room.
 - **When is a ticket late?** Once its clock shows more whole minutes than were promised. A reply at
   60 minutes and 59 seconds keeps a promise of one hour.
+- **Should strangers be able to join?** They can, 600 an hour from one address, and each may store
+  20 MB that's never removed. So enough accounts can still fill the server, and no route shuts one
+  out. A real customer who reaches 20 MB or 10,000 tickets can't open another. The alternatives are
+  invitations, a way to disable an account, and erasing closed tickets after a time.
+- **What if the machine's clock is wrong?** The desk believes it. If a write is made while it's a day
+  fast or a day slow, every running ticket gains a business day for good. The desk could refuse to
+  count any time twice, which cures the slow case, but after a fast one all clocks would stand still
+  until the real time caught up.
+- **Is a skill a gap if only lower grades are on duty?** Only once it has a ticket that they can't
+  take. So with just a novice on duty the report is empty until a ticket comes, even if no schedule
+  ever reaches novices. It could list every skill that has no expert on duty.
+- **Does an agent who goes off duty keep their tickets?** They do, and the clocks run. Nobody else
+  can be given one until it's released, and no report shows it until it's late. Going off duty could
+  put them back in the queue.
+- **Should a customer who never answers lose their ticket?** It stays open for good. If it has been
+  released and isn't late, no list shows it to staff. It could close after a time.
+- **Are tickets that were answered late still "late tickets"?** The list has only open ones, so it
+  doesn't show how often the promise was broken.
 
 ## Rules that must always hold
 1. No ticket is ever with an agent who doesn't speak its language, however long it has waited.
@@ -34,8 +52,7 @@
 - A new calendar applies from when it's set, so a holiday that's added afterward gives no time back.
 - Parts of a minute are carried over when a clock stops, and decide between tickets that show the
   same minutes left. An exact tie goes to the oldest.
-- Business time passes while the server is down. If the machine's clock is set forward and then put
-  right, the time that a write counted meanwhile stays counted.
+- Business time passes while the server is down.
 - Tickets can be opened and taken outside business hours. A new agent starts off duty.
 - An agent keeps their tickets when they go off duty, or their grade or capacity is lowered. They lose
   those in a language that's taken from them, and all of them if they stop being an agent.

@@ -58,3 +58,17 @@ test "a new calendar or tier changes neither the time used nor the promise" with
     expect ann.get(path).contains(`"minutes_used":540,"minutes_left":-420`)
   })
 }
+
+// Whether this should be so is an open question in NOTES.md.
+test "if the machine's clock is set back for one write, the time in between is counted again"
+    with scenarios {
+  with_desk(() => {
+    ann = sign_up("ann")
+    move_clock(day)
+    path = "/tickets/{open_ticket(ann)}"
+    move_clock(-day)
+    _ = open_ticket(ann)
+    move_clock(day)
+    expect ann.get(path).int_at("minutes_used") == 480
+  })
+}
