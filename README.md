@@ -70,18 +70,20 @@ Bodies are JSON, and an error has a code in `error` and a `message`. A write tha
 
 ## What's proved
 
-These hold for every input. They take the library's store, sign-in and time zones on trust, and say
-nothing of a call that panics or never ends.
+These hold for every input. They take the machine's clock and the library's store, sign-in and time
+zones on trust, and say nothing of a call that panics or never ends.
 
 **Who gets a ticket**
 - An agent on duty with room is given the eligible ticket with the least time left, and gets none
   only if no ticket is eligible. Eligible means that it's in the queue, they speak its language, and
-  their grade in its topic is expert or one that its schedule has reached.
+  their grade in its topic is expert or one that its schedule has reached. That `POST /next` says
+  "none" only when this search does is only tested.
 - A tie goes to the lowest id. That later tickets have higher ids is the library's promise, and is
   only tested here.
 - No route gives an agent any other ticket than that one, or gives them one unless they asked, are
   on duty and stay within their capacity.
-- No route leaves a ticket with an agent who doesn't speak its language.
+- No route leaves a ticket with an agent who doesn't speak its language. The step that takes such
+  tickets back, after a profile changes, takes no others.
 
 **Clocks**
 - The business time between two moments is the number of milliseconds in which the time zone's wall
@@ -99,11 +101,14 @@ nothing of a call that panics or never ends.
 - A ticket is closed as replied only with its agent's reply, and every reply closes it. Only its
   customer or a supervisor withdraws it, and only its agent or a supervisor releases it.
 - No route removes a ticket or a message, changes what a ticket was promised, or changes a closed one.
+- The function that adds a message, which is the only way for a route to store one, counts a
+  customer's against their 20 MB unless it follows a question. It refuses exactly those that don't
+  fit.
 
 **Reports**
-- The late list has exactly the open tickets that are past their promise. The most overdue come
-  first, and a tie goes to the lowest id. Cutting it into pages, and that no ticket is listed twice,
-  are only tested.
+- The late list has exactly the open tickets that are past their promise, once each, as far as it's
+  read. The most overdue come first, and a tie goes to the lowest id. Cutting it into pages, and its
+  `total`, are only tested.
 - The gaps report lists a topic and language, once, exactly if it has a ticket in the queue for which
   nobody on duty is eligible, or it's offered and nobody on duty has it at all. Each row has the
   number of those tickets and the best grade on duty. The most tickets come first, and a tie goes by
@@ -131,11 +136,17 @@ except that the ticket given was the most urgent, which would take a second sear
 - Who may use each route, and that the lists of a customer's and an agent's tickets have only theirs.
 - That no reply gives a ticket away to another customer, to an agent who can't be given it, or to an
   agent while another holds it. That's tested by playing a scene with and without the secret.
-- The order of the grades, reading a calendar's JSON, the standard calendar, and the limit on a
+- The order of the grades, reading a calendar's JSON, the standard calendar, and the limits on a
   ticket's messages.
+- That a long queue doesn't slow the search for the next ticket, or the late list's first page.
 - That nothing acknowledged is lost in a crash, and that callers who act at once don't clash.
 
 Generated histories also run the whole server against a plain model of the spec, by day and by
-night, while tiers, calendars, topics and agents change. With 100,000 tickets in one queue and 2,000
-agents, `POST /next` took about 50 ms, a report up to 150 ms, and the server about 190 MB. Those
-tickets had no questions or replies, each of which also takes an entry in an index.
+night, while tiers, calendars, topics and agents change.
+
+## How large it can get
+
+With 1,600,000 tickets in one queue, `POST /next` and an empty late list took about 2 ms, and the
+gaps report 0.8 s. The server took 10 s to start, and 940 MB. `POST /next` does grow with the
+catalog, and other writes wait for it. It took about 0.5 s for an agent with 20 languages and 200
+topics, when each of those queues had tickets in all of 50 tiers.
