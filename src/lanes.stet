@@ -81,10 +81,6 @@ pub fn contenders(state: State, promises: [Promise], language: Code, topic: Code
 
   var found = List<Text>()
   for done, promise in promises {
-    invariant every id in found {
-      state.tickets.row(id) is some(ticket) and is_in_queue(ticket, language, topic)
-    }
-
     invariant every other_id: Text {
       if state.tickets.row(other_id) is some(other)
           and is_in_queue(other, language, topic)

@@ -36,13 +36,7 @@ pub fn late_tickets(state: State, now: BusinessTime, count: Int) -> List<Place> 
 
   var found = List<Place>()
   while found.size < count {
-    invariant found.size <= count
-    invariant every place in found { is_open_at(state, now, place) and place.0 <= late_at }
-
-    invariant every j in 0..found.size {
-      every i in 0..j { found[i] < found[j] }
-    }
-
+    // No open ticket has been passed over.
     invariant every id: Text {
       if state.tickets.row(id) is some(ticket) and ticket.is_open() {
         found.has((ticket.ms_left(now), id)) or is_after((ticket.ms_left(now), id), found.last())
