@@ -34,6 +34,18 @@ pub fn with_desk(scene: fn()) {
   })
 }
 
+// Like `with_server`, with only billing, English and gold. Here gold promises 1 hour, and widens to
+// advanced after 30 minutes.
+pub fn with_small_desk(scene: fn()) {
+  with_server(() => {
+    boss = log_in("boss")
+    for path in ["/topics/billing", "/languages/en"] { expect boss.put(path, "").status() == 204 }
+    gold = `{"hours":1,"widening":[{"after_minutes":30,"grade":"advanced"}]}`
+    expect boss.put("/tiers/gold", gold).status() == 204
+    scene()
+  })
+}
+
 // Returns the new ticket's id.
 pub fn open_ticket(
   customer: TestClient,
@@ -58,8 +70,13 @@ pub fn profile(grade: Str, capacity: Int) -> Text {
 pub fn hire(name: Str, grade: Str = "expert", capacity: Int = 3) -> TestClient {
   agent = sign_up(name)
   expect log_in("boss").put("/agents/{name}", profile(grade, capacity)).status() == 204
-  expect agent.put("/agents/{name}/duty", `{"is_on_duty":true}`).status() == 204
+  set_duty(agent, true)
   agent
+}
+
+pub fn set_duty(agent: TestClient, is_on_duty: Bool) {
+  body = json.object().put("is_on_duty", is_on_duty).finish()
+  expect agent.put("/agents/{agent.name}/duty", body).status() == 204
 }
 
 // Asks for the next ticket, and returns its id.

@@ -1,0 +1,133 @@
+// What becomes of an agent's tickets when they go off duty.
+import tasks
+import server/scenarios { Reply, TestClient, day, move_clock }
+import ./scenes { hire, log_in, next, open_ticket, set_duty, sign_up, with_small_desk }
+
+// Returns a ticket's status, its agent, and its minutes used and left.
+fn summary(ticket: Reply) -> Text {
+  ["status", "agent", "minutes_used", "minutes_left"]
+    .map(field => ticket.json_at(field).replace(`"`, ""))
+    .join(" ")
+}
+
+fn held_by(agent: TestClient) -> List<Text> {
+  listed = agent.get("/agents/{agent.name}/tickets")
+  List.filled_by(listed.int_at("tickets.size"), i => listed.text_at("tickets.{i}.id"))
+}
+
+fn answer(customer: TestClient, id: Str) -> Reply {
+  customer.post("/tickets/{id}/messages", `{"text":"This one"}`)
+}
+
+// Eve and Max are experts on duty. Eve holds two of Ann's tickets: `running` shows 35 minutes, and
+// `asked` has awaited Ann since it showed 5.
+data Shift { ann: TestClient, eve: TestClient, max: TestClient, running: Text, asked: Text }
+
+fn with_shift(scene: fn(Shift)) {
+  with_small_desk(() => {
+    (ann, eve, max) = (sign_up("ann"), hire("eve"), hire("max"))
+    (running, asked) = (open_ticket(ann), open_ticket(ann))
+    expect next(eve) == running and next(eve) == asked
+    move_clock(5m)
+    expect eve.post("/tickets/{asked}/question", `{"text":"Which?"}`).status() == 200
+    move_clock(30m)
+    scene(Shift { ann, eve, max, running, asked })
+  })
+}
+
+test "going off duty gives up the running tickets, and keeps those that await a customer"
+    with scenarios {
+  with_shift((Shift { ann, eve, max, running, asked }) => {
+    set_duty(eve, false)
+    expect summary(ann.get("/tickets/{running}")) == "queued null 35 25"
+    expect ann.get("/tickets/{running}").text_at("required_grade") == "advanced"
+    expect eve.get("/tickets/{running}").status() == 404
+    expect summary(eve.get("/tickets/{asked}")) == "awaiting_customer eve 5 55"
+    expect held_by(eve) == [asked]
+    expect next(max) == running and next(max) is none
+  })
+}
+
+test "an answer sends a ticket to the queue if its agent is off duty" with scenarios {
+  with_shift((Shift { ann, eve, max, running, asked }) => {
+    set_duty(eve, false)
+    expect next(max) == running
+    answered = answer(ann, asked)
+    expect answered.status() == 200 and summary(answered) == "queued null 5 55"
+    set_duty(eve, true)
+    expect held_by(eve).is_empty() and next(max) == asked
+  })
+}
+
+test "an agent who is back before the answer keeps that ticket, and gets no other back"
+    with scenarios {
+  with_shift((Shift { ann, eve, asked, .. }) => {
+    set_duty(eve, false)
+    set_duty(eve, true)
+    expect summary(answer(ann, asked)) == "assigned eve 5 55"
+    set_duty(eve, true)
+    expect held_by(eve) == [asked]
+  })
+}
+
+test "a ticket is reported as stuck when a supervisor sets the only agent off duty" with scenarios {
+  with_small_desk(() => {
+    (boss, ann, eve) = (log_in("boss"), sign_up("ann"), hire("eve"))
+    id = open_ticket(ann)
+    expect next(eve) == id
+    expect boss.put("/agents/eve/duty", `{"is_on_duty":false}`).status() == 204
+    expect ann.get("/tickets/{id}").text_at("status") == "queued"
+    expect boss.get("/reports/gaps").body
+      == `{"gaps":[{"topic":"billing","language":"en","best_grade_on_duty":null,"stuck_tickets":1}]}`
+  })
+}
+
+test "an agent who is off duty may still act on a ticket that awaits its customer" with scenarios {
+  (verb, expected) = each(
+    ("question", "awaiting_customer eve 5 55"),
+    ("reply", "replied null 5 55"),
+    ("release", "awaiting_customer null 5 55"),
+  )
+
+  with_shift((Shift { eve, asked, .. }) => {
+    set_duty(eve, false)
+    expect summary(eve.post("/tickets/{asked}/{verb}", `{"text":"Hello"}`)) == expected
+  })
+}
+
+test "going off duty at night gives up the agent's own tickets, and nobody else's" with scenarios {
+  with_shift((Shift { ann, eve, max, running, .. }) => {
+    other = open_ticket(ann)
+    expect next(max) == other
+    move_clock(10h)
+    set_duty(eve, false)
+    expect summary(ann.get("/tickets/{running}")) == "queued null 479 -419"
+    expect held_by(max) == [other]
+  })
+}
+
+test "going off duty costs a ticket no time, even while the machine's clock is wrong"
+    with scenarios {
+  error = each(day, -day)
+  with_shift((Shift { ann, eve, running, .. }) => {
+    move_clock(error)
+    set_duty(eve, false)
+    move_clock(-error)
+    expect summary(ann.get("/tickets/{running}")) == "queued null 35 25"
+  })
+}
+
+test "an agent who goes off duty just as they get a ticket and an answer is left with neither"
+    with scenarios {
+  with_shift((Shift { ann, eve, max, running, asked }) => {
+    newest = open_ticket(ann)
+    _ = simulate(only: [], () => tasks.map_index(3, i => match i {
+      0 => set_duty(eve, false)
+      1 => { expect answer(ann, asked).status() == 200 }
+      else => { expect eve.post("/next", "").status() is 200 | 409 }
+    }))
+
+    expect held_by(eve).is_empty()
+    expect next(max) == running and next(max) == asked and next(max) == newest
+  })
+}
