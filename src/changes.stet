@@ -164,6 +164,19 @@ fn is_understood(state: State, ticket: Ticket) -> Bool {
   if ticket.agent is some(id) { state.speaks(id, ticket.terms.language) } else { true }
 }
 
+pub fn tickets_attended(before: State, after: State) -> Bool {
+  after.tickets.all_changes(before.tickets, (_, _, new_row) => {
+    ticket = new_row else return true
+    not after.is_stranded(ticket)
+  })
+}
+
+pub fn agents_strand_none(before: State, after: State) -> Bool {
+  after.agents.all_changes(before.agents, (id, _, _) => {
+    after.tickets.all_with_key(it => it.agent, id).values().all(held => not after.is_stranded(held))
+  })
+}
+
 // An agent only gets a ticket by asking for it themselves.
 pub fn assigns_fairly(before: State, after: State, user_id: Str) -> Bool {
   after.tickets.all_changes(before.tickets, (_, old_row, new_row) => {

@@ -271,6 +271,10 @@ fn Model.act(edit self, cast: Cast, verb: Verb, choice: u8) {
     ticket.holder = none
   }
 
+  if verb is :messages and ticket.holder is some(holder) and not @on_duty[Int(holder)] {
+    ticket.holder = none
+  }
+
   if verb is :reply { ticket.closed_as = "replied" }
   if verb is :withdraw { ticket.closed_as = "withdrawn" }
 }
@@ -284,6 +288,11 @@ fn Model.take_step(edit self, cast: Cast, step: Step) {
     :toggle_duty(person) => {
       @on_duty[Int(person)] = not @on_duty[Int(person)]
       cast.set_duty(person, @on_duty[Int(person)])
+      for edit ticket in @tickets {
+        if ticket.holder == person and ticket.is_running() and not @on_duty[Int(person)] {
+          ticket.holder = none
+        }
+      }
     }
     :retrain(person, agent) => {
       cast.set_profile(person, agent)

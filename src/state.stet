@@ -131,6 +131,17 @@ pub fn State.speaks(self, agent_id: Str, language: Code) -> Bool {
   @agents.get(agent_id) is some(agent) and agent.languages.has(language)
 }
 
+// Returns whether the ticket's clock is running while it's with someone who isn't on duty.
+pub fn State.is_stranded(self, ticket: Ticket) -> Bool {
+  claim result
+    == (ticket.status is :running(_)
+      and ticket.agent is some(id)
+      and @agents.row(id)?.is_on_duty != some(true))
+
+  holder = ticket.agent else return false
+  ticket.status is :running(_) and @agents.get(holder)?.is_on_duty != some(true)
+}
+
 pub fn State.open_tickets_of(self, agent_id: Str) -> Int {
   // It counts just the tickets that they hold, including those that await their customers.
   spec held = @tickets.rows_with(it => it.agent, agent_id)
@@ -349,6 +360,16 @@ pub State is saved_state.Stored {
       changes.assigns_fairly(before, after, tx.user_id),
     )
     proved require is_fair
+
+    is_attended =
+      tx.keeps_rule("a running ticket's agent is on duty", changes.tickets_attended(before, after))
+    proved require is_attended
+
+    strands_none = tx.keeps_rule(
+      "an agent who is off duty keeps no running ticket",
+      changes.agents_strand_none(before, after),
+    )
+    proved require strands_none
 
     // This is only proved, since checking it would mean searching the queues a second time.
     if not tx.skips_proof {

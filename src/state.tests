@@ -88,6 +88,8 @@ const expert = Agent {
   is_on_duty: true,
 }
 
+const resting = Agent { ..expert, is_on_duty: false }
+
 // Eve and Max are experts in billing, speak English, and have room for one ticket each.
 fn staffed() -> State {
   var state = State {}
@@ -100,7 +102,7 @@ fn staffed() -> State {
 
 test "an agent changes only their own duty" {
   rule = "an agent changes only their own duty"
-  (resting, roomier) = (Agent { ..expert, is_on_duty: false }, Agent { ..expert, capacity: 2 })
+  roomier = Agent { ..expert, capacity: 2 }
   expect broken_rule(staffed(), "eve", 0, state => state.agents.put("eve", resting)) == ""
   expect broken_rule(staffed(), "sue", 1, state => state.agents.put("eve", roomier)) == ""
   expect broken_rule(staffed(), "max", 0, state => state.agents.put("eve", resting)) == rule
@@ -229,6 +231,32 @@ test "a ticket's agent speaks its language" {
   queued.agents.put("eve", french)
   expect rule_broken_by(queued, "eve", ticket => ticket.agent = "eve")
     == "a ticket's agent speaks its language"
+}
+
+test "an agent who is off duty keeps no running ticket" {
+  var before = with_ticket_held_by_eve()
+  expect broken_rule(before, "sue", 1, state => state.agents.put("max", resting)) == ""
+  expect broken_rule(before, "sue", 1, state => state.agents.put("eve", resting))
+    == "an agent who is off duty keeps no running ticket"
+
+  before.tickets.put("a", Ticket { terms, status: :awaiting_customer, agent: "eve" })
+  expect broken_rule(before, "sue", 1, state => state.agents.put("eve", resting)) == ""
+}
+
+// Has Ann answer on the ticket "a", which Eve held, and leaves it with `agent`.
+fn rule_broken_by_answer(eve: Agent, agent: Text?) -> Text {
+  var before = with_tickets()
+  before.agents.put("eve", eve)
+  before.tickets.put("a", Ticket { terms, status: :awaiting_customer, agent: "eve" })
+  broken_rule(before, "ann", 0, state => {
+    state.tickets.put("a", Ticket { terms, status: :running(60_000), agent })
+    state.add_message(saved_state.fake_tx("ann", Moment.epoch()), "a", :from_customer, "This one")
+  })
+}
+
+test "a running ticket's agent is on duty" {
+  expect rule_broken_by_answer(expert, "eve") == ""
+  expect rule_broken_by_answer(resting, "eve") == "a running ticket's agent is on duty"
 }
 
 test "a ticket goes from the queue to a qualified agent on duty with room" {
