@@ -22,9 +22,6 @@
 - **Is a skill a gap if only lower grades are on duty?** Only once it has a ticket that they can't
   take. So with just a novice on duty the report is empty until a ticket comes, even if no schedule
   ever reaches novices. It could list every skill that has no expert on duty.
-- **Does an agent who goes off duty keep their tickets?** They do, and the clocks run. Nobody else
-  can be given one until it's released, and no report shows it until it's late. Going off duty could
-  put them back in the queue.
 - **Should a customer who never answers lose their ticket?** It stays open for good. If it has been
   released and isn't late, no list shows it to staff. It could close after a time.
 - **Are tickets that were answered late still "late tickets"?** The list has only open ones, so it
@@ -43,6 +40,8 @@
 8. Only its agent's question makes a ticket await its customer, and only the customer's message
    starts its clock again. Only its agent's reply closes it as replied.
 9. Supervisors are shown every late ticket and every gap, and nothing else as one.
+10. No ticket whose clock is running is ever with an agent who is off duty.
+11. Going off duty never changes a ticket's clock, and takes no ticket from anyone else.
 
 ## Other rules
 - A ticket widens by its own clock, so not at night or while the customer owes an answer.
@@ -54,8 +53,12 @@
   same minutes left. An exact tie goes to the oldest.
 - Business time passes while the server is down.
 - Tickets can be opened and taken outside business hours. A new agent starts off duty.
-- An agent keeps their tickets when they go off duty, or their grade or capacity is lowered. They lose
-  those in a language that's taken from them, and all of them if they stop being an agent.
+- An agent keeps their tickets when their grade or capacity is lowered. They lose those in a language
+  that's taken from them, and all of them if they stop being an agent.
+- When an agent goes off duty, at any hour and whoever asks, their running tickets go back to the
+  queue as if released. Coming on duty gives nothing back.
+- They keep the tickets that await a customer, and may still act on those. If the answer comes while
+  they're off duty, the ticket goes to the queue. If they're back by then, it stays theirs.
 - A released ticket may go to the same agent again, and an agent may get a ticket that they opened.
 - A closed ticket has no agent, so its last agent no longer sees it. It can't be reopened.
 - A ticket that was already late when a question stopped its clock stays on the late list.

@@ -62,10 +62,13 @@ pub fn terms_stay(before: State, after: State) -> Bool {
   })
 }
 
-// A ticket is timed against the desk's clock, so that has to be up to date.
+// A ticket is timed against the desk's clock, so that has to be up to date, unless the ticket only
+// loses its agent.
 pub fn clocks_stay(before: State, after: State, now: Moment) -> Bool {
   reading = after.clock.reading
   after.tickets.all_changes(before.tickets, (_, old_row, new_row) => {
+    if old_row is some(ticket) and new_row == some(Ticket { ..ticket, agent: none }) { return true }
+
     after.clock.read_at == some(now)
       and new_row?.used_ms(reading) == some(old_row?.used_ms(reading) else 0)
   })
@@ -134,11 +137,13 @@ pub fn withdraws_own(before: State, after: State, user_id: Str) -> Bool {
   })
 }
 
+// Any change may release a ticket that would otherwise be stranded.
 pub fn releases_own(before: State, after: State, user_id: Str) -> Bool {
   after.tickets.all_changes(before.tickets, (_, old_row, new_row) => {
     holder = old_row?.agent else return true
-    is_released = new_row is some(ticket) and ticket.is_open() and ticket.agent is none
-    not is_released or holder == user_id
+    ticket = new_row else return true
+    is_released = ticket.is_open() and ticket.agent is none
+    not is_released or holder == user_id or after.is_stranded(Ticket { ..ticket, agent: holder })
   })
 }
 

@@ -62,10 +62,11 @@ test "a gap follows who's on duty, and how far its tickets have widened" with sc
     move_clock(30m)
     expect next(ada) == ids[0] and gaps_seen(boss) == ["billing fr nobody 0"]
 
-    // A topic that's no longer offered is listed for as long as it has a stuck ticket.
+    // A topic that's no longer offered is listed for as long as it has a stuck ticket. Ada's own
+    // goes back to the queue when she leaves.
     expect ada.put("/agents/ada/duty", `{"is_on_duty":false}`).status() == 204
     expect boss.delete("/topics/billing").status() == 204
-    expect gaps_seen(boss) == ["billing en nobody 1"]
+    expect gaps_seen(boss) == ["billing en nobody 2"]
     expect ada.get("/reports/gaps").status() == 403
   })
 }

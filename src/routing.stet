@@ -192,12 +192,12 @@ fn most_urgent_in_queue(
   best
 }
 
-// Puts back in the queue each ticket that an agent may no longer hold, because they've lost its
-// language or aren't an agent any more.
+// Takes from an agent each ticket that they may no longer hold, because they've lost its language,
+// aren't an agent any more, or are off duty while its clock runs.
 pub fn recall_tickets(edit state: State, agent_id: Str) {
   claim every id: Text {
     if state.tickets.row(id) is some(ticket) and ticket.agent == some(agent_id) {
-      state.speaks(agent_id, ticket.terms.language)
+      may_keep(state, agent_id, ticket)
     }
   }
 
@@ -208,7 +208,7 @@ pub fn recall_tickets(edit state: State, agent_id: Str) {
   // Nobody loses a ticket that they may keep.
   claim every id: Text {
     if (old state).tickets.row(id) is some(ticket)
-        and (ticket.agent != some(agent_id) or state.speaks(agent_id, ticket.terms.language)) {
+        and (ticket.agent != some(agent_id) or may_keep(state, agent_id, ticket)) {
       state.tickets.row(id) == some(ticket)
     }
   }
@@ -217,15 +217,21 @@ pub fn recall_tickets(edit state: State, agent_id: Str) {
   for done, id in held {
     invariant every other_id: Text {
       if state.tickets.row(other_id) is some(other) and other.agent == some(agent_id) {
-        held[done..].has(other_id) or state.speaks(agent_id, other.terms.language)
+        held[done..].has(other_id) or may_keep(state, agent_id, other)
       }
     }
 
     ticket = state.tickets.get(id) else panic("the index has it")
-    if not state.speaks(agent_id, ticket.terms.language) {
+    if not state.speaks(agent_id, ticket.terms.language) or state.is_stranded(ticket) {
       state.tickets.put(id, Ticket { ..ticket, agent: none })
     }
   }
+}
+
+spec fn may_keep(state: State, agent_id: Str, ticket: Ticket) -> Bool {
+  state.agents.row(agent_id) is some(agent)
+    and agent.languages.has(ticket.terms.language)
+    and (agent.is_on_duty or ticket.status is :awaiting_customer)
 }
 
 spec fn is_same_or_recalled(earlier: Ticket?, later: Ticket?) -> Bool {

@@ -158,6 +158,11 @@ test "a ticket's clock starts at 0, and no change moves it" {
   before.clock.read_at = Moment.epoch() - 1h
   expect broken_rule(before, "ann", 0, state => state.tickets.put("c", Ticket(terms, 60_000)))
     == rule
+
+  // Giving a ticket to an agent needs that too, but taking it back doesn't.
+  expect rule_broken_by(before, "eve", ticket => ticket.agent = "eve") == rule
+  _ = before.tickets.update("a", ticket => ticket.agent = "eve")
+  expect rule_broken_by(before, "eve", ticket => ticket.agent = none) == ""
 }
 
 fn open_ticket(edit state: State, ticket: Ticket) {
@@ -207,7 +212,11 @@ test "who may withdraw a ticket, and who may release one" {
       "ann",
       "only its customer or a supervisor withdraws a ticket",
     ),
-    (Ticket(terms, 0), "eve", "only its agent or a supervisor releases a ticket"),
+    (
+      Ticket(terms, 0),
+      "eve",
+      "only its agent or a supervisor releases a ticket that isn't stranded",
+    ),
   )
 
   for (user_id, role) in [("ann", 0), ("eve", 0), ("max", 0), ("sue", supervisor_role)] {
@@ -257,6 +266,17 @@ fn rule_broken_by_answer(eve: Agent, agent: Text?) -> Text {
 test "a running ticket's agent is on duty" {
   expect rule_broken_by_answer(expert, "eve") == ""
   expect rule_broken_by_answer(resting, "eve") == "a running ticket's agent is on duty"
+}
+
+test "a customer's change releases a ticket only if it would be stranded" {
+  rule = "only its agent or a supervisor releases a ticket that isn't stranded"
+  expect rule_broken_by_answer(resting, none) == ""
+  expect rule_broken_by_answer(expert, none) == rule
+
+  var before = with_tickets()
+  before.agents.put("eve", resting)
+  before.tickets.put("a", Ticket { terms, status: :awaiting_customer, agent: "eve" })
+  expect rule_broken_by(before, "ann", ticket => ticket.agent = none) == rule
 }
 
 test "a ticket goes from the queue to a qualified agent on duty with room" {

@@ -77,9 +77,9 @@ test "only an agent who is on duty and has room gets a ticket" with scenarios {
     expect refusal(ann) == "not_an_agent"
     expect eve.get("/tickets/{ids[0]}").status() == 404
     expect next(eve) == ids[0] and refusal(eve) == "no_room"
+    expect eve.get("/agents/eve/tickets").text_at("tickets.0.id") == ids[0]
     expect eve.put("/agents/eve/duty", `{"is_on_duty":false}`).status() == 204
     expect refusal(eve) == "off_duty"
-    expect eve.get("/agents/eve/tickets").text_at("tickets.0.id") == ids[0]
     expect ann.get("/agents/eve/tickets").status() == 404
   })
 }
