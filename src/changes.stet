@@ -182,6 +182,25 @@ pub fn agents_strand_none(before: State, after: State) -> Bool {
   })
 }
 
+// A change of duty leaves the desk's clock alone, and all that it may do to a ticket is to release a
+// running one from the agent who goes off duty. No agent holds a ticket that they don't understand,
+// but a proof starts from any rows at all, so this lets such a ticket go too.
+pub fn duty_only_releases(before: State, after: State) -> Bool {
+  after.agents.all_changes(before.agents, (id, old_row, new_row) => {
+    earlier = old_row else return true
+    later = new_row else return true
+    if later.is_on_duty == earlier.is_on_duty { return true }
+
+    after.clock == before.clock
+      and after.tickets.all_changes(before.tickets, (_, old_ticket, new_ticket) => {
+        old_ticket is some(ticket)
+          and ticket.agent == some(id)
+          and new_ticket == some(Ticket { ..ticket, agent: none })
+          and (after.is_stranded(ticket) or not is_understood(after, ticket))
+      })
+  })
+}
+
 // An agent only gets a ticket by asking for it themselves.
 pub fn assigns_fairly(before: State, after: State, user_id: Str) -> Bool {
   after.tickets.all_changes(before.tickets, (_, old_row, new_row) => {

@@ -371,6 +371,12 @@ pub State is saved_state.Stored {
     )
     proved require strands_none
 
+    only_releases = tx.keeps_rule(
+      "a change of duty moves no clock, and takes only the leaver's running tickets",
+      changes.duty_only_releases(before, after),
+    )
+    proved require only_releases
+
     // This is only proved, since checking it would mean searching the queues a second time.
     if not tx.skips_proof {
       proved require routing.assigns_most_urgent(before, after)

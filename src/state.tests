@@ -252,6 +252,27 @@ test "an agent who is off duty keeps no running ticket" {
   expect broken_rule(before, "sue", 1, state => state.agents.put("eve", resting)) == ""
 }
 
+test "a change of duty moves no clock, and takes only the leaver's running tickets" {
+  rule = "a change of duty moves no clock, and takes only the leaver's running tickets"
+  (holder, status, expected) = each(
+    ("eve", Status.running(0), ""),
+    ("eve", Status.awaiting_customer, rule),
+    ("max", Status.running(0), rule),
+  )
+
+  var before = with_tickets()
+  before.tickets.put("a", Ticket { terms, status, agent: holder })
+  expect broken_rule(before, "sue", 1, state => {
+    state.agents.put("eve", resting)
+    state.tickets.put("a", Ticket { terms, status })
+  }) == expected
+
+  expect broken_rule(staffed(), "eve", 0, state => {
+    state.agents.put("eve", resting)
+    _ = state.advance_clock(Moment.epoch())
+  }) == rule
+}
+
 // Has Ann answer on the ticket "a", which Eve held, and leaves it with `agent`.
 fn rule_broken_by_answer(eve: Agent, agent: Text?) -> Text {
   var before = with_tickets()
