@@ -1,0 +1,69 @@
+// Starts the server on data that an earlier build saved, when an agent could go off duty and keep
+// running tickets.
+//
+// That build wrote old_data/ in a scene on the small desk. Ann opened four tickets at 09:00. Eve
+// took the first two, Ada the third and Ned the fourth. At 09:05 Eve asked a question on the
+// second, and she, Ada and Max went off duty.
+import server/scenarios { kill, move_clock, start }
+import ./main
+import ./scenes { log_in, next, set_duty }
+
+const saved_files = embed "old_data/"
+
+// The server is yet to start, and it's 09:35.
+fn with_old_data(scene: fn()) {
+  paths = saved_files.map(((name, _)) => "data/{name}")
+  files = List.filled_by(paths.size, i => (paths[i][..], saved_files[i].1))
+  scenarios.run(main.main, autostart: false, files: files, () => {
+    move_clock(35m + 1s)
+    scene()
+  })
+}
+
+// Returns each of Ann's tickets, oldest first, as its status, its agent and its minutes used.
+fn tickets_seen() -> List<Text> {
+  listed = log_in("ann").get("/tickets")
+  List
+    .filled_by(listed.int_at("tickets.size"), i => {
+      ["status", "agent", "minutes_used"]
+        .map(field => listed.json_at("tickets.{i}.{field}").replace(`"`, ""))
+        .join(" ")
+    })
+    .reversed()
+}
+
+const mended: List<Text> = [
+  "queued null 35",
+  "awaiting_customer eve 5",
+  "queued null 35",
+  "assigned ned 35",
+]
+
+test "running tickets that were saved with off-duty agents are in the queue after a start"
+    with scenarios {
+  with_old_data(() => {
+    start([])
+    expect tickets_seen() == mended
+    max = log_in("max")
+    set_duty(max, true)
+    expect next(max) == log_in("ann").get("/tickets").text_at("tickets.3.id")
+  })
+}
+
+test "whatever cuts the first start short, the next one finishes the job" with scenarios {
+  with_old_data(() => {
+    simulate(() => start([]))
+    expect tickets_seen() == mended
+  })
+}
+
+test "a start costs those tickets no time, even while the machine's clock is wrong" with scenarios {
+  with_old_data(() => {
+    move_clock(24h)
+    start([])
+    kill()
+    move_clock(-24h)
+    start([])
+    expect tickets_seen() == mended
+  })
+}
