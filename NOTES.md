@@ -59,6 +59,7 @@
   queue as if released. Coming on duty gives nothing back.
 - They keep the tickets that await a customer, and may still act on those. If the answer comes while
   they're off duty, the ticket goes to the queue. If they're back by then, it stays theirs.
+- A start puts back in the queue any running ticket that an earlier build left with an off-duty agent.
 - A released ticket may go to the same agent again, and an agent may get a ticket that they opened.
 - A closed ticket has no agent, so its last agent no longer sees it. It can't be reopened.
 - A ticket that was already late when a question stopped its clock stays on the late list.

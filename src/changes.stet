@@ -137,14 +137,18 @@ pub fn withdraws_own(before: State, after: State, user_id: Str) -> Bool {
   })
 }
 
-// Any change may release a ticket that would otherwise be stranded.
 pub fn releases_own(before: State, after: State, user_id: Str) -> Bool {
   after.tickets.all_changes(before.tickets, (_, old_row, new_row) => {
     holder = old_row?.agent else return true
     ticket = new_row else return true
     is_released = ticket.is_open() and ticket.agent is none
-    not is_released or holder == user_id or after.is_stranded(Ticket { ..ticket, agent: holder })
+    not is_released or holder == user_id or must_go(after, Ticket { ..ticket, agent: holder })
   })
+}
+
+// Returns whether other rules forbid the ticket to stay with its agent.
+fn must_go(state: State, ticket: Ticket) -> Bool {
+  state.is_stranded(ticket) or not is_understood(state, ticket)
 }
 
 pub fn tickets_understood(before: State, after: State) -> Bool {
@@ -182,9 +186,8 @@ pub fn agents_strand_none(before: State, after: State) -> Bool {
   })
 }
 
-// A change of duty leaves the desk's clock alone, and all that it may do to a ticket is to release a
-// running one from the agent who goes off duty. No agent holds a ticket that they don't understand,
-// but a proof starts from any rows at all, so this lets such a ticket go too.
+// A change of duty leaves the desk's clock alone, and all that it may do to a ticket is to release
+// one that this agent can't keep.
 pub fn duty_only_releases(before: State, after: State) -> Bool {
   after.agents.all_changes(before.agents, (id, old_row, new_row) => {
     earlier = old_row else return true
@@ -196,7 +199,7 @@ pub fn duty_only_releases(before: State, after: State) -> Bool {
         old_ticket is some(ticket)
           and ticket.agent == some(id)
           and new_ticket == some(Ticket { ..ticket, agent: none })
-          and (after.is_stranded(ticket) or not is_understood(after, ticket))
+          and must_go(after, ticket)
       })
   })
 }

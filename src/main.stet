@@ -52,6 +52,7 @@ fn main() {
   http_config.validate(host)
   with saved_state.Store = database.open() {
     members.add_admin_from_env("ADMIN_NAME", "ADMIN_PASSWORD", database, role: admin_role)
+    staff.recall_stranded_tickets()
     cores.each(config.core_count(port), _ => {
       http.serve(
         host,

@@ -4,7 +4,7 @@
 // That build wrote old_data/ in a scene on the small desk. Ann opened four tickets at 09:00. Eve
 // took the first two, Ada the third and Ned the fourth. At 09:05 Eve asked a question on the
 // second, and she, Ada and Max went off duty.
-import server/scenarios { kill, move_clock, start }
+import server/scenarios { anonymous, checkpoint, kill, move_clock, start, wait_for }
 import ./main
 import ./scenes { log_in, next, set_duty }
 
@@ -32,18 +32,17 @@ fn tickets_seen() -> List<Text> {
     .reversed()
 }
 
-const mended: List<Text> = [
-  "queued null 35",
-  "awaiting_customer eve 5",
-  "queued null 35",
-  "assigned ned 35",
-]
+// What they should be once this many minutes have passed since 09:00.
+fn mended(minutes: Int) -> List<Text> {
+  queued = "queued null {minutes}"
+  [queued, "awaiting_customer eve 5", queued, "assigned ned {minutes}"]
+}
 
 test "running tickets that were saved with off-duty agents are in the queue after a start"
     with scenarios {
   with_old_data(() => {
     start([])
-    expect tickets_seen() == mended
+    expect tickets_seen() == mended(35)
     max = log_in("max")
     set_duty(max, true)
     expect next(max) == log_in("ann").get("/tickets").text_at("tickets.3.id")
@@ -52,8 +51,10 @@ test "running tickets that were saved with off-duty agents are in the queue afte
 
 test "whatever cuts the first start short, the next one finishes the job" with scenarios {
   with_old_data(() => {
-    simulate(() => start([]))
-    expect tickets_seen() == mended
+    began = checkpoint().at
+    simulate(() => start([]))  // It may take a minute to try again.
+    wait_for(10s, () => anonymous().get("/healthz").end is :status(200))
+    expect tickets_seen() == mended(35 + (checkpoint().at - began) / 60_000)
   })
 }
 
@@ -64,6 +65,6 @@ test "a start costs those tickets no time, even while the machine's clock is wro
     kill()
     move_clock(-24h)
     start([])
-    expect tickets_seen() == mended
+    expect tickets_seen() == mended(35)
   })
 }

@@ -3,6 +3,7 @@ import error
 import json { Json }
 import server/http { Request, Response, SignedIn, Staff }
 import server/members
+import server/rules
 import server/verbs { Verbs }
 import ./access
 import ./paging { Paging }
@@ -91,6 +92,17 @@ fn set_duty(caller: SignedIn<Text>, request: Request, name: Str, duty: Duty) -> 
     routing.recall_tickets(edit state, id)
     http.empty(204)
   })
+}
+
+// Earlier builds let an agent go off duty with running tickets, so their data may have some. Each
+// agent gets a change of their own, since one for all of them could be too large to save.
+pub fn recall_stranded_tickets() {
+  for id in database.state().agents.all().keys() {
+    database.change(rules.no_caller(), (state, tx) => {
+      tx.allow_when_full()  // A desk that's full still has to start.
+      if state.agents.get(id)?.is_on_duty == false { routing.recall_tickets(edit state, id) }
+    })
+  }
 }
 
 fn appoint_supervisor(caller: Staff<Text>, request: Request, name: Str) -> Response {

@@ -326,7 +326,7 @@ pub State is saved_state.Stored {
     proved require may_withdraw
 
     may_release = tx.keeps_rule(
-      "only its agent or a supervisor releases a ticket that isn't stranded",
+      "only its agent or a supervisor releases a ticket that the agent may keep",
       is_supervisor or changes.releases_own(before, after, tx.user_id),
     )
     proved require may_release

@@ -215,7 +215,7 @@ test "who may withdraw a ticket, and who may release one" {
     (
       Ticket(terms, 0),
       "eve",
-      "only its agent or a supervisor releases a ticket that isn't stranded",
+      "only its agent or a supervisor releases a ticket that the agent may keep",
     ),
   )
 
@@ -290,7 +290,7 @@ test "a running ticket's agent is on duty" {
 }
 
 test "a customer's change releases a ticket only if it would be stranded" {
-  rule = "only its agent or a supervisor releases a ticket that isn't stranded"
+  rule = "only its agent or a supervisor releases a ticket that the agent may keep"
   expect rule_broken_by_answer(resting, none) == ""
   expect rule_broken_by_answer(expert, none) == rule
 
