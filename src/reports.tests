@@ -1,6 +1,6 @@
 import server/scenarios { TestClient, day, move_clock }
 import ./backlog { backlog, backlog_size, cheaply, Order }
-import ./scenes { hire, log_in, next, open_ticket, profile, sign_up, with_desk }
+import ./scenes { hire, log_in, next, open_ticket, profile, sign_up, with_desk, with_small_desk }
 
 test "late tickets are listed most overdue first, until they're closed" with scenarios {
   with_desk(() => {
@@ -135,4 +135,61 @@ test "the start of the late list is cheap, however many tickets are late or awai
   })
 
   expect late_count(state, now) == late.size
+}
+
+fn set_tier(name: Str, terms: Str) {
+  expect log_in("boss").put("/tiers/{name}", terms).status() == 204
+}
+
+// Gold still promises an hour, and now reaches novices after this many minutes.
+fn widen_gold_to_novices(minutes: Int) {
+  set_tier(
+    "gold",
+    `{"hours":1,"widening":[{"after_minutes":30,"grade":"advanced"},`
+      + "\{\"after_minutes\":{minutes},\"grade\":\"novice\"}]}",
+  )
+}
+
+test "a skill is a gap if a new ticket would be late before anyone on duty qualified"
+    with scenarios {
+  with_small_desk(() => {
+    (boss, _) = (log_in("boss"), hire("ida", "novice"))
+    expect gaps_seen(boss) == ["billing en novice 0"]
+    widen_gold_to_novices(60)
+    expect gaps_seen(boss).is_empty()
+    widen_gold_to_novices(61)
+    expect gaps_seen(boss) == ["billing en novice 0"]
+
+    // It's still listed once when a ticket is stuck too.
+    _ = open_ticket(sign_up("ann"))
+    expect gaps_seen(boss) == ["billing en novice 1"]
+  })
+}
+
+test "one offered tier that nobody on duty can serve in time makes a gap" with scenarios {
+  with_small_desk(() => {
+    (boss, _) = (log_in("boss"), hire("ida", "novice"))
+    widen_gold_to_novices(60)
+    set_tier("platinum", `{"hours":8,"widening":[]}`)
+    expect gaps_seen(boss) == ["billing en novice 0"]
+    set_tier("platinum", `{"hours":8,"widening":[],"is_offered":false}`)
+    expect gaps_seen(boss).is_empty()
+    set_tier("platinum", `{"hours":8,"widening":[]}`)
+    max = hire("max", capacity: 1)
+    expect gaps_seen(boss).is_empty()
+
+    // It makes no difference that he has no room.
+    id = open_ticket(sign_up("ann"))
+    expect next(max) == id and gaps_seen(boss).is_empty()
+  })
+}
+
+test "with no tier on offer, a skill is a gap only if nobody on duty has it" with scenarios {
+  with_small_desk(() => {
+    boss = log_in("boss")
+    set_tier("gold", `{"hours":1,"widening":[],"is_offered":false}`)
+    expect gaps_seen(boss) == ["billing en nobody 0"]
+    _ = hire("ida", "novice")
+    expect gaps_seen(boss).is_empty()
+  })
 }
