@@ -5,7 +5,7 @@ import ./calendar { BusinessTime }
 import ./routing { is_eligible }
 import ./skills { Grade }
 import ./state { State }
-import ./ticket { Ticket }
+import ./ticket { Terms, Ticket }
 
 // `stuck_tickets` counts those in the queue that nobody on duty may take.
 pub data Gap { topic: Text, language: Text, best_grade_on_duty: Grade?, stuck_tickets: Int }
@@ -108,6 +108,32 @@ pub fn gaps(state: State, now: BusinessTime) -> List<Gap> {
   }
 
   found.sorted_by(gap => (-gap.stuck_tickets, gap.topic[..], gap.language[..]))
+}
+
+// A customer could open a ticket with these terms.
+spec fn is_on_offer(state: State, terms: Terms) -> Bool {
+  state.topics.row(terms.topic) is not none
+    and state.languages.row(terms.language) is not none
+    and state.tiers.row(terms.tier) is some(tier)
+    and tier.is_offered
+    and terms.promised_hours == tier.hours
+}
+
+// Someone who is on duty becomes eligible for the ticket before it's late.
+spec fn can_be_served(state: State, ticket: Ticket) -> Bool {
+  any id: Text {
+    state.agents.row(id) is some(agent) and agent.is_on_duty and any later: BusinessTime {
+      is_eligible(state, agent, ticket, later) and not ticket.is_late(later)
+    }
+  }
+}
+
+// The report warns of every promise on offer that nobody on duty could keep. The new ticket's clock
+// starts when the desk's shows 0, so that a later reading is how long it has waited.
+pub proof fn no_gap_means_served(state: State, now: BusinessTime, terms: Terms) {
+  claim if is_on_offer(state, terms) and not lists(gaps(state, now), terms.topic, terms.language) {
+    can_be_served(state, Ticket { terms, status: :running(0) })
+  }
 }
 
 // This set and the next are by topic and language.

@@ -362,7 +362,12 @@ fn Model.compare_gaps(self, cast: Cast) {
 
       ranks = present.filter(agent => agent.understands(language)).map(agent => agent.rank(topic))
       best = ranks.max() else 0
-      if stuck > 0 or (best == 0 and @is_offered[Int(topic)]) {
+      is_too_low = @tiers.any(tier => {
+        best < 4
+          and not tier.steps().any(((minute, rank)) => rank <= best and minute <= tier.hours * 60)
+      })
+
+      if stuck > 0 or ((best == 0 or is_too_low) and @is_offered[Int(topic)]) {
         grade = if best == 0 { "null" } else { grade_names[best] }
         expected.push((-stuck, "{topic.name} {language.name} {grade} {stuck}"))
       }
