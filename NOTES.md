@@ -19,9 +19,6 @@
   fast or a day slow, every running ticket gains a business day for good. The desk could refuse to
   count any time twice, which cures the slow case, but after a fast one all clocks would stand still
   until the real time caught up.
-- **Is a skill a gap if only lower grades are on duty?** Only once it has a ticket that they can't
-  take. So with just a novice on duty the report is empty until a ticket comes, even if no schedule
-  ever reaches novices. It could list every skill that has no expert on duty.
 - **Should a customer who never answers lose their ticket?** It stays open for good. If it has been
   released and isn't late, no list shows it to staff. It could close after a time.
 - **Are tickets that were answered late still "late tickets"?** The list has only open ones, so it
@@ -42,6 +39,8 @@
 9. Supervisors are shown every late ticket and every gap, and nothing else as one.
 10. No ticket whose clock is running is ever with an agent who is off duty.
 11. Going off duty never changes a ticket's clock, and takes no ticket from anyone else.
+12. If an offered topic and language isn't on the gaps report, a new ticket in any offered tier has
+    someone now on duty who qualifies before it's late.
 
 ## Other rules
 - A ticket widens by its own clock, so not at night or while the customer owes an answer.
@@ -65,6 +64,8 @@
 - A ticket that was already late when a question stopped its clock stays on the late list.
 - A topic and language is a gap if a ticket in its queue has no qualified agent on duty, or if it's
   offered and nobody on duty has it at any grade. An agent who has no room still counts as qualified.
+- An offered one is also a gap if, in some offered tier, a new ticket would be late before anyone now
+  on duty qualified. A step at exactly the promised minutes is in time.
 - A write that's repeated with its `idempotency-key` shows an agent the ticket as they saw it then,
   even if they've lost it since. That ends if they stop being an agent.
 - A profile may name a topic or a language that isn't offered, so that its old tickets can be served.

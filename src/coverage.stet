@@ -3,8 +3,8 @@ import json { Json }
 import ./best_grades { BestGrades, is_best_grade }
 import ./calendar { BusinessTime }
 import ./routing { is_eligible }
-import ./skills { Grade }
-import ./state { State }
+import ./skills { Grade, required_grade }
+import ./state { State, Tier }
 import ./ticket { Terms, Ticket }
 
 // `stuck_tickets` counts those in the queue that nobody on duty may take.
@@ -30,11 +30,26 @@ spec fn stuck_count(state: State, now: BusinessTime, topic: Text, language: Text
     .count(((_, ticket)) => needs(ticket, topic, language) and is_stuck(state, ticket, now))
 }
 
-// The skill is offered, and nobody on duty has it at any grade.
+// A ticket in this tier is open to this grade by the last minute of its promise.
+spec fn admits_in_time(tier: Tier, grade: Grade) -> Bool {
+  grade is :expert or tier.widening.any(step => {
+    step.grade.rank <= grade.rank and step.after_minutes <= tier.hours * 60
+  })
+}
+
+spec fn suits_every_tier(state: State, best: Grade?) -> Bool {
+  best is some(grade) and every name: Text {
+    if state.tiers.row(name) is some(tier) and tier.is_offered { admits_in_time(tier, grade) }
+  }
+}
+
+// The skill is offered, and nobody on duty has it at a grade that suits every tier on offer.
 spec fn is_unstaffed(state: State, topic: Text, language: Text) -> Bool {
   state.topics.row(topic) is not none
     and state.languages.row(language) is not none
-    and is_best_grade(state, topic, language, none)
+    and any best: Grade? {
+      is_best_grade(state, topic, language, best) and not suits_every_tier(state, best)
+    }
 }
 
 spec fn is_gap(state: State, now: BusinessTime, topic: Text, language: Text) -> Bool {
@@ -67,7 +82,23 @@ pub fn gaps(state: State, now: BusinessTime) -> List<Gap> {
     }
   }
 
+  // It warns of every promise on offer that nobody on duty could keep. The new ticket's clock
+  // starts when the desk's shows 0, so that a later reading is how long it has waited.
+  claim every terms: Terms {
+    if is_on_offer(state, terms) and not lists(result, terms.topic, terms.language) {
+      can_be_served(state, Ticket { terms, status: :running(0) })
+    }
+  }
+
   best = best_grades.on_duty(state)
+  prove every terms: Terms {
+    if is_on_offer(state, terms) and not is_unstaffed(state, terms.topic, terms.language) {
+      can_be_served(state, Ticket { terms, status: :running(0) })
+    }
+  } by {
+    served_unless_unstaffed(state, terms, best.of(terms.topic, terms.language))
+  }
+
   (unstaffed, queued) = (unstaffed_skills(state, best), skills_in_queue(state))
   skills = unstaffed.union(queued).keys()
   prove every topic: Text {
@@ -128,11 +159,20 @@ spec fn can_be_served(state: State, ticket: Ticket) -> Bool {
   }
 }
 
-// The report warns of every promise on offer that nobody on duty could keep. The new ticket's clock
-// starts when the desk's shows 0, so that a later reading is how long it has waited.
-pub proof fn no_gap_means_served(state: State, now: BusinessTime, terms: Terms) {
-  claim if is_on_offer(state, terms) and not lists(gaps(state, now), terms.topic, terms.language) {
-    can_be_served(state, Ticket { terms, status: :running(0) })
+// The best agent on duty becomes eligible by the ticket's last minute.
+proof fn served_unless_unstaffed(state: State, terms: Terms, best: Grade?) {
+  require is_best_grade(state, terms.topic, terms.language, best)
+  require is_on_offer(state, terms) and not is_unstaffed(state, terms.topic, terms.language)
+  claim can_be_served(state, Ticket { terms, status: :running(0) })
+
+  ticket = Ticket { terms, status: :running(0) }
+  deadline: BusinessTime = terms.promised_hours * 3_600_000
+  prove suits_every_tier(state, best)
+  prove not ticket.is_late(deadline)
+  prove any id: Text {
+    state.agents.row(id) is some(agent)
+      and agent.is_on_duty
+      and is_eligible(state, agent, ticket, deadline)
   }
 }
 
@@ -145,12 +185,14 @@ fn unstaffed_skills(state: State, best: BestGrades) -> Set<(Text, Text)> {
     }
   }
 
+  needed = grade_needed(state)
   var found = Set<(Text, Text)>()
   (topics, languages) = (state.topics.all().keys(), state.languages.all().keys())
   for i, topic in topics {
     invariant every t: Text {
       every l: Text {
-        found.has((t, l)) == (topics[..i].has(t) and languages.has(l) and best.of(t, l) is none)
+        found.has((t, l))
+          == (topics[..i].has(t) and languages.has(l) and is_below(best.of(t, l), needed))
       }
     }
 
@@ -160,15 +202,46 @@ fn unstaffed_skills(state: State, best: BestGrades) -> Set<(Text, Text)> {
           found.has((t, l))
             == (((topics[..i].has(t) and languages.has(l))
                 or (t == topic and languages[..j].has(l)))
-              and best.of(t, l) is none)
+              and is_below(best.of(t, l), needed))
         }
       }
 
-      if best.of(topic, language) is none { found.add((topic, language)) }
+      if is_below(best.of(topic, language), needed) { found.add((topic, language)) }
     }
   }
 
   found
+}
+
+// Returns the lowest grade that qualifies for a new ticket before it's late, whatever its tier.
+fn grade_needed(state: State) -> Grade {
+  claim every grade: Grade {
+    suits_every_tier(state, grade) == (grade.rank >= result.rank)
+  }
+
+  var needed = Grade.novice
+  for row in state.tiers.all() {
+    invariant every grade: Grade {
+      (grade.rank >= needed.rank) == every name: Text {
+        if state.tiers.row(name) is some(seen)
+            and seen.is_offered
+            and not _rest.rows_left().has(name) {
+          admits_in_time(seen, grade)
+        }
+      }
+    }
+
+    tier = row.value()
+    at_deadline = required_grade(tier.widening, tier.hours * 60)
+    if tier.is_offered and at_deadline.rank > needed.rank { needed = at_deadline }
+  }
+
+  needed
+}
+
+fn is_below(best: Grade?, needed: Grade) -> Bool {
+  grade = best else return true
+  grade.rank < needed.rank
 }
 
 // Reads just the first ticket of each queue.
@@ -238,6 +311,5 @@ fn needs_more_than(state: State, ticket: Ticket, now: BusinessTime, best: Grade?
     result == is_stuck(state, ticket, now)
   }
 
-  grade = best else return true
-  grade.rank < state.required_grade(ticket, now).rank
+  is_below(best, state.required_grade(ticket, now))
 }

@@ -53,6 +53,8 @@ test "a gap follows who's on duty, and how far its tickets have widened" with sc
   with_desk(() => {
     (boss, ann, ada) = (log_in("boss"), sign_up("ann"), hire("ada", "advanced", capacity: 1))
     expect boss.delete("/topics/login").status() == 204
+    expect gaps_seen(boss) == ["billing en advanced 0", "billing fr nobody 0"]  // for basic's sake
+    set_tier("basic", `{"hours":8,"widening":[],"is_offered":false}`)
     expect gaps_seen(boss) == ["billing fr nobody 0"]
 
     ids = [open_ticket(ann), open_ticket(ann)]
