@@ -1,5 +1,5 @@
 import server/scenarios
-import ./scenes { log_in, sign_up, with_server }
+import ./scenes { log_in, open_ticket, sign_up, with_server, with_small_desk }
 
 const profile = `{"languages":["en"],"skills":{"billing":"expert"},"capacity":2}`
 const on_duty = `{"is_on_duty":true}`
@@ -48,5 +48,26 @@ test "only the admin appoints and dismisses supervisors" with scenarios {
     expect boss.delete("/supervisors/boss").status() == 403
     expect boss.delete("/supervisors/sue").status() == 204
     expect sue.get("/agents").status() == 403
+  })
+}
+
+test "an email address is refused as a name for staff, whether or not anyone has it"
+    with scenarios {
+  with_small_desk(() => {
+    (boss, ann, sue, joe) =
+      (log_in("boss"), sign_up("ann"), sign_up("sue"), sign_up("joe@example.com"))
+    for name in ["joe@example.com", "nobody@example.com"] {
+      for reply in [boss.put("/agents/{name}", profile), boss.put("/supervisors/{name}", "")] {
+        expect reply.status() == 400 and reply.text_at("error") == "email_name"
+        expect reply.text_at("message").contains("another kind of name")
+      }
+    }
+
+    expect boss.put("/agents/nobody", profile).status() == 404
+    expect boss.delete("/supervisors/joe@example.com").status() == 404
+    expect boss.put("/supervisors/sue", "").status() == 204
+    expect ann.put("/agents/joe@example.com", profile).status() == 403
+    expect sue.put("/supervisors/joe@example.com", "").status() == 403
+    expect joe.get("/tickets/{open_ticket(joe)}").text_at("customer") == "joe@example.com"
   })
 }
