@@ -1,4 +1,4 @@
-import server/scenarios
+import server/scenarios { anonymous }
 import ./scenes { log_in, open_ticket, sign_up, with_server, with_small_desk }
 
 const profile = `{"languages":["en"],"skills":{"billing":"expert"},"capacity":2}`
@@ -69,5 +69,29 @@ test "an email address is refused as a name for staff, whether or not anyone has
     expect ann.put("/agents/joe@example.com", profile).status() == 403
     expect sue.put("/supervisors/joe@example.com", "").status() == 403
     expect joe.get("/tickets/{open_ticket(joe)}").text_at("customer") == "joe@example.com"
+  })
+}
+
+// The library decides which names are addresses, so this asks it as each one joins.
+test "any member can be made staff, unless their name is an address and the refusal says so"
+    with scenarios {
+  (path, body) = each(("/agents", profile), ("/supervisors", ""))
+  with_server(() => {
+    boss = log_in("boss")
+    for start in ["", "joe", "É", "@", "a b"] {
+      for end in ["x", "@", "@home", "@example.com", "@a@b.com", "＠example.com"] {
+        name = start + end
+        earlier = boss.put("{path}/{name.percent_encode()}", body)
+        login = json.object().put("name", name).put("password", "a long password").finish()
+        is_address = anonymous().post("/join", login).json_at("unconfirmed") == "true"
+        later = boss.put("{path}/{name.percent_encode()}", body)
+        if is_address {
+          expect later.status() == 400 and later.text_at("error") == "email_name"
+          expect earlier.status() == 400 and earlier.body == later.body
+        } else {
+          expect earlier.status() == 404 and later.status() == 204
+        }
+      }
+    }
   })
 }
