@@ -70,7 +70,8 @@
   even if they've lost it since. That ends if they stop being an agent.
 - A profile may name a topic or a language that isn't offered, so that its old tickets can be served.
 - A member whose name is an email address can't be made an agent or a supervisor, since nothing
-  confirms that the address is theirs.
+  confirms that the address is theirs. That's any name whose first @ isn't its first character, such
+  as `joe@home`. Trying gets 400 `email_name`, whether or not anyone has the name.
 - A topic, a language or a tier is named by 1 to 40 lower-case letters, digits and hyphens.
 - A desk has at most 200 topics, 50 languages, 50 tiers, 2,000 agents, 70 openings a week and 1,000
   holidays. A tier promises at most 10,000 hours, and a schedule's step is within 1,000,000 minutes.

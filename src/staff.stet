@@ -55,10 +55,22 @@ fn show_agent(caller: SignedIn<Text>, name: Str) -> AgentView {
   view(all, id, error.found(database.state().agents.get(id)))
 }
 
+// Nothing confirms that an email address is its member's, so server/members finds nobody by one.
+// This has to go by the same test as that does, which is wider than `account.is_email`.
+fn require_staff_name(name: Str) {
+  if name.has('@') and not name.starts_with("@") {
+    fail error.bad_request(
+      "Staff need another kind of name than an email address.",
+      code: "email_name",
+    )
+  }
+}
+
 data Profile is Json { languages: Languages, skills: Skills, capacity: Capacity }
 
 // Makes a member an agent, who starts off duty, or replaces an agent's profile.
 fn set_profile(caller: Staff<Text>, request: Request, name: Str, profile: Profile) -> Response {
+  require_staff_name(name)
   database.write(request, caller, (state, tx) => {
     id = access.member_id(access.writer_for(tx), tx.members, name)
     Profile { languages, skills, capacity } = profile
@@ -115,6 +127,7 @@ fn dismiss_supervisor(caller: Staff<Text>, request: Request, name: Str) -> Respo
 
 fn set_role(caller: Staff<Text>, request: Request, name: Str, role: Int) -> Response {
   access.require_admin(caller)
+  if role >= supervisor_role { require_staff_name(name) }
   database.write(request, caller, (_, tx) => {
     member = error.found(tx.members.by_name(name))
     members.set_role(edit tx, member.id, role, members.as_staff(caller), database)
