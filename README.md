@@ -107,8 +107,11 @@ zones on trust, and say nothing of a call that panics or never ends.
 
 **Reports**
 - The late list has exactly the open tickets that are past their promise, once each, as far as it's
-  read. The most overdue come first, and a tie goes to the lowest id. Cutting it into pages, and its
-  `total`, are only tested.
+  read. The most overdue come first, and a tie goes to the lowest id. Cutting it into pages is only tested.
+- The list's `total` counts two ranges of indexes, which between them have exactly the open tickets
+  that are late. That the count is right is only tested, and what the store promises can't carry a
+  proof of it. The store says which rows are in a range of an index, but not what `count` returns for
+  one, and counting the rows one by one would slow the list.
 - The gaps report lists a topic and language, once, exactly if it has a ticket in the queue for which
   nobody on duty is eligible, or it's offered and nobody on duty has it at all. Each row has the
   number of those tickets and the best grade on duty. The most tickets come first, and a tie goes by

@@ -1,5 +1,6 @@
 // The open tickets that are late. That includes one that awaits its customer, so that a question
 // can't hide it.
+import server/store
 import ./calendar { BusinessTime, ms_per_minute }
 import ./state { State }
 import ./ticket { Ticket }
@@ -54,9 +55,36 @@ pub fn late_tickets(state: State, now: BusinessTime, count: Int) -> List<Place> 
 // A ticket with this much time left, or less, shows a whole minute more than it was promised.
 const late_at = -ms_per_minute
 
+// The store promises nothing about `count` on a range of an index, so this claim can only be
+// tested. What's in the two ranges is proved, by `ranges_have_the_late`.
 pub fn late_count(state: State, now: BusinessTime) -> Int {
-  state.tickets.all_by(it => it.running).through(now + late_at).count()
-    + state.tickets.all_by(it => it.stopped).through(late_at).count()
+  tested claim result
+    == state.tickets.entries().count(((_, ticket)) => ticket.is_open() and ticket.is_late(now))
+
+  late_running(state, now).count() + late_stopped(state).count()
+}
+
+type IndexRange = store.Iter<Text, Ticket, store.InMemory, store.ByIndex<(Int, Text)>>
+
+fn late_running(state: State, now: BusinessTime) -> IndexRange {
+  state.tickets.all_by(it => it.running).through(now + late_at)
+}
+
+fn late_stopped(state: State) -> IndexRange {
+  state.tickets.all_by(it => it.stopped).through(late_at)
+}
+
+// A ticket is open if it's running or awaits its customer, so between them, the ranges have just
+// the open tickets that are late, and none is in both.
+pub proof fn ranges_have_the_late(state: State, now: BusinessTime, id: Text) {
+  claim late_running(state, now).keys().has(id)
+    == (state.tickets.row(id) is some(ticket)
+      and ticket.status is :running(_)
+      and ticket.is_late(now))
+  claim late_stopped(state).keys().has(id)
+    == (state.tickets.row(id) is some(ticket)
+      and ticket.status is :awaiting_customer
+      and ticket.is_late(now))
 }
 
 // Returns the first place after `last` that an open ticket has.
