@@ -1,28 +1,10 @@
 # Notes
 
 ## Open questions about the spec
-- **Which reply keeps the promise?** The clock "stops" while the customer owes an answer, so it's
-  taken to go on afterward from where it stopped. An agent's question therefore only pauses it, and
-  the promise is kept by the reply that closes the ticket.
-- **May a customer choose any tier?** The spec has no contracts or billing, so they may.
-- **Is there one widening schedule, or several?** Each tier has its own, since a wait that suits a
-  promise of a week would use up a promise of an hour.
-- **Does a ticket that awaits its customer take up an agent's room?** It's still open, so it does.
-  The agent can release it to make room.
-- **When is a ticket late?** Once its clock shows more whole minutes than were promised. A reply at
-  60 minutes and 59 seconds keeps a promise of one hour.
-- **Should strangers be able to join?** They can, 600 an hour from one address, and each may store
-  20 MB that's never removed. So enough accounts can still fill the server, and no route shuts one
-  out. A real customer who reaches 20 MB or 10,000 tickets can't open another. The alternatives are
-  invitations, a way to disable an account, and erasing closed tickets after a time.
-- **What if the machine's clock is wrong?** The desk believes it. If a write is made while it's a day
-  fast or a day slow, every running ticket gains a business day for good. The desk could refuse to
-  count any time twice, which cures the slow case, but after a fast one all clocks would stand still
-  until the real time caught up.
-- **Should a customer who never answers lose their ticket?** It stays open for good. If it has been
-  released and isn't late, no list shows it to staff. It could close after a time.
-- **Are tickets that were answered late still "late tickets"?** The list has only open ones, so it
-  doesn't show how often the promise was broken.
+- **May an admin who is named by an email address be an agent?** `ADMIN_NAME` may be an address, and
+  earlier builds let that one member be given a profile. The refusal is to be the same whoever has the
+  name, so they now get `email_name` too. If they're an agent already they stay one, and can set their
+  duty or be removed, but their profile can't be changed.
 
 ## Rules that must always hold
 1. No ticket is ever with an agent who doesn't speak its language, however long it has waited.
@@ -43,6 +25,18 @@
     someone now on duty who qualifies before it's late.
 
 ## Other rules
+- An agent's question only pauses a ticket's clock, which goes on from where it stopped. The promise
+  is kept by the reply that closes the ticket.
+- A ticket is late once its clock shows more whole minutes than were promised. A reply at 60 minutes
+  and 59 seconds keeps a promise of one hour.
+- The late list has only open tickets, so one that was answered late isn't on it.
+- A customer may choose any tier on offer, and each tier has its own widening schedule.
+- A ticket that awaits its customer takes up its agent's room. The agent can release it to make room.
+- If its customer never answers, a ticket stays open for good. If it has been released and isn't
+  late, no list shows it to staff.
+- Anyone may join, up to 600 an hour from one address. No route shuts an account out, and nothing is
+  erased, so a customer who reaches their limit of text or of tickets in all can't open another.
+- The desk believes the machine's clock, and never takes back time that it has counted.
 - A ticket widens by its own clock, so not at night or while the customer owes an answer.
 - Each step of a schedule is later and lower than the last. A grade below the last step never
   qualifies, and nor does an agent who has no grade in the topic.
