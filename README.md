@@ -11,6 +11,11 @@ out reserved for experts, and widens to lower grades on a schedule, but never to
 It listens on 127.0.0.1:8080 and keeps its data in data/. `HOST`, `PORT` and `DATA` change those.
 The admin is the first supervisor. Anyone else who joins is a customer until they're given more.
 
+Whoever runs the desk should know of two limits:
+- Anyone may join, and nothing is erased, so enough accounts can fill the server.
+- A write that's made while the machine's clock is wrong, whether it's fast or slow, can cost running
+  tickets that time for good.
+
 This sets up a desk, and takes one ticket from a customer to an agent's reply:
 
 ```sh
@@ -43,24 +48,26 @@ Bodies are JSON, and an error has a code in `error` and a `message`. A write tha
 | `POST /tickets` | members | Opens a ticket with `topic`, `language`, `tier` and `text` |
 | `GET /tickets` | members | The caller's own tickets, newest first |
 | `GET /tickets/:id`, `/tickets/:id/messages` | its customer, its agent, supervisors | The ticket, and what's been said on it |
-| `POST /tickets/:id/messages` | its customer | Adds `text`. If an answer was owed, the clock goes on |
+| `POST /tickets/:id/messages` | its customer | Adds `text`. If an answer was owed, the clock goes on, in the queue if its agent is off duty |
 | `POST /tickets/:id/withdraw` | its customer, supervisors | Closes it without a reply |
 | `POST /next` | agents | Takes the next ticket. It's 204 if none is eligible, and 409 for `off_duty` or `no_room` |
 | `POST /tickets/:id/question` | its agent | Asks `text`, and stops the clock |
 | `POST /tickets/:id/reply` | its agent | Replies with `text`, and closes it |
 | `POST /tickets/:id/release` | its agent, supervisors | Takes it from its agent, and keeps its clock as it is |
 | `GET /agents/:name`, `/agents/:name/tickets` | that agent, supervisors | Their profile, and their open tickets |
-| `PUT /agents/:name/duty` | that agent, supervisors | Sets `is_on_duty` |
+| `PUT /agents/:name/duty` | that agent, supervisors | Sets `is_on_duty`. Going off duty puts their running tickets back in the queue |
 | `GET /agents` | supervisors | Every agent |
 | `PUT`, `DELETE /agents/:name` | supervisors | Sets a member's `languages`, `skills` and `capacity`, or ends their being an agent |
 | `PUT`, `DELETE /topics/:topic`, `/languages/:language` | supervisors | Offers it, or stops offering it |
 | `GET`, `PUT /tiers/:tier` | supervisors | Its `hours`, its `widening` schedule, and `is_offered` |
 | `PUT /calendar` | supervisors | Replaces the business hours |
 | `GET /reports/late` | supervisors | Open tickets that are late, most overdue first, by `skip` and `limit` |
-| `GET /reports/gaps` | supervisors | Each topic and language for which nobody on duty qualifies |
+| `GET /reports/gaps` | supervisors | Each topic and language for which nobody on duty qualifies, or wouldn't before a new ticket was late |
 | `PUT`, `DELETE /supervisors/:name` | the admin | Appoints or dismisses a supervisor |
 
 - The grades are `novice`, `intermediate`, `advanced` and `expert`.
+- Staff can't be named by an email address. `PUT /agents/:name` and `PUT /supervisors/:name` refuse
+  one with 400 `email_name`.
 - A ticket shows its `status`, `agent`, `required_grade`, `minutes_used`, `minutes_left` and
   `is_late`. Its status is `queued`, `assigned`, `awaiting_customer`, `replied` or `withdrawn`.
 - A list that has a `next` comes in pages. Pass that as `from`, and a `limit` of up to 200.
@@ -83,7 +90,11 @@ zones on trust, and say nothing of a call that panics or never ends.
 - No route gives an agent any other ticket than that one, or gives them one unless they asked, are
   on duty and stay within their capacity.
 - No route leaves a ticket with an agent who doesn't speak its language. The step that takes such
-  tickets back, after a profile changes, takes no others.
+  tickets back, after a profile changes, takes none that the agent may keep.
+- No route leaves a ticket running with an agent who is off duty. Such a ticket in an earlier build's
+  data is put back by the same step, but that a start runs it for every agent is only tested.
+- A change of duty moves no clock and takes no ticket from anyone else. It leaves the agent every
+  ticket that they may keep, which includes those that await a customer, and gives them none.
 
 **Clocks**
 - The business time between two moments is the number of milliseconds in which the time zone's wall
@@ -99,7 +110,8 @@ zones on trust, and say nothing of a call that panics or never ends.
 - A new ticket is in the queue, belongs to whoever sent it, has a topic, a language and a tier that
   are offered, and is promised that tier's hours.
 - A ticket is closed as replied only with its agent's reply, and every reply closes it. Only its
-  customer or a supervisor withdraws it, and only its agent or a supervisor releases it.
+  customer or a supervisor withdraws it, and only its agent or a supervisor releases it, unless the
+  agent may no longer keep it.
 - No route removes a ticket or a message, changes what a ticket was promised, or changes a closed one.
 - The function that adds a message, which is the only way for a route to store one, counts a
   customer's against their 20 MB unless it follows a question. It refuses exactly those that don't
@@ -113,9 +125,11 @@ zones on trust, and say nothing of a call that panics or never ends.
   proof of it. The store says which rows are in a range of an index, but not what `count` returns for
   one, and counting the rows one by one would slow the list.
 - The gaps report lists a topic and language, once, exactly if it has a ticket in the queue for which
-  nobody on duty is eligible, or it's offered and nobody on duty has it at all. Each row has the
-  number of those tickets and the best grade on duty. The most tickets come first, and a tie goes by
-  topic and then language.
+  nobody on duty is eligible, or it's offered and nobody on duty has it at a grade that every offered
+  tier admits within its promise. Each row has the number of those tickets and the best grade on duty.
+  The most tickets come first, and a tie goes by topic and then language.
+- If an offered topic and language isn't on that report, then for a new ticket in any offered tier,
+  someone now on duty becomes eligible before it's late. They may have no room for it.
 
 **Who sees a ticket**
 - Looking a ticket up by its id works for its customer, its agent and supervisors. For anyone else
@@ -136,7 +150,8 @@ except that the ticket given was the most urgent, which would take a second sear
   that were sent, and sends the right JSON. A server that refused everything would keep every rule
   above that's about all routes.
 - That the read routes pass the present time to the proved functions, and send what those return.
-- Who may use each route, and that the lists of a customer's and an agent's tickets have only theirs.
+- Which names staff may have, who may use each route, and that the lists of a customer's and an
+  agent's tickets have only theirs.
 - That no reply gives a ticket away to another customer, to an agent who can't be given it, or to an
   agent while another holds it. That's tested by playing a scene with and without the secret.
 - The order of the grades, reading a calendar's JSON, the standard calendar, and the limits on a
