@@ -125,5 +125,9 @@ fn main() {
   if held != taken.sorted() { panic("an assignment is lost") }
   saved = boss.get_json<Messages>("/tickets/{urgent.id}/messages").messages
   if saved != [Message { text: longest_text }] { panic("a message is lost") }
+
+  put(boss, "/agents/boss/duty", `{"is_on_duty":false}`)
+  stuck = boss.get_json<Gaps>("/reports/gaps").gaps.sum(gap => gap.stuck_tickets)
+  if stuck != customers * tickets_each + 1 { panic("a ticket isn't back in the queue") }
   if exec.stop(server, :term, 10s) is not :exited(0) { panic("the server didn't stop cleanly") }
 }
