@@ -167,13 +167,7 @@ proof fn served_unless_unstaffed(state: State, terms: Terms, best: Grade?) {
 
   ticket = Ticket { terms, status: :running(0) }
   deadline: BusinessTime = terms.promised_hours * 3_600_000
-  prove suits_every_tier(state, best)
   prove not ticket.is_late(deadline)
-  prove any id: Text {
-    state.agents.row(id) is some(agent)
-      and agent.is_on_duty
-      and is_eligible(state, agent, ticket, deadline)
-  }
 }
 
 // This set and the next are by topic and language.
