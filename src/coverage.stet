@@ -101,6 +101,14 @@ pub fn gaps(state: State, now: BusinessTime) -> List<Gap> {
 
   (unstaffed, queued) = (unstaffed_skills(state, best), skills_in_queue(state))
   skills = unstaffed.union(queued).keys()
+
+  // This makes the proof of the next step quicker and steadier.
+  prove every topic: Text {
+    every language: Text {
+      if stuck_count(state, now, topic, language) > 0 { queued.has((topic, language)) }
+    }
+  }
+
   prove every topic: Text {
     every language: Text {
       if is_gap(state, now, topic, language) { skills.has((topic, language)) }
