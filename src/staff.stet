@@ -101,6 +101,7 @@ fn set_duty(caller: SignedIn<Text>, request: Request, name: Str, duty: Duty) -> 
     id = access.member_id(access.writer_for(tx), tx.members, name)
     agent = error.found(state.agents.get(id))
     state.agents.put(id, Agent { ..agent, is_on_duty: duty.is_on_duty })
+    tx.allow_when_full()  // Tickets take more memory in the queue.
     routing.recall_tickets(edit state, id)
     http.empty(204)
   })
