@@ -169,8 +169,8 @@ gaps report 0.8 s. The server took 10 s to start, and 940 MB. `POST /next` does 
 catalog, and other writes wait for it. It took about 0.5 s for an agent with 20 languages and 200
 topics, when each of those queues had tickets in all of 50 tiers.
 
-A start takes 0.5 s longer with 2,000 agents. The first one on an earlier build's data took 7 s to put
-back 200,000 tickets that off-duty agents held, which is the most there can be. Tickets take more
-memory in the queue, so a desk that's already full may then stop with "memory is full". Raise
-`STET_MEMORY` and start it again, and it goes on from there. For the same reason, a full desk may
-answer 507 when an agent who has running tickets goes off duty. They then stay on duty, and keep them.
+The first start on an earlier build's data took 7 s to put back 200,000 tickets that off-duty agents
+held, which is the most there can be. Tickets take more memory in the queue, so a desk that's
+already full may then stop with "memory is full". Raise `STET_MEMORY` and start it again, and it
+goes on from there. For the same reason, a full desk may answer 507 when an agent who has running
+tickets goes off duty. They then stay on duty, and keep them.

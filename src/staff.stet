@@ -9,7 +9,7 @@ import ./access
 import ./paging { Paging }
 import ./routing
 import ./skills { Agent, Capacity, Languages, Skills }
-import ./state { database, supervisor_role }
+import ./state { database, State, supervisor_role }
 
 pub fn add_routes(edit router: http.Router<Text>) {
   router.read("GET /agents", list_agents)
@@ -110,12 +110,18 @@ fn set_duty(caller: SignedIn<Text>, request: Request, name: Str, duty: Duty) -> 
 // Earlier builds let an agent go off duty with running tickets, so their data may have some. Each
 // agent gets a change of their own, since one for all of them could be too large to save.
 pub fn recall_stranded_tickets() {
-  for id in database.state().agents.all().keys() {
+  for id in agents_with_stranded_tickets(database.state()) {
     database.change(rules.no_caller(), (state, tx) => {
-      tx.allow_when_full()  // A desk that's full still has to start.
-      if state.agents.get(id)?.is_on_duty == false { routing.recall_tickets(edit state, id) }
+      tx.allow_when_full()
+      routing.recall_tickets(edit state, id)
     })
   }
+}
+
+fn agents_with_stranded_tickets(state: State) -> List<Text> {
+  state.agents.all().keys().filter(id => {
+    state.tickets.all_with_key(it => it.agent, id).values().any(held => state.is_stranded(held))
+  })
 }
 
 fn appoint_supervisor(caller: Staff<Text>, request: Request, name: Str) -> Response {
