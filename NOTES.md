@@ -1,10 +1,7 @@
 # Notes
 
 ## Open questions about the spec
-- **May an admin who is named by an email address be an agent?** `ADMIN_NAME` may be an address, and
-  earlier builds let that one member be given a profile. The refusal is to be the same whoever has the
-  name, so they now get `email_name` too. If they're an agent already they stay one, and can set their
-  duty or be removed, but their profile can't be changed.
+None.
 
 ## Rules that must always hold
 1. No ticket is ever with an agent who doesn't speak its language, however long it has waited.
@@ -23,6 +20,11 @@
 11. Going off duty never changes a ticket's clock, and takes no ticket from anyone else.
 12. If an offered topic and language isn't on the gaps report, a new ticket in any offered tier has
     someone now on duty who qualifies before it's late.
+13. No ticket is given to an agent whose grade in its topic is below its `min_grade`, however long it
+    has waited.
+14. A transfer never changes a ticket's promise or its clock, and always leaves a record that never
+    changes. Nothing but a transfer changes a ticket's topic, language or `min_grade`.
+15. A transfer's note is seen only by the ticket's present agent and supervisors.
 
 ## Other rules
 - An agent's question only pauses a ticket's clock, which goes on from where it stopped. The promise
@@ -32,8 +34,7 @@
 - The late list has only open tickets, so one that was answered late isn't on it.
 - A customer may choose any tier on offer, and each tier has its own widening schedule.
 - A ticket that awaits its customer takes up its agent's room. The agent can release it to make room.
-- If its customer never answers, a ticket stays open for good. If it has been released and isn't
-  late, no list shows it to staff.
+- If its customer never answers, a ticket stays open for good. Supervisors find it on the open list.
 - Anyone may join, up to 600 an hour from one address. No route shuts an account out, and nothing is
   erased, so a customer who reaches their limit of text or of tickets in all can't open another.
 - The desk believes the machine's clock, and never takes back time that it has counted.
@@ -54,6 +55,20 @@
   they're off duty, the ticket goes to the queue. If they're back by then, it stays theirs.
 - A start puts back in the queue any running ticket that an earlier build left with an off-duty agent.
 - A released ticket may go to the same agent again, and an agent may get a ticket that they opened.
+- A ticket's `min_grade` starts as `novice`, also in saved data. Its `required_grade` is the higher
+  of that and what its schedule says.
+- A transfer takes a ticket from its agent as a release does. It keeps its place by time left, and
+  one that awaits its customer still does. It's accepted even if nobody on duty then qualifies.
+- A change of topic puts `min_grade` back to `novice`, unless the request gives one. Otherwise what's
+  left out stays. Only a supervisor may lower `min_grade` without changing the topic.
+- A transfer has to change something, and a new topic or language has to be offered.
+- Once a ticket has had 10 transfers, whoever made them, only a supervisor may make another. Once it
+  has had 200, nobody may. A note is bounded like a message, and uses up none of the messages' limits.
+- A ticket's transfers are kept when it closes. Its customer sees only the new values, unless they're
+  also its agent or a supervisor.
+- A null in a transfer is malformed, and so is an empty `topic` or `language` on the open list.
+- The open list has every ticket that's queued, assigned or awaiting its customer, in the late list's
+  order. A topic or a language narrows it, whether or not that's still offered.
 - A closed ticket has no agent, so its last agent no longer sees it. It can't be reopened.
 - A ticket that was already late when a question stopped its clock stays on the late list.
 - A topic and language is a gap if a ticket in its queue has no qualified agent on duty, or if it's
@@ -66,6 +81,8 @@
 - A member whose name is an email address can't be made an agent or a supervisor, since nothing
   confirms that the address is theirs. That's any name whose first @ isn't its first character, such
   as `joe@home`. Trying gets 400 `email_name`, whether or not anyone has the name.
+- That goes for an admin who is named by an address too. If an earlier build made them an agent they
+  stay one, and can set their duty or be removed, but their profile can't be changed.
 - A topic, a language or a tier is named by 1 to 40 lower-case letters, digits and hyphens.
 - A desk has at most 200 topics, 50 languages, 50 tiers, 2,000 agents, 70 openings a week and 1,000
   holidays. A tier promises at most 10,000 hours, and a schedule's step is within 1,000,000 minutes.
