@@ -81,6 +81,7 @@ pub fn opens_as_offered(before: State, after: State, user_id: Str) -> Bool {
     new_row is some(ticket)
       and ticket.is_queued()
       and ticket.terms.customer == user_id
+      and ticket.terms.min_grade is :novice
       and before.topics.has(ticket.terms.topic)
       and before.languages.has(ticket.terms.language)
       and before.tiers.get(ticket.terms.tier) is some(tier)
@@ -201,6 +202,19 @@ pub fn duty_only_releases(before: State, after: State) -> Bool {
           and new_ticket == some(Ticket { ..ticket, agent: none })
           and must_go(after, ticket)
       })
+  })
+}
+
+// This doesn't go by `State.required_grade`, or a mistake there would change the rule too.
+pub fn meets_min_grade(before: State, after: State) -> Bool {
+  after.tickets.all_changes(before.tickets, (_, old_row, new_row) => {
+    ticket = new_row else return true
+    id = ticket.agent else return true
+    if old_row?.agent == some(id) { return true }
+
+    after.agents.get(id) is some(agent)
+      and agent.skills.get(ticket.terms.topic) is some(grade)
+      and grade.rank >= ticket.terms.min_grade.rank
   })
 }
 

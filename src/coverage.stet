@@ -156,6 +156,7 @@ spec fn is_on_offer(state: State, terms: Terms) -> Bool {
     and state.tiers.row(terms.tier) is some(tier)
     and tier.is_offered
     and terms.promised_hours == tier.hours
+    and terms.min_grade is :novice
 }
 
 // Someone who is on duty becomes eligible for the ticket before it's late.

@@ -1,7 +1,7 @@
 // Finds the few tickets of a queue that could be next, however long it is. A lane is those that
-// share a tier and promised hours. The one whose clock started first is both the most urgent and
-// the furthest widened, so nobody is given another from its lane.
-import ./skills { Code }
+// share a tier, promised hours and a `min_grade`. The one whose clock started first is both the
+// most urgent and the furthest widened, so nobody is given another from its lane.
+import ./skills { Code, Grade }
 import ./state { State }
 import ./ticket { Ticket }
 
@@ -58,6 +58,7 @@ fn next_promise(state: State, last: Promise?) -> Promise? {
 spec fn leads(state: State, id: Text, other_id: Text, other: Ticket) -> Bool {
   state.tickets.row(id) is some(ticket)
     and promise_of(ticket) == promise_of(other)
+    and ticket.terms.min_grade == other.terms.min_grade
     and (ticket.started(), id) <= (other.started(), other_id)
 }
 
@@ -89,13 +90,55 @@ pub fn contenders(state: State, promises: [Promise], language: Code, topic: Code
       }
     }
 
-    found.push(first_in_lane(state, language, topic, promise) else continue)
+    add_firsts(edit found, state, language, topic, promise)
   }
 
   found
 }
 
-fn first_in_lane(state: State, language: Code, topic: Code, promise: Promise) -> Text? {
+// Adds the first ticket of each of a queue's lanes that has this promise. The index has novice's
+// lane last, so it takes one search unless some of the tickets have a higher `min_grade`.
+fn add_firsts(edit found: List<Text>, state: State, language: Code, topic: Code, promise: Promise) {
+  claim every id in old found { found.has(id) }
+  claim every id in found {
+    (old found).has(id)
+      or (state.tickets.row(id) is some(ticket) and is_in_queue(ticket, language, topic))
+  }
+
+  claim every other_id: Text {
+    if state.tickets.row(other_id) is some(other)
+        and is_in_queue(other, language, topic)
+        and promise_of(other) == promise {
+      found.any(id => leads(state, id, other_id, other))
+    }
+  }
+
+  var top_rank: Int = Grade.expert.rank
+  while top_rank >= Grade.novice.rank {
+    invariant every other_id: Text {
+      if state.tickets.row(other_id) is some(other)
+          and is_in_queue(other, language, topic)
+          and promise_of(other) == promise
+          and other.terms.min_grade.rank > top_rank {
+        found.any(id => leads(state, id, other_id, other))
+      }
+    }
+
+    id = first_in_lane(state, language, topic, promise, top_rank) else return
+    first = state.tickets.get(id) else panic("the index has it")
+    top_rank = first.terms.min_grade.rank - 1
+    found.push(id)
+  }
+}
+
+// Returns the first ticket of the lane whose `min_grade` ranks highest, up to `top_rank`.
+fn first_in_lane(
+  state: State,
+  language: Code,
+  topic: Code,
+  promise: Promise,
+  top_rank: Int,
+) -> Text? {
   claim if result is some(id) {
     state.tickets.row(id) is some(ticket) and is_in_queue(ticket, language, topic)
   }
@@ -103,15 +146,20 @@ fn first_in_lane(state: State, language: Code, topic: Code, promise: Promise) ->
   claim every other_id: Text {
     if state.tickets.row(other_id) is some(other)
         and is_in_queue(other, language, topic)
-        and promise_of(other) == promise {
-      result is some(id) and leads(state, id, other_id, other)
+        and promise_of(other) == promise
+        and other.terms.min_grade.rank <= top_rank {
+      result is some(id)
+        and state.tickets.row(id) is some(ticket)
+        and (other.terms.min_grade.rank < ticket.terms.min_grade.rank
+          or leads(state, id, other_id, other))
     }
   }
 
-  lane = (language, topic, promise.0, promise.1)
-  first = state.tickets.all_by(it => it.lane).under(lane).limit(1).keys().first()
+  (tier, hours) = promise
+  lanes = state.tickets.all_by(it => it.lane).under((language, topic, tier, hours))
+  first = lanes.from((language, topic, tier, hours, -top_rank)).limit(1).keys().first()
 
-  // The index's order within one lane is then that of its last two parts.
+  // The index's order among these lanes is then that of its last three parts.
   prove if first is some(id) {
     state.tickets.row(id) is some(ticket)
       and is_in_queue(ticket, language, topic)

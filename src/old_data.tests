@@ -68,3 +68,11 @@ test "a start costs those tickets no time, even while the machine's clock is wro
     expect tickets_seen() == mended(35)
   })
 }
+
+test "a ticket that was saved with no min_grade has novice" with scenarios {
+  with_old_data(() => {
+    start([])
+    listed = log_in("ann").get("/tickets")
+    for i in 0..4 { expect listed.text_at("tickets.{i}.min_grade") == "novice" }
+  })
+}

@@ -13,6 +13,7 @@ pub spec fn is_eligible(state: State, agent: Agent, ticket: Ticket, now: Busines
     and ticket.status is :running(_)
     and agent.languages.has(ticket.terms.language)
     and agent.skills.get(ticket.terms.topic) is some(grade)
+    and grade.rank >= ticket.terms.min_grade.rank
     and state.tiers.row(ticket.terms.tier) is some(tier)
     and (grade is :expert or tier.widening.any(step => {
       step.grade.rank <= grade.rank and step.after_minutes * 60_000 <= ticket.used_ms(now)

@@ -15,3 +15,22 @@ test "whoever asks and whenever, and whatever order a backlog is in, the answer 
   eve = state.agents.get("eve") else panic("she's the agent")
   cheaply(() => { expect most_urgent(state, eve, minutes * 60_000) == expected })
 }
+
+// The backlog's first quarter is kept for experts, its second for advanced agents, and so on.
+test "tickets with a higher min_grade neither hide the rest of a queue nor slow the search" {
+  (grade, first) = each(
+    (Grade.expert, "00000"),
+    (Grade.advanced, "02500"),
+    (Grade.intermediate, "05000"),
+    (Grade.novice, "07500"),
+  )
+
+  var state = backlog(grade)
+  for i in 0..backlog_size {
+    min_grade = Grade.all[3 - i * 4 / backlog_size]
+    _ = state.tickets.update(i.zero_pad(5), ticket => ticket.terms.min_grade = min_grade)
+  }
+
+  eve = state.agents.get("eve") else panic("she's the agent")
+  cheaply(() => { expect most_urgent(state, eve, 90 * 60_000) == first })
+}

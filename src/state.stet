@@ -28,9 +28,11 @@ pub data TicketIndexes {
   stopped: store.Index<(Int, Text)>,  // those that await their customers, by time left and id
 
   // These have the tickets that are in the queue.
-  queue: store.Index<(Text, Text)>,                       // by language and topic
-  promise: store.Index<(Text, Int)>,                      // by tier and promised hours
-  lane: store.Index<(Text, Text, Text, Int, Int, Text)>,  // by all four, then `started` and id
+  queue: store.Index<(Text, Text)>,   // by language and topic
+  promise: store.Index<(Text, Int)>,  // by tier and promised hours
+
+  // By all four, then `min_grade` from the highest down, `started` and id.
+  lane: store.Index<(Text, Text, Text, Int, Int, Int, Text)>,
 }
 
 pub TicketIndexes is store.Indexes<Text, Ticket> {
@@ -41,10 +43,10 @@ pub TicketIndexes is store.Indexes<Text, Ticket> {
     if ticket.status is :running(_) { @running.add((ticket.ms_left(0), id)) }
     if ticket.status is :awaiting_customer { @stopped.add((ticket.ms_left(0), id)) }
     if ticket.is_queued() {
-      Terms { language, topic, tier, promised_hours, .. } = ticket.terms
+      Terms { language, topic, tier, promised_hours, min_grade, .. } = ticket.terms
       @queue.add((language, topic))
       @promise.add((tier, promised_hours))
-      @lane.add((language, topic, tier, promised_hours, ticket.started(), id))
+      @lane.add((language, topic, tier, promised_hours, -min_grade.rank, ticket.started(), id))
     }
   }
 }
@@ -112,10 +114,12 @@ pub fn State.hours_offered(self, name: Str) -> Hours? {
   if tier.is_offered { tier.hours } else { none }
 }
 
-// Returns the lowest grade that may take the ticket, by its tier's schedule as that is now.
+// Returns the lowest grade that may take the ticket, by its `min_grade` and by its tier's schedule
+// as that is now.
 pub fn State.required_grade(self, ticket: Ticket, now: BusinessTime) -> Grade {
   tier = @tiers.get(ticket.terms.tier) else panic("a tier is never removed")
-  skills.required_grade(tier.widening, ticket.minutes_used(now))
+  scheduled = skills.required_grade(tier.widening, ticket.minutes_used(now))
+  if scheduled.rank >= ticket.terms.min_grade.rank { scheduled } else { ticket.terms.min_grade }
 }
 
 // Returns whether the agent has the ticket's language, and a high enough grade in its topic.
@@ -354,6 +358,12 @@ pub State is saved_state.Stored {
       changes.agents_still_speak(before, after),
     )
     proved require still_speaks
+
+    meets_min_grade = tx.keeps_rule(
+      "no ticket is given to an agent below its min_grade",
+      changes.meets_min_grade(before, after),
+    )
+    proved require meets_min_grade
 
     is_fair = tx.keeps_rule(
       "a ticket goes from the queue to a qualified agent on duty with room",

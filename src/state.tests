@@ -1,5 +1,6 @@
 // These tests break each rule in `State.rules` on purpose. The routes never do, so nothing else
 // would notice if a rule were weakened or removed.
+import ./skills { Widening }
 import ./ticket { Status, Terms }
 
 // Other modules' tests can't build a State themselves.
@@ -175,13 +176,14 @@ test "a new ticket is its sender's, is in the queue, and has what's offered" {
   var before = staffed(), ticket = Ticket(terms, 0)
   expect broken_rule(before, "ann", 0, state => open_ticket(edit state, ticket)) == ""
 
-  match each(0..7) {
+  match each(0..8) {
     0 => ticket.terms.customer = "bo"
     1 => ticket.status = :awaiting_customer
     2 => ticket.terms.topic = "login"
     3 => ticket.terms.language = "fr"
     4 => ticket.terms.tier = "tin"
     5 => ticket.terms.promised_hours = 5
+    6 => ticket.terms.min_grade = :intermediate
     else => before.tiers.put("gold", Tier { ..gold, is_offered: false })
   }
 
@@ -317,6 +319,24 @@ test "a ticket goes from the queue to a qualified agent on duty with room" {
   }
 
   expect rule_broken_by(before, "eve", ticket => ticket.agent = "eve") == rule
+}
+
+test "no ticket is given to an agent below its min_grade" {
+  (grade, min_grade) = (each(Grade.all), each(Grade.all))
+  var before = with_tickets()
+  before.tiers.put("gold", Tier {
+    ..gold,
+    widening: [Widening { after_minutes: 1, grade: :novice }],
+  })
+
+  before.agents.put("eve", Agent { ..expert, skills: Map.of_pairs([("billing", grade)]) })
+  _ = before.tickets.update("a", ticket => ticket.terms.min_grade = min_grade)
+  expect rule_broken_by(before, "eve", ticket => ticket.agent = "eve")
+    == if grade.rank >= min_grade.rank {
+      ""
+    } else {
+      "no ticket is given to an agent below its min_grade"
+    }
 }
 
 test "a message is never changed or removed" {

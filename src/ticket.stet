@@ -1,6 +1,6 @@
 // A ticket and its clock. Every `now` here is a reading of the desk's clock.
 import ./calendar { BusinessTime, ms_per_minute }
-import ./skills { Code }
+import ./skills { Code, Grade }
 
 pub type Hours = Int where 1 <= it <= 10_000
 
@@ -12,6 +12,7 @@ pub data Terms {
   tier: Code,
   promised_hours: Hours,
   opened_at: Moment,
+  min_grade: Grade = :novice,  // It never widens below this.
 }
 
 // The clock runs only in the first of these. The last two are closed, which is final.

@@ -38,6 +38,7 @@ pub data TicketView {
   opened_at: Moment,
   status: Stage,
   agent: Text?,
+  min_grade: Grade,
   required_grade: Grade,
   minutes_used: Int,
   minutes_left: Int,
@@ -53,7 +54,7 @@ pub fn view(
   ticket: Ticket,
   now: BusinessTime,
 ) -> TicketView {
-  Terms { customer, topic, language, tier, opened_at, .. } = ticket.terms
+  Terms { customer, topic, language, tier, opened_at, min_grade, .. } = ticket.terms
   TicketView {
     id,
     customer: name_of(all, customer),
@@ -63,6 +64,7 @@ pub fn view(
     opened_at,
     status: stage_of(ticket),
     agent: ticket.agent.map(agent => name_of(all, agent)),
+    min_grade,
     required_grade: state.required_grade(ticket, now),
     minutes_used: ticket.minutes_used(now),
     minutes_left: ticket.minutes_left(now),
