@@ -8,7 +8,7 @@ import server/saved_state { Tx }
 import server/store
 import ./paging { Paging }
 import ./state { admin_role, Message, State, supervisor_role }
-import ./ticket { Event, Ticket }
+import ./ticket { Event, Needs, Ticket }
 
 // Who is asking.
 pub check Viewer { pub readonly id: Text, pub readonly is_supervisor: Bool }
@@ -59,6 +59,18 @@ pub fn ticket(state: State, viewer: Viewer, id: Str) -> Ticket {
   found
 }
 
+// The same for a ticket that the viewer may transfer. Someone who is only its customer gets 403.
+pub fn ticket_to_handle(state: State, viewer: Viewer, id: Str) -> Ticket {
+  claim if succeeds { state.tickets.row(id) == some(result) }
+  claim succeeds
+    == (state.tickets.row(id) is some(stored)
+      and (viewer.is_supervisor or stored.agent == some(viewer.id)))
+
+  found = ticket(state, viewer, id)
+  if not viewer.is_agent(found) and not viewer.is_supervisor { fail error.forbidden() }
+  found
+}
+
 fn Viewer.is_customer(self, of: Ticket) -> Bool { of.terms.customer == @id }
 
 fn Viewer.is_agent(self, of: Ticket) -> Bool { of.agent == some(@id) }
@@ -73,6 +85,12 @@ pub fn Viewer.permit(self, event: Event, on: Ticket) {
   }
 
   if not is_allowed { fail error.forbidden() }
+}
+
+// Only a supervisor may lower a ticket's `min_grade` within its topic.
+pub fn Viewer.permit_transfer(self, before: Needs, after: Needs) {
+  is_lowered = after.topic == before.topic and after.min_grade.rank < before.min_grade.rank
+  if is_lowered and not @is_supervisor { fail error.forbidden() }
 }
 
 // This is the only way to read a message (see the claim in main.stet).

@@ -1,7 +1,7 @@
 // What `State.rules` asks of each change. These look only at the rows that changed.
 import ./skills { Agent }
 import ./state { MessageKind, State }
-import ./ticket { Ticket }
+import ./ticket { Needs, Terms, Ticket }
 
 const max_topics = 200
 const max_languages = 50
@@ -56,18 +56,26 @@ pub fn follows_calendar(before: State, after: State, now: Moment) -> Bool {
   after.clock == before.clock or after.clock == before.clock.advanced(before.calendar, now)
 }
 
-pub fn terms_stay(before: State, after: State) -> Bool {
+// All of a ticket's terms stay, other than its needs.
+pub fn promises_stay(before: State, after: State) -> Bool {
   after.tickets.all_changes(before.tickets, (_, old_row, new_row) => {
-    old_row is none or new_row?.terms == old_row?.terms
+    earlier = old_row else return true
+    later = new_row else return false
+    Terms { topic, language, min_grade, .. } = later.terms
+    later.terms == Terms { ..earlier.terms, topic, language, min_grade }
   })
 }
 
 // A ticket is timed against the desk's clock, so that has to be up to date, unless the ticket only
-// loses its agent.
+// loses its agent or is transferred.
 pub fn clocks_stay(before: State, after: State, now: Moment) -> Bool {
   reading = after.clock.reading
   after.tickets.all_changes(before.tickets, (_, old_row, new_row) => {
-    if old_row is some(ticket) and new_row == some(Ticket { ..ticket, agent: none }) { return true }
+    if old_row is some(earlier)
+        and new_row is some(later)
+        and later == Ticket { ..earlier, terms: later.terms, agent: none } {
+      return true
+    }
 
     after.clock.read_at == some(now)
       and new_row?.used_ms(reading) == some(old_row?.used_ms(reading) else 0)
@@ -129,6 +137,43 @@ pub fn messages_take_effect(before: State, after: State, user_id: Str) -> Bool {
       :question => is_agent and ticket.status is :awaiting_customer
       :reply => is_agent and ticket.status is :replied
     }
+  })
+}
+
+pub fn needs_recorded(before: State, after: State) -> Bool {
+  after.tickets.all_changes(before.tickets, (id, old_row, new_row) => {
+    earlier = old_row else return true
+    key = (id, before.transfers.count_under(id))
+    new_row?.terms == some(earlier.terms)
+      or (after.transfers.has(key) and not before.transfers.has(key))
+  })
+}
+
+// The rule above asks for a record where the needs change, and this one asks the reverse.
+pub fn transfers_take_effect(before: State, after: State, user_id: Str, now: Moment) -> Bool {
+  after.transfers.all_changes(before.transfers, ((id, _), _, new_row) => {
+    record = new_row else return false
+    earlier = before.tickets.get(id) else return false
+    later = after.tickets.get(id) else return false
+    record.author == user_id
+      and record.at == now
+      and has_needs(earlier.terms, record.before)
+      and has_needs(later.terms, record.after)
+      and later == Ticket { ..earlier, terms: later.terms, agent: none }
+      and after.clock == before.clock
+  })
+}
+
+// This doesn't call `Ticket.needs`, or a mistake there would change the rule too.
+fn has_needs(terms: Terms, needs: Needs) -> Bool {
+  terms.topic == needs.topic
+    and terms.language == needs.language
+    and terms.min_grade == needs.min_grade
+}
+
+pub fn transfers_own(before: State, after: State, user_id: Str) -> Bool {
+  after.transfers.all_changes(before.transfers, ((id, _), _, _) => {
+    before.tickets.get(id)?.agent == some(user_id)
   })
 }
 

@@ -20,6 +20,7 @@ import ./reports
 import ./staff
 import ./state { admin_role, database, supervisor_role }
 import ./tickets
+import ./transfers
 import ./work
 
 // A message can only be read by someone who may see its ticket, whichever route tries.
@@ -34,6 +35,7 @@ fn add_routes(edit router: http.Router<Text>) {
   tickets.add_routes(edit router)
   work.add_routes(edit router)
   conversation.add_routes(edit router)
+  transfers.add_routes(edit router)
   reports.add_routes(edit router)
   router.health("/healthz", () => true)
 }

@@ -5,7 +5,7 @@ import server/access_test { Customer }
 import server/request_search
 import server/scenarios { Reply, TestClient, anonymous, kill, move_clock, start }
 import server/two_worlds
-import ./scenes { hire, log_in, next, open_ticket, profile, sign_up, with_desk }
+import ./scenes { hire, log_in, next, open_ticket, profile, sign_up, transfer, with_desk }
 
 test "a ticket's clock runs on while the server is down" with scenarios {
   with_desk(() => {
@@ -47,6 +47,7 @@ fn set_up_customer(name: Str) -> Customer {
   (customer, spare, boss) = (sign_up(name), log_in(name), log_in("boss"))
   (first, second) = (open_ticket(customer), open_ticket(customer))
   agent = hire("agent-{boss.get("/agents").int_at("agents.size")}", capacity: 100)
+  expect transfer(boss, first, `"min_grade":"advanced"`).status() == 200
   while next(agent) is not none {}
 
   text = json.object().put("text", "About {name}").finish()
@@ -74,6 +75,7 @@ fn set_up_customer(name: Str) -> Customer {
       "/tickets/:id/question",
       "/tickets/:id/reply",
       "/tickets/:id/release",
+      "/tickets/:id/transfer",
     ],
     leavers: [(spare, spare.new_request("POST", "/logout", ""))],
   }
@@ -133,6 +135,8 @@ fn act_on(id: Str, clients: [TestClient]) {
     for verb in ["messages", "question", "reply", "release", "withdraw"] {
       _ = client.post("/tickets/{id}/{verb}", `{"text":"Hello"}`)
     }
+
+    _ = transfer(client, id, `"topic":"login"`)
   }
 }
 

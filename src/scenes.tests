@@ -1,7 +1,7 @@
 // Helpers for the tests that run the real server on a simulated network, disk and clock. A scene
 // starts on Monday 2027-03-01, just after 09:00 UTC.
 import json
-import server/scenarios { TestClient, anonymous, as_user }
+import server/scenarios { Reply, TestClient, anonymous, as_user }
 import ./main
 
 pub fn with_server(scene: fn()) {
@@ -46,6 +46,26 @@ pub fn with_small_desk(scene: fn()) {
   })
 }
 
+// Like `with_server`, with billing and api, English and French, and gold, which promises 2 hours,
+// and widens to advanced after 10 minutes and to novice after 20. Max is an expert in billing, and
+// Ida a novice. Eve is advanced in api, and alone speaks French too. Ann is a customer.
+pub fn with_transfer_desk(scene: fn()) {
+  with_server(() => {
+    boss = log_in("boss")
+    for path in ["/topics/billing", "/topics/api", "/languages/en", "/languages/fr"] {
+      expect boss.put(path, "").status() == 204
+    }
+
+    gold = `{"hours":2,"widening":[{"after_minutes":10,"grade":"advanced"},`
+      + `{"after_minutes":20,"grade":"novice"}]}`
+    expect boss.put("/tiers/gold", gold).status() == 204
+    _ = (hire("max"), hire("ida", "novice"), hire("eve"), sign_up("ann"))
+    eve = `{"languages":["en","fr"],"skills":{"api":"advanced"},"capacity":3}`
+    expect boss.put("/agents/eve", eve).status() == 204
+    scene()
+  })
+}
+
 // Returns the new ticket's id.
 pub fn open_ticket(
   customer: TestClient,
@@ -83,4 +103,9 @@ pub fn set_duty(agent: TestClient, is_on_duty: Bool) {
 pub fn next(agent: TestClient) -> Text? {
   reply = agent.post("/next", "")
   if reply.status() == 204 { none } else { reply.text_at("id") }
+}
+
+// Sends a transfer that has a note and these members of a JSON object.
+pub fn transfer(client: TestClient, id: Str, fields: Str) -> Reply {
+  client.post("/tickets/{id}/transfer", "\{\"note\":\"Note by {client.name}\",{fields}}")
 }

@@ -9,6 +9,7 @@ import ./changes
 import ./routing
 import ./skills { Agent, Code, Grade, Schedule }
 import ./ticket { Hours, Terms, Ticket }
+import ./transfer { Transfer }
 
 // Members' roles. Everyone else has role 0.
 pub const supervisor_role = 1
@@ -88,7 +89,8 @@ pub type State {
   // Only `add_message` can add one.
   pub readonly messages: Messages = store.Table(),
 
-  pub readonly bytes_sent: store.Table<Text, Size> = store.Table(),  // by customer
+  pub readonly bytes_sent: store.Table<Text, Size> = store.Table(),   // by customer
+  pub transfers: store.Table<(Text, Int), Transfer> = store.Table(),  // by ticket and position
 }
 
 pub State is store.Tables
@@ -229,6 +231,7 @@ pub State is saved_state.Stored {
       tickets: _,
       messages: _,
       bytes_sent: _,
+      transfers: _,
     } = after
 
     is_supervisor = tx.role >= supervisor_role
@@ -281,11 +284,11 @@ pub State is saved_state.Stored {
     )
     proved require follows_calendar
 
-    terms_stay = tx.keeps_rule(
-      "a ticket is never removed, and its terms never change",
-      changes.terms_stay(before, after),
+    promises_stay = tx.keeps_rule(
+      "a ticket is never removed, and its promise never changes",
+      changes.promises_stay(before, after),
     )
-    proved require terms_stay
+    proved require promises_stay
 
     clocks_stay = tx.keeps_rule(
       "a ticket's clock starts at 0, and no change moves it",
@@ -346,6 +349,30 @@ pub State is saved_state.Stored {
       changes.messages_take_effect(before, after, tx.user_id),
     )
     proved require messages_take_effect
+
+    transfers_stay = tx.keeps_rule(
+      "a transfer's record is never changed or removed",
+      after.transfers.all_old_rows(before.transfers, _ => false),
+    )
+    proved require transfers_stay
+
+    is_recorded = tx.keeps_rule(
+      "only a recorded transfer changes what a ticket needs",
+      changes.needs_recorded(before, after),
+    )
+    proved require is_recorded
+
+    transfers_take_effect = tx.keeps_rule(
+      "a transfer is as its record says, takes the ticket from its agent, and moves no clock",
+      changes.transfers_take_effect(before, after, tx.user_id, tx.now),
+    )
+    proved require transfers_take_effect
+
+    may_transfer = tx.keeps_rule(
+      "only its agent or a supervisor transfers a ticket",
+      is_supervisor or changes.transfers_own(before, after, tx.user_id),
+    )
+    proved require may_transfer
 
     is_understood = tx.keeps_rule(
       "a ticket's agent speaks its language",

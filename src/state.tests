@@ -1,7 +1,7 @@
 // These tests break each rule in `State.rules` on purpose. The routes never do, so nothing else
 // would notice if a rule were weakened or removed.
 import ./skills { Widening }
-import ./ticket { Status, Terms }
+import ./ticket { Needs, Status, Terms }
 
 // Other modules' tests can't build a State themselves.
 pub fn empty_desk() -> State { State {} }
@@ -142,10 +142,96 @@ fn rule_broken_by(before: State, user_id: Str, make_edit: fn(edit Ticket)) -> Te
   broken_rule(before, user_id, 0, state => { _ = state.tickets.update("a", make_edit) })
 }
 
-test "a ticket is never removed, and its terms never change" {
-  rule = "a ticket is never removed, and its terms never change"
+test "a ticket is never removed, and its promise never changes" {
+  rule = "a ticket is never removed, and its promise never changes"
   expect broken_rule(with_tickets(), "sue", 1, state => state.tickets.remove("a")) == rule
-  expect rule_broken_by(with_tickets(), "ann", ticket => ticket.terms.language = "fr") == rule
+  changed = each(
+    Terms { ..terms, customer: "bo" },
+    Terms { ..terms, tier: "tin" },
+    Terms { ..terms, promised_hours: 5 },
+    Terms { ..terms, opened_at: Moment.epoch() + 1s },
+  )
+
+  expect rule_broken_by(with_tickets(), "ann", ticket => ticket.terms = changed) == rule
+}
+
+test "only a recorded transfer changes what a ticket needs" {
+  changed = each(
+    Terms { ..terms, topic: "login" },
+    Terms { ..terms, language: "fr" },
+    Terms { ..terms, min_grade: :expert },
+  )
+
+  expect rule_broken_by(with_tickets(), "ann", ticket => ticket.terms = changed)
+    == "only a recorded transfer changes what a ticket needs"
+}
+
+const usual_needs = Needs { topic: "billing", language: "en", min_grade: :novice }
+const higher_needs = Needs { ..usual_needs, min_grade: :expert }
+
+fn record(
+  author: Str,
+  from: Needs = usual_needs,
+  to: Needs = higher_needs,
+  at: Moment = Moment.epoch(),
+) -> Transfer {
+  Transfer(saved_state.fake_tx(author, at), from, to, "Too hard")
+}
+
+// Keeps the ticket "a" for experts, and saves this as the record of that.
+fn transfer_to_experts(edit state: State, saved: Transfer) {
+  _ = state.tickets.update("a", ticket => ticket = ticket.transferred(higher_needs))
+  state.transfers.put(("a", 0), saved)
+}
+
+test "only its agent or a supervisor transfers a ticket" {
+  rule = "only its agent or a supervisor transfers a ticket"
+  for (before, user_id, role, expected) in [
+    (with_ticket_held_by_eve(), "eve", 0, ""),
+    (with_tickets(), "sue", supervisor_role, ""),
+    (with_tickets(), "eve", 0, rule),
+    (with_tickets(), "ann", 0, rule),
+  ] {
+    expect broken_rule(
+      before,
+      user_id,
+      role,
+      state => transfer_to_experts(edit state, record(user_id)),
+    ) == expected
+  }
+}
+
+test "a transfer is as its record says, takes the ticket from its agent, and moves no clock" {
+  rule = "a transfer is as its record says, takes the ticket from its agent, and moves no clock"
+  var before = with_ticket_held_by_eve()
+  for wrong in [
+    record("max"),
+    record("eve", from: higher_needs),
+    record("eve", to: usual_needs),
+    record("eve", at: Moment.epoch() + 1s),
+  ] {
+    expect broken_rule(before, "eve", 0, state => transfer_to_experts(edit state, wrong)) == rule
+  }
+
+  expect broken_rule(before, "eve", 0, state => {
+    transfer_to_experts(edit state, record("eve"))
+    _ = state.tickets.update("a", ticket => ticket.agent = "eve")
+  }) == rule
+
+  before.clock.read_at = Moment.epoch() - 24h
+  expect broken_rule(before, "eve", 0, state => {
+    transfer_to_experts(edit state, record("eve"))
+    _ = state.advance_clock(Moment.epoch())
+  }) == rule
+}
+
+test "a transfer's record is never changed or removed" {
+  rule = "a transfer's record is never changed or removed"
+  var before = with_tickets()
+  transfer_to_experts(edit before, record("eve"))
+  expect broken_rule(before, "sue", 1, state => state.transfers.remove(("a", 0))) == rule
+  expect broken_rule(before, "sue", 1, state => state.transfers.put(("a", 0), record("sue")))
+    == rule
 }
 
 test "a ticket's clock starts at 0, and no change moves it" {

@@ -1,10 +1,14 @@
 // A ticket and its clock. Every `now` here is a reading of the desk's clock.
+import json { Json }
 import ./calendar { BusinessTime, ms_per_minute }
 import ./skills { Code, Grade }
 
 pub type Hours = Int where 1 <= it <= 10_000
 
-// What the customer asked for and was promised. It never changes.
+// What a ticket asks of its agent.
+pub data Needs is Json { topic: Code, language: Code, min_grade: Grade }
+
+// What the customer needs and was promised. A transfer changes the needs, and the rest is for good.
 pub data Terms {
   customer: Text,
   topic: Code,
@@ -96,6 +100,16 @@ pub fn Ticket.after(self, event: Event, now: BusinessTime) -> Ticket? {
     :replied => Ticket { terms: @terms, status: :replied, counted: @used_ms(now) }
     :withdrawn => Ticket { terms: @terms, status: :withdrawn, counted: @used_ms(now) }
   }
+}
+
+pub fn Ticket.needs(self) -> Needs {
+  Needs { topic: @terms.topic, language: @terms.language, min_grade: @terms.min_grade }
+}
+
+// Returns the ticket with other needs, and without its agent.
+pub fn Ticket.transferred(self, to: Needs) -> Ticket {
+  Needs { topic, language, min_grade } = to
+  Ticket { ..self, terms: Terms { ..@terms, topic, language, min_grade }, agent: none }
 }
 
 // Between any two readings, a ticket's clock moves as far as the desk's does, or not at all.

@@ -1,0 +1,115 @@
+// The routes for transferring a ticket that's misfiled or too hard.
+import error
+import json { Json }
+import server/http { Request, Response, SignedIn }
+import server/saved_state { Tx }
+import server/verbs { Verbs }
+import ./access
+import ./skills { Code, Grade }
+import ./state { database, MessageText, State, supervisor_role }
+import ./ticket { Needs, Ticket }
+import ./tickets
+import ./transfer { Transfer }
+
+pub fn add_routes(edit router: http.Router<Text>) {
+  router.write("POST /tickets/:id/transfer", post_transfer)
+}
+
+data NewTransfer { note: MessageText, topic: Code?, language: Code?, min_grade: Grade? }
+NewTransfer is Json { null_is_none = false }
+
+// What's left out stays, except that a grade was only meant for the topic that it was set in.
+fn NewTransfer.applied_to(self, present: Needs) -> Needs {
+  topic = @topic else present.topic
+  Needs {
+    topic,
+    language: @language else present.language,
+    min_grade: @min_grade else if topic == present.topic { present.min_grade } else { :novice },
+  }
+}
+
+// The desk's clock isn't saved, so a transfer costs no time even while the machine's is wrong.
+fn post_transfer(caller: SignedIn<Text>, request: Request, id: Str, new: NewTransfer) -> Response {
+  database.write(request, caller, (state, tx) => {
+    moved = make_transfer(edit state, tx, id, new)
+    http.json_of(200, tickets.view(state, tx.members, id, moved, state.business_time(tx.now)))
+  })
+}
+
+// A ticket's agent can transfer it until it has had this many, and a supervisor until it has had
+// the second number.
+const max_for_agents = 10
+const max_for_supervisors = 200
+
+// Returns the ticket as it's left.
+fn make_transfer(edit state: State, tx: Tx, id: Str, new: NewTransfer) -> Ticket {
+  claim succeeds == is_allowed(old state, tx, id, new)
+  claim if succeeds and (old state).tickets.row(id) is some(earlier) {
+    state.tickets.row(id) == some(result) and is_as_asked(new, earlier, result)
+  }
+
+  viewer = access.writer_for(tx)
+  ticket = access.ticket_to_handle(state, viewer, id)
+  if not ticket.is_open() {
+    fail error.conflict("This ticket is closed.", code: "closed")
+  }
+
+  before = ticket.needs()
+  after = new.applied_to(before)
+  require_offered(state, before, after)
+  viewer.permit_transfer(before, after)
+  if after == before {
+    fail error.conflict("That would change nothing.", code: "no_change")
+  }
+
+  limit = if viewer.is_supervisor { max_for_supervisors } else { max_for_agents }
+  position = state.transfers.count_under(id)
+  if position >= limit {
+    fail error.conflict("This ticket has had too many transfers.", code: "too_many_transfers")
+  }
+
+  moved = ticket.transferred(after)
+  state.tickets.put(id, moved)
+  state.transfers.insert((id, position), Transfer(tx, before, after, new.note))
+  moved
+}
+
+// A ticket may keep a topic or a language that's no longer offered.
+fn require_offered(state: State, before: Needs, after: Needs) {
+  if after.topic != before.topic {
+    _ = error.check_field("topic", state.topics.get(after.topic), "isn't offered")
+  }
+
+  if after.language != before.language {
+    _ = error.check_field("language", state.languages.get(after.language), "isn't offered")
+  }
+}
+
+// This and the next go by the request, and not by `applied_to`, so a mistake there would show.
+spec fn is_allowed(state: State, tx: Tx, id: Str, new: NewTransfer) -> Bool {
+  ticket = state.tickets.row(id) else return false
+  terms = ticket.terms
+  is_supervisor = tx.role >= supervisor_role
+  has_new_topic = new.topic is some(topic) and topic != terms.topic
+  has_new_language = new.language is some(language) and language != terms.language
+  asked_rank = new.min_grade?.rank else terms.min_grade.rank
+
+  (is_supervisor or ticket.agent == some(tx.user_id))
+    and ticket.is_open()
+    and (not has_new_topic or (new.topic is some(topic) and state.topics.row(topic) is not none))
+    and (not has_new_language
+      or (new.language is some(language) and state.languages.row(language) is not none))
+    and (is_supervisor or has_new_topic or asked_rank >= terms.min_grade.rank)
+    and (has_new_topic or has_new_language or asked_rank != terms.min_grade.rank)
+    and state.transfers.count_under(id) < if is_supervisor { 200 } else { 10 }
+}
+
+spec fn is_as_asked(new: NewTransfer, earlier: Ticket, later: Ticket) -> Bool {
+  later.terms.topic == (new.topic else earlier.terms.topic)
+    and later.terms.language == (new.language else earlier.terms.language)
+    and later.terms.min_grade == match new.min_grade {
+      some(given) => given
+      none if later.terms.topic != earlier.terms.topic => Grade.novice
+      none => earlier.terms.min_grade
+    }
+}
