@@ -9,6 +9,7 @@ import server/store
 import ./paging { Paging }
 import ./state { admin_role, Message, State, supervisor_role }
 import ./ticket { Event, Needs, Ticket }
+import ./transfer { Transfer }
 
 // Who is asking.
 pub check Viewer { pub readonly id: Text, pub readonly is_supervisor: Bool }
@@ -102,4 +103,26 @@ pub fn messages(state: State, viewer: Viewer, id: Str, paging: Paging) -> store.
   _ = ticket(state, viewer, id)
   reader = private_rows.read_as(id)
   state.messages.all().under(id).page(paging.from, paging.limit, (_, stored) => stored.read(reader))
+}
+
+// Returns a ticket's transfers, each with its note. This is the only way to read a note.
+pub fn transfers(
+  state: State,
+  viewer: Viewer,
+  id: Str,
+  paging: Paging,
+) -> store.Page<(Transfer, Text)> {
+  claim if succeeds {
+    viewer.is_supervisor or state.tickets.row(id)?.agent == some(viewer.id)
+  }
+
+  claim if succeeds {
+    every (record, _) in result.items {
+      any position: Int { state.transfers.row((id, position)) == some(record) }
+    }
+  }
+
+  _ = ticket_to_handle(state, viewer, id)
+  records = state.transfers.all().under(id)
+  records.page(paging.from, paging.limit, (_, record) => (record, record.read_note()))
 }

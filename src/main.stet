@@ -20,12 +20,16 @@ import ./reports
 import ./staff
 import ./state { admin_role, database, supervisor_role }
 import ./tickets
+import ./transfer
 import ./transfers
 import ./work
 
 // A message can only be read by someone who may see its ticket, whichever route tries.
 claim never uses private_rows.read_as except [access.messages]
 claim never uses private_rows.Private.read_for_index except [state.MessageIndexes.add_keys]
+
+// Likewise, a transfer's note can only be read by the ticket's agent or a supervisor.
+claim never uses transfer.Transfer.read_note except [access.transfers]
 
 fn add_routes(edit router: http.Router<Text>) {
   accounts.add_routes(edit router)

@@ -76,6 +76,7 @@ fn set_up_customer(name: Str) -> Customer {
       "/tickets/:id/reply",
       "/tickets/:id/release",
       "/tickets/:id/transfer",
+      "/tickets/:id/transfers",
     ],
     leavers: [(spare, spare.new_request("POST", "/logout", ""))],
   }
@@ -158,5 +159,23 @@ test "an agent can't tell what becomes of a ticket that another agent holds" wit
       () => sender.post("/tickets/{id}/{verb}", `{"text":"My PIN is 1234"}`),
     )
     act_on(id, [max])
+  })
+}
+
+// The two worlds differ only in the note. Max had the ticket before Eve.
+test "neither the customer nor an earlier agent can tell what a transfer's note says"
+    with scenarios {
+  set_time_limit(2m)
+  two_worlds.run(with_desk, worlds => {
+    (boss, ann, eve, max) = (log_in("boss"), sign_up("ann"), hire("eve"), hire("max"))
+    id = open_ticket(ann)
+    expect next(max) == id
+    _ = worlds.secretly_either(
+      owner: boss,
+      outsiders: [ann, max],
+      () => boss.post("/tickets/{id}/transfer", `{"min_grade":"expert","note":"She is rude"}`),
+      () => boss.post("/tickets/{id}/transfer", `{"min_grade":"expert","note":"Max is too slow"}`),
+    )
+    expect next(eve) == id
   })
 }

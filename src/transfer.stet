@@ -22,3 +22,6 @@ pub fn Transfer.new(
 ) -> Transfer {
   Transfer { author: tx.user_id, at: tx.now, before, after, note }
 }
+
+// Only access.stet may call this (see the claim in main.stet).
+pub fn Transfer.read_note(self) -> Text { @note }

@@ -1,11 +1,13 @@
-// The routes for transferring a ticket that's misfiled or too hard.
+// The routes for transferring a ticket that's misfiled or too hard, and for reading why it was.
 import error
 import json { Json }
 import server/http { Request, Response, SignedIn }
 import server/saved_state { Tx }
 import server/verbs { Verbs }
 import ./access
+import ./paging { Paging }
 import ./skills { Code, Grade }
+import ./staff { name_of }
 import ./state { database, MessageText, State, supervisor_role }
 import ./ticket { Needs, Ticket }
 import ./tickets
@@ -13,6 +15,25 @@ import ./transfer { Transfer }
 
 pub fn add_routes(edit router: http.Router<Text>) {
   router.write("POST /tickets/:id/transfer", post_transfer)
+  router.read("GET /tickets/:id/transfers", list)
+}
+
+data TransferView { by: Text, at: Moment, note: Text, before: Needs, after: Needs }
+data TransferPage { transfers: List<TransferView>, next: Text? }
+TransferPage is Json { writes_null = true }
+
+fn list(caller: SignedIn<Text>, id: Str, paging: Paging) -> TransferPage {
+  (state, all) = (database.state(), database.members())
+  page = access.transfers(state, access.viewer_for(caller), id, paging)
+  transfers = page.items.map(((record, note)) => TransferView {
+    by: name_of(all, record.author),
+    at: record.at,
+    note,
+    before: record.before,
+    after: record.after,
+  })
+
+  TransferPage { transfers, next: page.next }
 }
 
 data NewTransfer { note: MessageText, topic: Code?, language: Code?, min_grade: Grade? }

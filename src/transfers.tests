@@ -11,6 +11,17 @@ fn first_gap(boss: TestClient) -> Text {
   shown(boss.get("/reports/gaps"), "topic language best_grade_on_duty stuck_tickets", "gaps.0.")
 }
 
+// Returns each transfer on a page, as who made it and what it changed.
+fn history(reader: TestClient, id: Str, query: Str = "") -> List<Text> {
+  page = reader.get("/tickets/{id}/transfers{query}")
+  List.filled_by(page.int_at("transfers.size"), i => {
+    sides = ["before", "after"].map(
+      side => shown(page, "topic language min_grade", "transfers.{i}.{side}.")
+    )
+    "{page.text_at("transfers.{i}.by")}: {sides.join(" to ")}"
+  })
+}
+
 test "a misfiled ticket goes to its new topic with the time that it has used" with scenarios {
   with_transfer_desk(() => {
     (ann, max, eve) = (log_in("ann"), log_in("max"), log_in("eve"))
@@ -23,11 +34,16 @@ test "a misfiled ticket goes to its new topic with the time that it has used" wi
     expect shown(moved, "minutes_used minutes_left min_grade required_grade")
       == "5 115 novice expert"
     expect max.get("/tickets/{a}").status() == 404 and next(max) is none
+    expect max.get("/tickets/{a}/transfers").status() == 404
 
     move_clock(4m)
     expect next(eve) is none
     move_clock(1m)
     expect next(eve) == a
+    expect history(eve, a) == ["max: billing en novice to api en novice"]
+    listed = eve.get("/tickets/{a}/transfers")
+    expect listed.text_at("transfers.0.note") == "It's about an API key."
+    expect listed.text_at("transfers.0.at").starts_with("2027-03-01T09:05:")
     expect shown(eve.get("/tickets/{a}/messages"), "messages.size messages.0.author") == "1 ann"
   })
 }
@@ -99,6 +115,13 @@ test "only a supervisor or a new topic lowers min_grade" with scenarios {
     expect transfer(boss, a, `"topic":"api"`).text_at("min_grade") == "novice"
     last = transfer(boss, a, `"topic":"billing","min_grade":"advanced"`)
     expect last.text_at("min_grade") == "advanced"
+    expect history(boss, a) == [
+      "boss: billing en novice to billing en expert",
+      "max: billing en expert to billing fr expert",
+      "boss: billing fr expert to billing fr intermediate",
+      "boss: billing fr intermediate to api fr novice",
+      "boss: api fr novice to billing fr advanced",
+    ]
   })
 }
 
@@ -117,6 +140,7 @@ test "a transfer needs the right caller, a note and an open ticket, and it lasts
     a = open_ticket(ann)
     expect next(max) == a
     expect [ann, ida].map(other => transfer(other, a, `"topic":"api"`).status()) == [403, 404]
+    expect [ann, ida].map(other => other.get("/tickets/{a}/transfers").status()) == [403, 404]
     expect outcome(max.post("/tickets/{a}/transfer", `{"topic":"api"}`)) == "400 note"
     expect outcome(transfer(max, a, `"topic":"sales"`)) == "400 topic"
     expect boss.delete("/topics/billing").status() == 204
@@ -127,6 +151,7 @@ test "a transfer needs the right caller, a note and an open ticket, and it lasts
     kill()
     start([])
     expect ann.get("/tickets/{a}").text_at("min_grade") == "expert"
+    expect history(boss, a) == ["max: billing en novice to billing en expert"]
   })
 }
 
@@ -178,7 +203,7 @@ test "of several reasons to refuse a transfer, the first is given" with scenario
       expect outcome(transfer(client, a, fields)) == expected
     }
 
-    expect max.get("/tickets/{a}").body == held
+    expect max.get("/tickets/{a}").body == held and history(max, a).size == 10
     expect ann.post("/tickets/{a}/withdraw", "").status() == 200
     expect [max, ann, boss].map(client => outcome(transfer(client, a, `"topic":"sales"`)))
       == ["404", "403", "409 closed"]
@@ -207,5 +232,45 @@ test "when transfers and a request for the next ticket cross, nobody holds what 
 
     expect outcomes[..2].sorted() == ["200", "409 no_change"]
     expect shown(ann.get("/tickets/{a}"), "language status agent") == "fr queued null"
+    expect history(boss, a).size == 1
+  })
+}
+
+test "a ticket's history comes in pages, and has no other ticket's transfers" with scenarios {
+  with_transfer_desk(() => {
+    (boss, ann) = (log_in("boss"), log_in("ann"))
+    (a, b) = (open_ticket(ann), open_ticket(ann))
+    expect boss.get("/tickets/{a}/transfers").body == `{"transfers":[],"next":null}`
+    shuttle(boss, a, 0, 51)
+    expect transfer(boss, b, `"topic":"api"`).status() == 200
+    expect history(boss, a).size == 50 and history(boss, a, "?limit=200").size == 51
+
+    rest = "?from={boss.get("/tickets/{a}/transfers").text_at("next")}"
+    expect history(boss, a, rest) == ["boss: billing en novice to billing fr novice"]
+    expect boss.get("/tickets/{a}/transfers{rest}").json_at("next") == "null"
+  })
+}
+
+test "an agent who holds a ticket that they opened may transfer it and read why" with scenarios {
+  with_transfer_desk(() => {
+    max = log_in("max")
+    a = open_ticket(max)
+    expect next(max) == a and transfer(max, a, `"min_grade":"expert"`).status() == 200
+    expect max.get("/tickets/{a}/transfers").status() == 403
+    expect next(max) == a and history(max, a).size == 1
+  })
+}
+
+test "whatever fails, a transfer and its record are saved together, and once" with scenarios {
+  with_transfer_desk(() => {
+    boss = log_in("boss")
+    a = open_ticket(log_in("ann"))
+    retrier = boss.with_header("idempotency-key", "once")
+    first = simulate(() => transfer(retrier, a, `"topic":"api"`))
+    is_moved = boss.get("/tickets/{a}").text_at("topic") == "api"
+    expect history(boss, a).size == if is_moved { 1 } else { 0 }
+    if first.end is :status(200) { expect is_moved }
+
+    expect transfer(retrier, a, `"topic":"api"`).status() == 200 and history(boss, a).size == 1
   })
 }
