@@ -64,7 +64,7 @@ pub fn late_count(state: State, now: BusinessTime) -> Int {
   late_running(state, now).count() + late_stopped(state).count()
 }
 
-type IndexRange = store.Iter<Text, Ticket, store.InMemory, store.ByIndex<(Int, Text)>>
+pub type IndexRange = store.Iter<Text, Ticket, store.InMemory, store.ByIndex<(Int, Text)>>
 
 fn late_running(state: State, now: BusinessTime) -> IndexRange {
   state.tickets.all_by(it => it.running).through(now + late_at)

@@ -1,6 +1,8 @@
 import server/scenarios { TestClient, day, move_clock }
 import ./backlog { backlog, backlog_size, cheaply, Order }
-import ./scenes { hire, log_in, next, open_ticket, profile, sign_up, with_desk, with_small_desk }
+import ./scenes {
+  hire, log_in, next, open_ticket, profile, sign_up, with_desk, with_small_desk, with_transfer_desk,
+}
 
 test "late tickets are listed most overdue first, until they're closed" with scenarios {
   with_desk(() => {
@@ -40,6 +42,54 @@ test "tickets that are equally late are listed once each, oldest first" with sce
       page = boss.get("/reports/late?skip={skip}&limit=1")
       expect page.text_at("tickets.0.id") == id and page.int_at("total") == 4
     }
+  })
+}
+
+// Returns the open list's total, and the ids on its page.
+fn open_seen(boss: TestClient, query: Str) -> (Int, List<Text>) {
+  page = boss.get("/reports/open{query}")
+  (
+    page.int_at("total"),
+    List.filled_by(page.int_at("tickets.size"), i => page.text_at("tickets.{i}.id")),
+  )
+}
+
+test "supervisors find every open ticket, and can narrow the list" with scenarios {
+  with_transfer_desk(() => {
+    (boss, ann, max) = (log_in("boss"), log_in("ann"), log_in("max"))
+    var ids = List<Text>()
+    for (topic, language) in [
+      ("billing", "en"),
+      ("api", "fr"),
+      ("billing", "en"),
+      ("billing", "en"),
+    ] {
+      ids.push(open_ticket(ann, "gold", topic, language))
+      move_clock(1m)
+    }
+
+    [a, b, c, d] = ids else panic("she opened four")
+    expect next(max) == a and max.post("/tickets/{a}/question", `{"text":"Which?"}`).status() == 200
+    expect ann.post("/tickets/{d}/withdraw", "").status() == 200
+    move_clock(10m)
+    expect open_seen(boss, "") == (3, [b, c, a])
+    expect open_seen(boss, "?topic=billing") == (2, [c, a])
+    expect open_seen(boss, "?topic=billing&skip=1&limit=1") == (2, [a])
+    expect open_seen(boss, "?language=fr") == (1, [b])
+    for query in ["?topic=api&language=en", "?topic=sales"] {
+      expect boss.get("/reports/open{query}").body == `{"total":0,"tickets":[]}`
+    }
+
+    for query in ["?topic=Billing", "?language=", "?limit=201"] {
+      expect boss.get("/reports/open{query}").status() == 400
+    }
+
+    expect max.get("/reports/open").status() == 403
+
+    // It still has a ticket that's assigned, and whose topic is no longer offered.
+    expect next(max) == c and boss.delete("/topics/billing").status() == 204
+    expect open_seen(boss, "?topic=billing") == (2, [c, a])
+    expect boss.get("/reports/open?skip={1 << 56}").body == `{"total":3,"tickets":[]}`
   })
 }
 
