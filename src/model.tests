@@ -37,6 +37,8 @@ data ModelTicket {
   language: Language,
   tier: Tier,
   hours: Promise,
+  min_rank: Rank = 1,
+  transfers: Int = 0,
   minutes: Int = 0,
   holder: Person? = none,
   is_paused: Bool = false,
@@ -81,7 +83,8 @@ fn ModelTier.steps(self) -> List<(Int, Int)> {
 }
 
 fn Model.rank_needed(self, ticket: ModelTicket) -> Int {
-  @tiers[Int(ticket.tier)].steps().last_where(((minute, _)) => minute <= ticket.minutes)?.1 else 4
+  steps = @tiers[Int(ticket.tier)].steps()
+  max(steps.last_where(((minute, _)) => minute <= ticket.minutes)?.1 else 4, ticket.min_rank)
 }
 
 fn Model.can_take(self, agent: ModelAgent, ticket: ModelTicket) -> Bool {
@@ -149,10 +152,14 @@ table Wait  | minutes: Int {
 
 type Verb = question | reply | release | messages | withdraw
 
+// A rank of 0 leaves `min_grade` out. Unless the boss sends it, the ticket's agent does.
+data ModelTransfer { is_by_boss: Bool, topic: Topic?, language: Language?, rank: Rank }
+
 type Step =
   | open(Topic, Language, Tier)
   | ask_next(Person)
   | act(Verb, u8)
+  | transfer(ModelTransfer, u8)
   | pass(Wait)
   | toggle_duty(Person)
   | retrain(Person, ModelAgent)
@@ -279,11 +286,54 @@ fn Model.act(edit self, cast: Cast, verb: Verb, choice: u8) {
   if verb is :withdraw { ticket.closed_as = "withdrawn" }
 }
 
+fn ModelTransfer.body(self) -> Text {
+  var body = json.object().put("note", "Not for me")
+  if @topic is some(topic) { body = body.put("topic", topic.name) }
+  if @language is some(language) { body = body.put("language", language.name) }
+  if @rank > 0 { body = body.put("min_grade", grade_names[@rank]) }
+  body.finish()
+}
+
+fn Model.transfer(edit self, cast: Cast, asked: ModelTransfer, choice: u8) {
+  if @tickets.is_empty() { return }
+  edit ticket = @tickets[choice % @tickets.size]
+  var moved = ModelTicket { ..ticket, holder: none, transfers: ticket.transfers + 1 }
+  if asked.topic is some(topic) { moved.topic = topic }
+  if asked.language is some(language) { moved.language = language }
+  has_new_topic = moved.topic != ticket.topic
+  if has_new_topic { moved.min_rank = 1 }
+  if asked.rank > 0 { moved.min_rank = asked.rank }
+
+  is_same =
+    not has_new_topic and moved.language == ticket.language and moved.min_rank == ticket.min_rank
+  client = if asked.is_by_boss { cast.boss } else { cast.agents[Int(ticket.holder else :eve)] }
+  status = client.post("/tickets/{ticket.id}/transfer", asked.body()).status()
+  expect status
+    == if not asked.is_by_boss and ticket.holder is none {
+      404
+    } else if ticket.closed_as is not none {
+      409
+    } else if has_new_topic and not @is_offered[Int(moved.topic)] {
+      400
+    } else if not asked.is_by_boss and not has_new_topic and moved.min_rank < ticket.min_rank {
+      403
+    } else if is_same or (not asked.is_by_boss and ticket.transfers >= 10) {
+      409
+    } else {
+      200
+    }
+
+  if status == 200 { ticket = moved }
+  expect cast.boss.get("/tickets/{ticket.id}/transfers").int_at("transfers.size")
+    == ticket.transfers
+}
+
 fn Model.take_step(edit self, cast: Cast, step: Step) {
   match step {
     :open(topic, language, tier) => @open(cast, topic, language, tier)
     :ask_next(person) => @ask_next(cast, person)
     :act(verb, choice) => @act(cast, verb, choice)
+    :transfer(asked, choice) => @transfer(cast, asked, choice)
     :pass(wait) => @pass(wait.minutes)
     :toggle_duty(person) => {
       @on_duty[Int(person)] = not @on_duty[Int(person)]
@@ -335,16 +385,26 @@ fn Model.compare_tickets(self, cast: Cast) {
     expect listed.int_at("tickets.{i}.minutes_used") == ticket.minutes
     expect listed.json_at("tickets.{i}.is_late") == json.encode(ticket.left() < 0)
     expect listed.text_at("tickets.{i}.status") == ticket.status()
+    expect listed.text_at("tickets.{i}.topic") == ticket.topic.name
+    expect listed.text_at("tickets.{i}.language") == ticket.language.name
+    expect listed.text_at("tickets.{i}.min_grade") == grade_names[ticket.min_rank]
     expect listed.text_at("tickets.{i}.required_grade") == grade_names[@rank_needed(ticket)]
     expect listed.json_at("tickets.{i}.agent") == json.encode(ticket.holder?.name)
   }
 
-  late = @tickets
-    .filter(ticket => ticket.closed_as is none and ticket.left() < 0)
-    .sorted_by(ticket => ticket.left())
-  report = cast.boss.get("/reports/late")
-  expect report.int_at("tickets.size") == late.size and report.int_at("total") == late.size
-  for i, ticket in late {
+  open = @tickets.filter(ticket => ticket.closed_as is none).sorted_by(ticket => ticket.left())
+  cast.compare_list("late", open.filter(ticket => ticket.left() < 0))
+  cast.compare_list("open", open)
+  cast.compare_list(
+    "open?topic=billing&language=fr",
+    open.filter(ticket => ticket.topic is :billing and ticket.language is :fr),
+  )
+}
+
+fn Cast.compare_list(self, path: Str, expected: [ModelTicket]) {
+  report = @boss.get("/reports/{path}")
+  expect report.int_at("tickets.size") == expected.size and report.int_at("total") == expected.size
+  for i, ticket in expected {
     expect report.contains(ticket.id) and report.int_at("tickets.{i}.minutes_left") == ticket.left()
   }
 }
@@ -410,14 +470,15 @@ fn compare_history(first: ModelAgent, second: ModelAgent, history: [Step]) {
   })
 }
 
-// It starts with a few tickets, a new tier and a new calendar, and ends with everyone asking, so
-// that short histories test all of those too.
+// It starts with a few tickets, a new tier, a new calendar and a transfer, and ends with everyone
+// asking, so that short histories test all of those too.
 test "the server agrees with a plain model of the desk" (
   first: ModelAgent,
   second: ModelAgent,
   backlog: [(Topic, Language, Tier, Wait); 4],
   new_tier: ModelTier,
   new_calendar: ModelCalendar,
+  first_transfer: ModelTransfer,
   steps: Steps,
 ) with scenarios {
   set_time_limit(5m)
@@ -425,7 +486,11 @@ test "the server agrees with a plain model of the desk" (
     Step.open(topic, language, tier),
     :pass(wait),
   ])
-  changing: List<Step> = [:set_tier(:basic, new_tier), :set_calendar(new_calendar)]
+  changing: List<Step> = [
+    :set_tier(:basic, new_tier),
+    :set_calendar(new_calendar),
+    :transfer(ModelTransfer { ..first_transfer, is_by_boss: true }, 0),
+  ]
   asking = Person.all.map(person => Step.ask_next(person))
   compare_history(first, second, opening[..4] + changing + opening[4..] + asking + steps + asking)
 }
@@ -470,4 +535,35 @@ test "the server agrees with the model through a night, a new schedule and a new
     :act(:reply, 1),
     :ask_next(:max),
   ])
+}
+
+test "the server agrees with the model when each ticket in a queue has another min_grade"
+    with scenarios {
+  eve = ModelAgent { speaks: :en, is_bilingual: false, billing: 2, login: 0, room: 3 }
+  max = ModelAgent { speaks: :en, is_bilingual: true, billing: 4, login: 1, room: 3 }
+  raise = ModelTransfer { is_by_boss: true, topic: none, language: none, rank: 4 }
+  compare_history(
+    eve,
+    max,
+    List.filled(4, Step.open(:billing, :en, :gold)) + [
+      // Eve is intermediate, so she passes over the first two, however late they are.
+      :transfer(raise, 0),
+      :transfer(ModelTransfer { ..raise, rank: 3 }, 1),
+      :transfer(ModelTransfer { ..raise, rank: 2 }, 3),
+      :pass(:shift),
+      :ask_next(:eve),
+      :ask_next(:eve),
+      :ask_next(:eve),
+
+      // Max can't lower the first in its own topic, but a new topic does, and he then gets it
+      // again.
+      :ask_next(:max),
+      :transfer(ModelTransfer { ..raise, is_by_boss: false, rank: 1 }, 0),
+      :transfer(ModelTransfer { is_by_boss: false, topic: :login, language: :fr, rank: 0 }, 0),
+      :crash,
+      :ask_next(:max),
+      :ask_next(:max),
+      :act(:reply, 1),
+    ],
+  )
 }
