@@ -16,6 +16,9 @@ data Ticket is Json { id: Text }
 data Tickets is Json { tickets: List<Ticket> }
 data Message is Json { text: Text }
 data Messages is Json { messages: List<Message> }
+data Transfer is Json { note: Text }
+data Transfers is Json { transfers: List<Transfer>, next: Text? }
+data Report is Json { total: Int, tickets: List<Ticket> }
 data Gap is Json { stuck_tickets: Int }
 data Gaps is Json { gaps: List<Gap> }
 data Opening is Json { day: Text, opens: Text, closes: Text }
@@ -94,6 +97,23 @@ fn open_ticket(customer: web.Client, topic: Int, tier: Int, text: Str) -> Ticket
   customer.post_json<Ticket>("/tickets", body.put("text", text).finish())
 }
 
+// Gives a ticket all the transfers that it may have, which leave it in the first language.
+fn fill_history(boss: web.Client, id: Str, note: Str) {
+  for i in 1..=200 {
+    body = json.object().put("note", note).put("language", code(i % 50)).put("min_grade", "expert")
+    _ = boss.post_json<Ticket>("/tickets/{id}/transfer", body.finish())
+  }
+}
+
+fn notes_on(boss: web.Client, id: Str) -> List<Text> {
+  var notes = List<Text>(), from = ""
+  loop {
+    page = boss.get_json<Transfers>("/tickets/{id}/transfers?limit=200&from={from}")
+    notes += page.transfers.map(transfer => transfer.note)
+    from = page.next else return notes
+  }
+}
+
 fn main() {
   var server = start()
   boss = signed_in("/login", "boss")
@@ -106,6 +126,7 @@ fn main() {
 
   longest_text = "\u{1}".repeat(10_000)  // Each of these takes six bytes in JSON.
   urgent = open_ticket(boss, 199, 49, longest_text)
+  fill_history(boss, urgent.id, longest_text)
   gaps = boss.get_json<Gaps>("/reports/gaps").gaps
   if gaps.size != 200 * 50 { panic("a gap is missing") }
   if gaps.sum(gap => gap.stuck_tickets) != customers * tickets_each + 1 {
@@ -113,6 +134,11 @@ fn main() {
   }
 
   if not boss.get_json<Tickets>("/reports/late").tickets.is_empty() { panic("nothing is late yet") }
+
+  open = boss.get_json<Report>("/reports/open?limit=200&language={code(0)}")
+  if open.total != customers * tickets_each + 1 or open.tickets.first() != some(urgent) {
+    panic("the open list is wrong")
+  }
 
   become_agent(boss)
   taken = List.filled_by(100, _ => boss.post_json<Ticket>("/next", json.object().finish()).id)
@@ -125,6 +151,7 @@ fn main() {
   if held != taken.sorted() { panic("an assignment is lost") }
   saved = boss.get_json<Messages>("/tickets/{urgent.id}/messages").messages
   if saved != [Message { text: longest_text }] { panic("a message is lost") }
+  if notes_on(boss, urgent.id) != List.filled(200, longest_text) { panic("a transfer is lost") }
 
   put(boss, "/agents/boss/duty", `{"is_on_duty":false}`)
   stuck = boss.get_json<Gaps>("/reports/gaps").gaps.sum(gap => gap.stuck_tickets)
