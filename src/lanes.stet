@@ -124,8 +124,7 @@ fn add_firsts(edit found: List<Text>, state: State, language: Code, topic: Code,
       }
     }
 
-    id = first_in_lane(state, language, topic, promise, top_rank) else return
-    first = state.tickets.get(id) else panic("the index has it")
+    (id, first) = first_in_lane(state, language, topic, promise, top_rank) else return
     top_rank = first.terms.min_grade.rank - 1
     found.push(id)
   }
@@ -138,9 +137,9 @@ fn first_in_lane(
   topic: Code,
   promise: Promise,
   top_rank: Int,
-) -> Text? {
-  claim if result is some(id) {
-    state.tickets.row(id) is some(ticket) and is_in_queue(ticket, language, topic)
+) -> (Text, Ticket)? {
+  claim if result is some((id, ticket)) {
+    state.tickets.row(id) == some(ticket) and is_in_queue(ticket, language, topic)
   }
 
   claim every other_id: Text {
@@ -148,20 +147,24 @@ fn first_in_lane(
         and is_in_queue(other, language, topic)
         and promise_of(other) == promise
         and other.terms.min_grade.rank <= top_rank {
-      result is some(id)
-        and state.tickets.row(id) is some(ticket)
+      result is some((id, ticket))
         and (other.terms.min_grade.rank < ticket.terms.min_grade.rank
           or leads(state, id, other_id, other))
     }
   }
 
   (tier, hours) = promise
-  lanes = state.tickets.all_by(it => it.lane).under((language, topic, tier, hours))
-  first = lanes.from((language, topic, tier, hours, -top_rank)).limit(1).keys().first()
+  var lanes = state.tickets.all_by(it => it.lane).under((language, topic, tier, hours))
+  if top_rank < Grade.expert.rank {
+    lanes = lanes.from((language, topic, tier, hours, -top_rank))
+  }
+
+  var rows = lanes.limit(1).to_list()
+  first = rows.pop()
 
   // The index's order among these lanes is then that of its last three parts.
-  prove if first is some(id) {
-    state.tickets.row(id) is some(ticket)
+  prove if first is some((id, ticket)) {
+    state.tickets.row(id) == some(ticket)
       and is_in_queue(ticket, language, topic)
       and promise_of(ticket) == promise
   }

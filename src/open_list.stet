@@ -15,45 +15,37 @@ fn Filter.admits(self, ticket: Ticket) -> Bool {
     and (@language is none or @language == some(ticket.terms.language))
 }
 
-// Returns the first `count` that the filter admits, or all of them if there are fewer.
-pub fn open_tickets(state: State, now: BusinessTime, filter: Filter, count: Int) -> List<Place> {
+// How many tickets a filter admits, and the first few of them.
+pub data Found { total: Int = 0, first: List<Place> = [] }
+
+// `first` has `count` tickets, or all of them if there are fewer.
+pub fn open_tickets(state: State, now: BusinessTime, filter: Filter, count: Int) -> Found {
   require count >= 0
 
-  running = first_admitted(state.tickets.all_by(it => it.running), now, filter, count)
-  stopped = first_admitted(state.tickets.all_by(it => it.stopped), now, filter, count)
-  var found = running + stopped
-  found.sort()
-  found.truncate(count)
-  found
+  running = search(state.tickets.all_by(it => it.running), now, filter, count)
+  stopped = search(state.tickets.all_by(it => it.stopped), now, filter, count)
+  var first = running.first + stopped.first
+  first.sort()
+  first.truncate(count)
+  Found { total: running.total + stopped.total, first }
 }
 
-fn first_admitted(
-  take rows: IndexRange,
-  now: BusinessTime,
-  filter: Filter,
-  count: Int,
-) -> List<Place> {
-  var found = List<Place>()
+fn search(take rows: IndexRange, now: BusinessTime, filter: Filter, count: Int) -> Found {
+  if filter.topic is none and filter.language is none {
+    total = (copy rows).count()
+    return Found {
+      total,
+      first: rows.limit(count).map(row => (row.value().ms_left(now), row.key())),
+    }
+  }
+
+  var found = Found {}
   for row in take rows {
-    if found.size == count { break }
-    if filter.admits(row.value()) { found.push((row.value().ms_left(now), row.key())) }
+    ticket = row.value()
+    if not filter.admits(ticket) { continue }
+    found.total += 1
+    if found.total <= count { found.first.push((ticket.ms_left(now), row.key())) }
   }
 
   found
-}
-
-pub fn open_count(state: State, filter: Filter) -> Int {
-  count_admitted(state.tickets.all_by(it => it.running), filter)
-    + count_admitted(state.tickets.all_by(it => it.stopped), filter)
-}
-
-fn count_admitted(take rows: IndexRange, filter: Filter) -> Int {
-  if filter.topic is none and filter.language is none { return rows.count() }
-
-  var count = 0
-  for row in take rows {
-    if filter.admits(row.value()) { count += 1 }
-  }
-
-  count
 }

@@ -33,10 +33,10 @@ test "the open list is what sorting every open ticket gives, whatever narrows it
         ((_, it)) => it.terms.topic.starts_with(topic) and it.terms.language.starts_with(language)
       )
       .map(((id, _)) => id)
-    expect open_count(state, filter) == expected.size
     for count in [1, 50, backlog_size] {
-      expect open_tickets(state, now, filter, count).map(((_, id)) => id)
-        == expected.first_items(count)
+      found = open_tickets(state, now, filter, count)
+      expect found.total == expected.size
+      expect found.first.map(((_, id)) => id) == expected.first_items(count)
     }
   }
 }
@@ -45,7 +45,7 @@ test "the start of the whole open list is cheap, however many tickets are open" 
   state = mixed_backlog(:oldest_first, 60_000)
   everything = Filter { topic: none, language: none }
   cheaply(() => {
-    expect open_tickets(state, 60_000, everything, 50).size == 50
-    expect open_count(state, everything) == 8_571
+    found = open_tickets(state, 60_000, everything, 50)
+    expect found.first.size == 50 and found.total == 8_571
   })
 }

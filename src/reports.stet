@@ -6,7 +6,7 @@ import server/verbs { Verbs }
 import ./calendar { BusinessTime }
 import ./coverage { Gap }
 import ./lateness { late_count, late_tickets, Place }
-import ./open_list { Filter, open_count, open_tickets }
+import ./open_list { Filter, open_tickets }
 import ./paging { PageSize }
 import ./state { database, State }
 import ./tickets { TicketView }
@@ -36,8 +36,7 @@ fn list_open(_: Staff<Text>, request: Request, window: Window, filter: Filter) -
   (state, all) = (database.state(), database.members())
   now = state.business_time(Clock.now())
   open = request.compute(() => open_tickets(state, now, filter, window.skip + window.limit))
-  total = request.compute(() => open_count(state, filter))
-  TicketReport { total, tickets: views(state, all, open, window, now) }
+  TicketReport { total: open.total, tickets: views(state, all, open.first, window, now) }
 }
 
 // Shows the tickets that the window doesn't skip.

@@ -9,7 +9,8 @@ import ./state { database }
 import ./tickets { TicketView }
 
 pub fn add_routes(edit router: http.Router<Text>) {
-  router.write("POST /next", take_next)
+  // The search looks at every lane of the agent's queues, and a full catalog can have 800,000.
+  router.with(http.Options { cpu: 10s }, group => group.write("POST /next", take_next))
   router.read("GET /agents/:name/tickets", list_held)
 }
 
