@@ -81,91 +81,91 @@ pub fn contenders(state: State, promises: [Promise], language: Code, topic: Code
   }
 
   var found = List<Text>()
-  for done, promise in promises {
+  for done, min_grade in Grade.all {
     invariant every other_id: Text {
       if state.tickets.row(other_id) is some(other)
           and is_in_queue(other, language, topic)
-          and promises[..done].has(promise_of(other)) {
+          and Int(other.terms.min_grade) < done {
         found.any(id => leads(state, id, other_id, other))
       }
     }
 
-    add_firsts(edit found, state, language, topic, promise)
+    found += firsts_with_grade(state, promises, language, topic, min_grade)
   }
 
   found
 }
 
-// Adds the first ticket of each of a queue's lanes that has this promise. The index has novice's
-// lane last, so it takes one search unless some of the tickets have a higher `min_grade`.
-fn add_firsts(edit found: List<Text>, state: State, language: Code, topic: Code, promise: Promise) {
-  claim every id in old found { found.has(id) }
-  claim every id in found {
-    (old found).has(id)
-      or (state.tickets.row(id) is some(ticket) and is_in_queue(ticket, language, topic))
+// Returns the first ticket of each of a queue's lanes that has this `min_grade`.
+fn firsts_with_grade(
+  state: State,
+  promises: [Promise],
+  language: Code,
+  topic: Code,
+  min_grade: Grade,
+) -> List<Text> {
+  proved require has_every_promise(state, promises)
+  claim every id in result {
+    state.tickets.row(id) is some(ticket) and is_in_queue(ticket, language, topic)
   }
 
   claim every other_id: Text {
     if state.tickets.row(other_id) is some(other)
         and is_in_queue(other, language, topic)
-        and promise_of(other) == promise {
-      found.any(id => leads(state, id, other_id, other))
+        and other.terms.min_grade == min_grade {
+      result.any(id => leads(state, id, other_id, other))
     }
   }
 
-  var top_rank: Int = Grade.expert.rank
-  while top_rank >= Grade.novice.rank {
+  // Few queues have a `min_grade` above novice, and one search rules out all of its lanes.
+  with_grade = state.tickets.all_by(it => it.lane).under((language, topic, min_grade.rank))
+  if with_grade.limit(1).keys().is_empty() { return [] }
+
+  var found = List<Text>()
+  for done, promise in promises {
     invariant every other_id: Text {
       if state.tickets.row(other_id) is some(other)
           and is_in_queue(other, language, topic)
-          and promise_of(other) == promise
-          and other.terms.min_grade.rank > top_rank {
+          and other.terms.min_grade == min_grade
+          and promises[..done].has(promise_of(other)) {
         found.any(id => leads(state, id, other_id, other))
       }
     }
 
-    (id, first) = first_in_lane(state, language, topic, promise, top_rank) else return
-    top_rank = first.terms.min_grade.rank - 1
-    found.push(id)
+    found.push(first_in_lane(state, language, topic, min_grade, promise) else continue)
   }
+
+  found
 }
 
-// Returns the first ticket of the lane whose `min_grade` ranks highest, up to `top_rank`.
 fn first_in_lane(
   state: State,
   language: Code,
   topic: Code,
+  min_grade: Grade,
   promise: Promise,
-  top_rank: Int,
-) -> (Text, Ticket)? {
-  claim if result is some((id, ticket)) {
-    state.tickets.row(id) == some(ticket) and is_in_queue(ticket, language, topic)
+) -> Text? {
+  claim if result is some(id) {
+    state.tickets.row(id) is some(ticket) and is_in_queue(ticket, language, topic)
   }
 
   claim every other_id: Text {
     if state.tickets.row(other_id) is some(other)
         and is_in_queue(other, language, topic)
-        and promise_of(other) == promise
-        and other.terms.min_grade.rank <= top_rank {
-      result is some((id, ticket))
-        and (other.terms.min_grade.rank < ticket.terms.min_grade.rank
-          or leads(state, id, other_id, other))
+        and other.terms.min_grade == min_grade
+        and promise_of(other) == promise {
+      result is some(id) and leads(state, id, other_id, other)
     }
   }
 
-  (tier, hours) = promise
-  var lanes = state.tickets.all_by(it => it.lane).under((language, topic, tier, hours))
-  if top_rank < Grade.expert.rank {
-    lanes = lanes.from((language, topic, tier, hours, -top_rank))
-  }
+  lane = (language, topic, min_grade.rank, promise.0, promise.1)
+  first = state.tickets.all_by(it => it.lane).under(lane).limit(1).keys().first()
 
-  var rows = lanes.limit(1).to_list()
-  first = rows.pop()
-
-  // The index's order among these lanes is then that of its last three parts.
-  prove if first is some((id, ticket)) {
-    state.tickets.row(id) == some(ticket)
+  // The index's order within one lane is then that of its last two parts.
+  prove if first is some(id) {
+    state.tickets.row(id) is some(ticket)
       and is_in_queue(ticket, language, topic)
+      and ticket.terms.min_grade == min_grade
       and promise_of(ticket) == promise
   }
 

@@ -32,8 +32,8 @@ pub data TicketIndexes {
   queue: store.Index<(Text, Text)>,   // by language and topic
   promise: store.Index<(Text, Int)>,  // by tier and promised hours
 
-  // By all four, then `min_grade` from the highest down, `started` and id.
-  lane: store.Index<(Text, Text, Text, Int, Int, Int, Text)>,
+  // By queue, the rank of `min_grade`, promise, `started` and id.
+  lane: store.Index<(Text, Text, Int, Text, Int, Int, Text)>,
 }
 
 pub TicketIndexes is store.Indexes<Text, Ticket> {
@@ -47,7 +47,7 @@ pub TicketIndexes is store.Indexes<Text, Ticket> {
       Terms { language, topic, tier, promised_hours, min_grade, .. } = ticket.terms
       @queue.add((language, topic))
       @promise.add((tier, promised_hours))
-      @lane.add((language, topic, tier, promised_hours, -min_grade.rank, ticket.started(), id))
+      @lane.add((language, topic, min_grade.rank, tier, promised_hours, ticket.started(), id))
     }
   }
 }
