@@ -118,7 +118,9 @@ pub fn transfers(
 
   claim if succeeds {
     every (record, _) in result.items {
-      any position: Int { state.transfers.row((id, position)) == some(record) }
+      any key: (Text, Int) {
+        key.0 == id and state.transfers.row(key) is some(stored) and identical(stored, record)
+      }
     }
   }
 
