@@ -124,6 +124,10 @@ pub fn transfers(
     }
   }
 
+  claim if succeeds {
+    every (record, note) in result.items { note == record.read_note() }
+  }
+
   _ = ticket_to_handle(state, viewer, id)
   records = state.transfers.all().under(id)
   records.page(paging.from, paging.limit, (_, record) => (record, record.read_note()))
