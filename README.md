@@ -54,6 +54,8 @@ Bodies are JSON, and an error has a code in `error` and a `message`. A write tha
 | `POST /tickets/:id/question` | its agent | Asks `text`, and stops the clock |
 | `POST /tickets/:id/reply` | its agent | Replies with `text`, and closes it |
 | `POST /tickets/:id/release` | its agent, supervisors | Takes it from its agent, and keeps its clock as it is |
+| `POST /tickets/:id/transfer` | its agent, supervisors | Takes a `note`, and any of `topic`, `language` and `min_grade`. The ticket gets those, and is released |
+| `GET /tickets/:id/transfers` | its agent, supervisors | Its `transfers`, oldest first, each with `by`, `at`, `note`, `before` and `after` |
 | `GET /agents/:name`, `/agents/:name/tickets` | that agent, supervisors | Their profile, and their open tickets |
 | `PUT /agents/:name/duty` | that agent, supervisors | Sets `is_on_duty`. Going off duty puts their running tickets back in the queue |
 | `GET /agents` | supervisors | Every agent |
@@ -62,14 +64,24 @@ Bodies are JSON, and an error has a code in `error` and a `message`. A write tha
 | `GET`, `PUT /tiers/:tier` | supervisors | Its `hours`, its `widening` schedule, and `is_offered` |
 | `PUT /calendar` | supervisors | Replaces the business hours |
 | `GET /reports/late` | supervisors | Open tickets that are late, most overdue first, by `skip` and `limit` |
+| `GET /reports/open` | supervisors | Every open ticket, in the same order and shape. A `topic` and a `language` narrow it |
 | `GET /reports/gaps` | supervisors | Each topic and language for which nobody on duty qualifies, or wouldn't before a new ticket was late |
 | `PUT`, `DELETE /supervisors/:name` | the admin | Appoints or dismisses a supervisor |
 
 - The grades are `novice`, `intermediate`, `advanced` and `expert`.
 - Staff can't be named by an email address. `PUT /agents/:name` and `PUT /supervisors/:name` refuse
   one with 400 `email_name`.
-- A ticket shows its `status`, `agent`, `required_grade`, `minutes_used`, `minutes_left` and
-  `is_late`. Its status is `queued`, `assigned`, `awaiting_customer`, `replied` or `withdrawn`.
+- A ticket shows its `status`, `agent`, `min_grade`, `required_grade`, `minutes_used`, `minutes_left`
+  and `is_late`. Its status is `queued`, `assigned`, `awaiting_customer`, `replied` or `withdrawn`.
+- A ticket never widens below its `min_grade`. That starts as `novice`, and a transfer to another
+  topic puts it back there unless it gives one.
+- A well-formed transfer is refused for the first of these that applies:
+  1. 404 if the caller may not see the ticket, and 403 if they're only its customer.
+  2. 409 `closed`.
+  3. 400 for a new topic, or else a new language, that isn't offered.
+  4. 403 if anyone but a supervisor would lower `min_grade` without changing the topic.
+  5. 409 `no_change`.
+  6. 409 `too_many_transfers` once the ticket has had 10, or for a supervisor 200.
 - A list that has a `next` comes in pages. Pass that as `from`, and a `limit` of up to 200.
 - The calendar starts as Monday to Friday, 09:00 to 17:00 UTC. A day may have several openings:
 
@@ -83,12 +95,14 @@ zones on trust, and say nothing of a call that panics or never ends.
 **Who gets a ticket**
 - An agent on duty with room is given the eligible ticket with the least time left, and gets none
   only if no ticket is eligible. Eligible means that it's in the queue, they speak its language, and
-  their grade in its topic is expert or one that its schedule has reached. That `POST /next` says
-  "none" only when this search does is only tested.
+  their grade in its topic is at least its `min_grade`, and is expert or one that its schedule has
+  reached. That `POST /next` says "none" only when this search does is only tested.
 - A tie goes to the lowest id. That later tickets have higher ids is the library's promise, and is
   only tested here.
 - No route gives an agent any other ticket than that one, or gives them one unless they asked, are
   on duty and stay within their capacity.
+- No route gives a ticket to an agent whose grade in its topic is below its `min_grade`, however long
+  it has waited.
 - No route leaves a ticket with an agent who doesn't speak its language. The step that takes such
   tickets back, after a profile changes, takes none that the agent may keep.
 - No route leaves a ticket running with an agent who is off duty. Such a ticket in an earlier build's
@@ -108,7 +122,7 @@ zones on trust, and say nothing of a call that panics or never ends.
 
 **A ticket's life**
 - A new ticket is in the queue, belongs to whoever sent it, has a topic, a language and a tier that
-  are offered, and is promised that tier's hours.
+  are offered, and is promised that tier's hours. Its `min_grade` is novice.
 - A ticket is closed as replied only with its agent's reply, and every reply closes it. Only its
   customer or a supervisor withdraws it, and only its agent or a supervisor releases it, unless the
   agent may no longer keep it.
@@ -116,6 +130,15 @@ zones on trust, and say nothing of a call that panics or never ends.
 - The function that adds a message, which is the only way for a route to store one, counts a
   customer's against their 20 MB unless it follows a question. It refuses exactly those that don't
   fit.
+
+**Transfers**
+- The function that makes a transfer accepts exactly those that none of the six refusals above applies
+  to, and gives the ticket the values that were asked for. Which refusal is sent is only tested.
+- No route changes a ticket's topic, language or `min_grade` without adding a record of who did it,
+  when, and all three values before and after. Only its agent or a supervisor can do that, and no
+  route changes or removes a record. That the record has the note that was sent is only tested.
+- A transfer takes the ticket from any agent, and changes nothing else about it but those three values.
+  Its promise and its clock stay as they were, and one that awaits its customer still does.
 
 **Reports**
 - The late list has exactly the open tickets that are past their promise, once each, as far as it's
@@ -137,6 +160,8 @@ zones on trust, and say nothing of a call that panics or never ends.
   uses this lookup, and passes it the real caller, is only tested.
 - A message's text is only read from the store for those same people. The one exception is an index,
   which looks at each message to record its kind.
+- One function reads transfers' notes. It works only for a supervisor or the ticket's present agent,
+  and returns only that ticket's notes. That its route passes it the real caller is only tested.
 
 ## What's checked at run time
 
@@ -150,24 +175,32 @@ except that the ticket given was the most urgent, which would take a second sear
   that were sent, and sends the right JSON. A server that refused everything would keep every rule
   above that's about all routes.
 - That the read routes pass the present time to the proved functions, and send what those return.
+- The open list: which tickets it has, their order, its filters and its `total`.
+- That a ticket's transfers are all listed, oldest first, and that no reply gives a note away to the
+  customer or an earlier agent.
 - Which names staff may have, who may use each route, and that the lists of a customer's and an
   agent's tickets have only theirs.
 - That no reply gives a ticket away to another customer, to an agent who can't be given it, or to an
   agent while another holds it. That's tested by playing a scene with and without the secret.
 - The order of the grades, reading a calendar's JSON, the standard calendar, and the limits on a
   ticket's messages.
-- That a long queue doesn't slow the search for the next ticket, or the late list's first page.
+- That a long queue doesn't slow the search for the next ticket, or the first page of the late list
+  or of the whole open list.
 - That nothing acknowledged is lost in a crash, and that callers who act at once don't clash.
 
 Generated histories also run the whole server against a plain model of the spec, by day and by
-night, while tiers, calendars, topics and agents change.
+night, while tickets are transferred, and tiers, calendars, topics and agents change.
 
 ## How large it can get
 
 With 1,600,000 tickets in one queue, `POST /next` and an empty late list took about 2 ms, and the
 gaps report 0.8 s. The server took 10 s to start, and 940 MB. `POST /next` does grow with the
 catalog, and other writes wait for it. It took about 0.5 s for an agent with 20 languages and 200
-topics, when each of those queues had tickets in all of 50 tiers.
+topics, when each of those queues had tickets in all of 50 tiers, and about 1 s when each tier's also
+had every `min_grade`.
+
+On that same queue of 1,600,000, a transfer and the open list's first page took about 1 ms. An open
+list that's narrowed looks at every open ticket, and took 0.7 s. Its last page took 0.9 s.
 
 The first start on an earlier build's data took 7 s to put back 200,000 tickets that off-duty agents
 held, which is the most there can be. Tickets take more memory in the queue, so a desk that's
