@@ -1,7 +1,10 @@
 # Notes
 
 ## Open questions about the spec
-None.
+- Should a ticket's customer see a transfer's note? The request for `last_transfer` wants the whole
+  note wherever a ticket is shown, but rule 15 keeps notes for its present agent and supervisors. The
+  rule wins, so anyone else gets `last_transfer` with `note` null. A customer does now see who made
+  the last transfer, when, and the values before it. Is that wanted?
 
 ## Rules that must always hold
 1. No ticket is ever with an agent who doesn't speak its language, however long it has waited.
@@ -25,6 +28,8 @@ None.
 14. A transfer never changes a ticket's promise or its clock, and always leaves a record that never
     changes. Nothing but a transfer changes a ticket's topic, language or `min_grade`.
 15. A transfer's note is seen only by the ticket's present agent and supervisors.
+16. A transfer that's shown on a ticket is always the last one in that ticket's own history.
+17. Showing it makes no difference to which ticket an agent gets, or to any ticket's clock.
 
 ## Other rules
 - An agent's question only pauses a ticket's clock, which goes on from where it stopped. The promise
@@ -64,8 +69,11 @@ None.
 - A transfer has to change something, and a new topic or language has to be offered.
 - Once a ticket has had 10 transfers, whoever made them, only a supervisor may make another. Once it
   has had 200, nobody may. A note is bounded like a message, and uses up none of the messages' limits.
-- A ticket's transfers are kept when it closes. Its customer sees only the new values, unless they're
-  also its agent or a supervisor.
+- A ticket's transfers are kept when it closes. Wherever it's shown, it has the latest of them as
+  `last_transfer`, also in saved data, or null if it has had none.
+- The `note` in `last_transfer` is whole for the ticket's present agent and supervisors, and null for
+  anyone else. A response goes by the ticket as it's left, so it's null for an agent who has just
+  transferred, released or closed it.
 - A null in a transfer is malformed, and so is an empty `topic` or `language` on the open list.
 - The open list has every ticket that's queued, assigned or awaiting its customer, in the late list's
   order. A topic or a language narrows it, whether or not that's still offered.
@@ -76,7 +84,8 @@ None.
 - An offered one is also a gap if, in some offered tier, a new ticket would be late before anyone now
   on duty qualified. A step at exactly the promised minutes is in time.
 - A write that's repeated with its `idempotency-key` shows an agent the ticket as they saw it then,
-  even if they've lost it since. That ends if they stop being an agent.
+  even if they've lost it since, though then without a transfer's note. That ends if they stop being
+  an agent.
 - A profile may name a topic or a language that isn't offered, so that its old tickets can be served.
 - A member whose name is an email address can't be made an agent or a supervisor, since nothing
   confirms that the address is theirs. That's any name whose first @ isn't its first character, such
