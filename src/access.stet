@@ -68,8 +68,13 @@ pub fn ticket_to_handle(state: State, viewer: Viewer, id: Str) -> Ticket {
       and (viewer.is_supervisor or stored.agent == some(viewer.id)))
 
   found = ticket(state, viewer, id)
-  if not viewer.is_agent(found) and not viewer.is_supervisor { fail error.forbidden() }
+  if not viewer.handles(state, id) { fail error.forbidden() }
   found
+}
+
+// Returns whether the viewer is a supervisor or the ticket's present agent.
+fn Viewer.handles(self, state: State, id: Str) -> Bool {
+  @is_supervisor or (state.tickets.get(id) is some(stored) and @is_agent(stored))
 }
 
 fn Viewer.is_customer(self, of: Ticket) -> Bool { of.terms.customer == @id }
@@ -105,7 +110,7 @@ pub fn messages(state: State, viewer: Viewer, id: Str, paging: Paging) -> store.
   state.messages.all().under(id).page(paging.from, paging.limit, (_, stored) => stored.read(reader))
 }
 
-// Returns a ticket's transfers, each with its note. This is the only way to read a note.
+// Returns a ticket's transfers, each with its note. Only this and the next can read a note.
 pub fn transfers(
   state: State,
   viewer: Viewer,
@@ -131,4 +136,11 @@ pub fn transfers(
   _ = ticket_to_handle(state, viewer, id)
   records = state.transfers.all().under(id)
   records.page(paging.from, paging.limit, (_, record) => (record, record.read_note()))
+}
+
+// Returns a ticket's latest transfer, if it has had one, and its note if the viewer may read that.
+pub fn last_transfer(state: State, viewer: Viewer, id: Str) -> (Transfer, Text?)? {
+  (_, record) = try state.transfers.all().under(id).reversed().limit(1).to_list().first()
+  note: Text? = if viewer.handles(state, id) { record.read_note() } else { none }
+  (record, note)
 }

@@ -91,7 +91,7 @@ fn apply(edit state: State, tx: Tx, id: Str, event: Event) -> Response {
     ticket.after(event, now) else fail error.conflict("This ticket is closed.", code: "closed")
   if state.is_stranded(changed) { changed.agent = none }  // An answer came while they're off duty.
   state.tickets.put(id, changed)
-  http.json_of(200, tickets.view(state, tx.members, id, changed, now))
+  http.json_of(200, tickets.view(state, tx.members, viewer, id, changed, now))
 }
 
 fn questions_on(state: State, id: Str) -> Int {

@@ -29,7 +29,7 @@ claim never uses private_rows.read_as except [access.messages]
 claim never uses private_rows.Private.read_for_index except [state.MessageIndexes.add_keys]
 
 // Likewise, a transfer's note can only be read by the ticket's agent or a supervisor.
-claim never uses transfer.Transfer.read_note except [access.transfers]
+claim never uses transfer.Transfer.read_note except [access.transfers, access.last_transfer]
 
 fn add_routes(edit router: http.Router<Text>) {
   accounts.add_routes(edit router)

@@ -3,6 +3,7 @@ import json { Json }
 import server/http { Request, Staff }
 import server/members
 import server/verbs { Verbs }
+import ./access
 import ./calendar { BusinessTime }
 import ./coverage { Gap }
 import ./lateness { late_count, late_tickets, Place }
@@ -25,31 +26,41 @@ pub fn add_routes(edit router: http.Router<Text>) {
 data Window is http.Query { skip: Size = 0, limit: PageSize = 50 }
 data TicketReport is Json { total: Int, tickets: List<TicketView> }
 
-fn list_late(_: Staff<Text>, request: Request, window: Window) -> TicketReport {
+fn list_late(caller: Staff<Text>, request: Request, window: Window) -> TicketReport {
   (state, all) = (database.state(), database.members())
   now = state.business_time(Clock.now())
   late = request.compute(() => late_tickets(state, now, window.skip + window.limit))
-  TicketReport { total: late_count(state, now), tickets: views(state, all, late, window, now) }
+  TicketReport {
+    total: late_count(state, now),
+    tickets: views(state, all, caller, late, window, now),
+  }
 }
 
-fn list_open(_: Staff<Text>, request: Request, window: Window, filter: Filter) -> TicketReport {
+fn list_open(
+  caller: Staff<Text>,
+  request: Request,
+  window: Window,
+  filter: Filter,
+) -> TicketReport {
   (state, all) = (database.state(), database.members())
   now = state.business_time(Clock.now())
   open = request.compute(() => open_tickets(state, now, filter, window.skip + window.limit))
-  TicketReport { total: open.total, tickets: views(state, all, open.first, window, now) }
+  TicketReport { total: open.total, tickets: views(state, all, caller, open.first, window, now) }
 }
 
 // Shows the tickets that the window doesn't skip.
 fn views(
   state: State,
   all: members.Members,
+  caller: Staff<Text>,
   places: [Place],
   window: Window,
   now: BusinessTime,
 ) -> List<TicketView> {
+  viewer = access.viewer_for(http.caller_of_staff(caller))
   places[min(window.skip, places.size)..].map(((_, id)) => {
     ticket = state.tickets.get(id) else panic("it was just found")
-    tickets.view(state, all, id, ticket, now)
+    tickets.view(state, all, viewer, id, ticket, now)
   })
 }
 

@@ -1,16 +1,18 @@
 // The routes for opening tickets and looking at them.
 import error
 import json { Json }
+import system
 import server/http { Created, Reply, Request, Response, SignedIn }
 import server/members
 import server/verbs { Verbs }
-import ./access
+import ./access { Viewer }
 import ./calendar { BusinessTime }
 import ./paging { Paging }
 import ./skills { Code, Grade }
 import ./staff { name_of }
 import ./state { database, MessageText, State }
 import ./ticket { Terms, Ticket }
+import ./transfers { TransferView }
 
 pub fn add_routes(edit router: http.Router<Text>) {
   router.write("POST /tickets", open)
@@ -43,6 +45,7 @@ pub data TicketView {
   minutes_used: Int,
   minutes_left: Int,
   is_late: Bool,
+  last_transfer: TransferView?,
 }
 
 pub TicketView is Json { writes_null = true }
@@ -50,11 +53,13 @@ pub TicketView is Json { writes_null = true }
 pub fn view(
   state: State,
   all: members.Members,
+  viewer: Viewer,
   id: Str,
   ticket: Ticket,
   now: BusinessTime,
 ) -> TicketView {
   Terms { customer, topic, language, tier, opened_at, min_grade, .. } = ticket.terms
+  latest = access.last_transfer(state, viewer, id)
   TicketView {
     id,
     customer: name_of(all, customer),
@@ -69,6 +74,7 @@ pub fn view(
     minutes_used: ticket.minutes_used(now),
     minutes_left: ticket.minutes_left(now),
     is_late: ticket.is_late(now),
+    last_transfer: latest.map(((record, note)) => transfers.view(all, record, note)),
   }
 }
 
@@ -86,7 +92,7 @@ fn open(caller: SignedIn<Text>, request: Request, new: NewTicket) -> Response {
     (id, ticket) = (tx.new_id(), Ticket(terms, now))
     state.tickets.insert(id, ticket)
     state.add_message(tx, id, :from_customer, text)
-    Created(view(state, tx.members, id, ticket, now)).respond()
+    Created(view(state, tx.members, access.writer_for(tx), id, ticket, now)).respond()
   })
 }
 
@@ -98,12 +104,19 @@ fn list_own(caller: SignedIn<Text>, paging: Paging) -> TicketPage {
   (state, all) = (database.state(), database.members())
   now = state.business_time(Clock.now())
   rows = state.tickets.all_with_key(it => it.customer, caller.id).reversed()
-  page = rows.page(paging.from, paging.limit, (id, ticket) => view(state, all, id, ticket, now))
+  viewer = access.viewer_for(caller)
+  page = rows.page(
+    paging.from,
+    paging.limit,
+    (id, ticket) => view(state, all, viewer, id, ticket, now),
+    max_bytes: system.no_limit,  // or long notes would end the page early
+  )
+
   TicketPage { tickets: page.items, next: page.next }
 }
 
 fn show(caller: SignedIn<Text>, id: Str) -> TicketView {
-  state = database.state()
-  ticket = access.ticket(state, access.viewer_for(caller), id)
-  view(state, database.members(), id, ticket, state.business_time(Clock.now()))
+  (state, viewer) = (database.state(), access.viewer_for(caller))
+  ticket = access.ticket(state, viewer, id)
+  view(state, database.members(), viewer, id, ticket, state.business_time(Clock.now()))
 }

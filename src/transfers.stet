@@ -2,6 +2,7 @@
 import error
 import json { Json }
 import server/http { Request, Response, SignedIn }
+import server/members
 import server/saved_state { Tx }
 import server/verbs { Verbs }
 import ./access
@@ -18,21 +19,27 @@ pub fn add_routes(edit router: http.Router<Text>) {
   router.read("GET /tickets/:id/transfers", list)
 }
 
-data TransferView { by: Text, at: Moment, note: Text, before: Needs, after: Needs }
+// The note is none for someone who may not read it.
+pub data TransferView { by: Text, at: Moment, note: Text?, before: Needs, after: Needs }
+pub TransferView is Json { writes_null = true }
+
+pub fn view(all: members.Members, record: Transfer, take note: Text?) -> TransferView {
+  TransferView {
+    by: name_of(all, record.author),
+    at: record.at,
+    note,
+    before: record.before,
+    after: record.after,
+  }
+}
+
 data TransferPage { transfers: List<TransferView>, next: Text? }
 TransferPage is Json { writes_null = true }
 
 fn list(caller: SignedIn<Text>, id: Str, paging: Paging) -> TransferPage {
   (state, all) = (database.state(), database.members())
   page = access.transfers(state, access.viewer_for(caller), id, paging)
-  transfers = page.items.map(((record, note)) => TransferView {
-    by: name_of(all, record.author),
-    at: record.at,
-    note,
-    before: record.before,
-    after: record.after,
-  })
-
+  transfers = page.items.map(((record, note)) => view(all, record, note))
   TransferPage { transfers, next: page.next }
 }
 
@@ -53,7 +60,8 @@ fn NewTransfer.applied_to(self, present: Needs) -> Needs {
 fn post_transfer(caller: SignedIn<Text>, request: Request, id: Str, new: NewTransfer) -> Response {
   database.write(request, caller, (state, tx) => {
     moved = make_transfer(edit state, tx, id, new)
-    http.json_of(200, tickets.view(state, tx.members, id, moved, state.business_time(tx.now)))
+    now = state.business_time(tx.now)
+    http.json_of(200, tickets.view(state, tx.members, access.writer_for(tx), id, moved, now))
   })
 }
 

@@ -19,8 +19,9 @@ fn take_next(caller: SignedIn<Text>, request: Request) -> Response {
     now = state.advance_clock(tx.now)
     assigned = routing.assign_next(edit state, tx.user_id, now) catch e { fail error_for(e) }
     id = assigned else return http.empty(204)
-    ticket = access.ticket(state, access.writer_for(tx), id)
-    http.json_of(200, tickets.view(state, tx.members, id, ticket, now))
+    viewer = access.writer_for(tx)
+    ticket = access.ticket(state, viewer, id)
+    http.json_of(200, tickets.view(state, tx.members, viewer, id, ticket, now))
   })
 }
 
@@ -37,9 +38,12 @@ data HeldTickets is Json { tickets: List<TicketView> }
 // Lists an agent's open tickets, oldest first. Their capacity keeps that to one page.
 fn list_held(caller: SignedIn<Text>, name: Str) -> HeldTickets {
   (state, all) = (database.state(), database.members())
-  agent_id = access.member_id(access.viewer_for(caller), all, name)
+  viewer = access.viewer_for(caller)
+  agent_id = access.member_id(viewer, all, name)
   _ = error.found(state.agents.get(agent_id))
   now = state.business_time(Clock.now())
   held = state.tickets.all_with_key(it => it.agent, agent_id)
-  HeldTickets { tickets: held.map(row => tickets.view(state, all, row.key(), row.value(), now)) }
+  HeldTickets {
+    tickets: held.map(row => tickets.view(state, all, viewer, row.key(), row.value(), now)),
+  }
 }

@@ -1,0 +1,174 @@
+// Tests of the latest transfer that's shown on a ticket.
+import json
+import server/scenarios { Reply, TestClient, kill, move_clock, start }
+import ./scenes { log_in, next, open_ticket, sign_up, with_transfer_desk }
+
+// Sends a transfer that has this note, and sets one field.
+fn pass_on(client: TestClient, id: Str, field: Str, value: Str, note: Str) -> Reply {
+  client.post("/tickets/{id}/transfer", json.object().put(field, value).put("note", note).finish())
+}
+
+fn appoint_sue() -> TestClient {
+  _ = sign_up("sue")
+  expect log_in("boss").put("/supervisors/sue", "").status() == 204
+  log_in("sue")
+}
+
+// Returns who made a ticket's last transfer, what it changed, and its note as JSON.
+fn latest(ticket: Reply) -> Text {
+  sides = ["before", "after"].map(side => {
+    ["topic", "language", "min_grade"]
+      .map(field => ticket.text_at("last_transfer.{side}.{field}"))
+      .join(" ")
+  })
+
+  (by, note) = (ticket.text_at("last_transfer.by"), ticket.json_at("last_transfer.note"))
+  "{by}: {sides.join(" to ")}, {note}"
+}
+
+// Returns each listed ticket's id, and its last transfer's note if it has had one.
+fn notes_listed(list: Reply) -> List<(Text, Text?)> {
+  List.filled_by(list.int_at("tickets.size"), i => {
+    path = "tickets.{i}.last_transfer"
+    note: Text? = if list.json_at(path) == "null" { none } else { list.text_at("{path}.note") }
+    (list.text_at("tickets.{i}.id"), note)
+  })
+}
+
+test "a ticket that has never been transferred has a null last transfer" with scenarios {
+  with_transfer_desk(() => {
+    body = `{"topic":"billing","language":"en","tier":"gold","text":"Help"}`
+    opened = log_in("ann").post("/tickets", body)
+    expect opened.json_at("last_transfer") == "null"
+    expect notes_listed(appoint_sue().get("/reports/open")) == [(opened.text_at("id"), none)]
+    expect log_in("max").post("/next", "").json_at("last_transfer") == "null"
+  })
+}
+
+test "the next agent is shown a ticket's last transfer as its history has it" with scenarios {
+  with_transfer_desk(() => {
+    (max, eve) = (log_in("max"), log_in("eve"))
+    a = open_ticket(log_in("ann"))
+    expect next(max) == a
+    expect pass_on(max, a, "topic", "api", "It's about an API key.").status() == 200
+    move_clock(10m)
+    taken = eve.post("/next", "")
+    expect taken.text_at("id") == a
+    expect latest(taken) == `max: billing en novice to api en novice, "It's about an API key."`
+
+    recorded = eve.get("/tickets/{a}/transfers").json_at("transfers.0")
+    expect taken.json_at("last_transfer") == recorded
+    expect eve.get("/tickets/{a}").json_at("last_transfer") == recorded
+    expect eve.get("/agents/eve/tickets").json_at("tickets.0.last_transfer") == recorded
+  })
+}
+
+test "a newer transfer replaces the last at once, and a refused one doesn't" with scenarios {
+  with_transfer_desk(() => {
+    sue = appoint_sue()
+    a = open_ticket(log_in("ann"))
+    expect pass_on(sue, a, "language", "fr", "first").text_at("last_transfer.note") == "first"
+    second = `sue: billing fr novice to billing fr expert, "second"`
+    expect latest(pass_on(sue, a, "min_grade", "expert", "second")) == second
+
+    refused = pass_on(sue, a, "min_grade", "expert", "third")
+    expect refused.status() == 409 and refused.text_at("error") == "no_change"
+    expect latest(sue.get("/tickets/{a}")) == second
+    expect sue.get("/tickets/{a}/transfers").int_at("transfers.size") == 2
+  })
+}
+
+test "each ticket on a report has its own last transfer" with scenarios {
+  with_transfer_desk(() => {
+    (sue, ann) = (appoint_sue(), log_in("ann"))
+    a = open_ticket(ann)
+    move_clock(1m)
+    b = open_ticket(ann)
+    move_clock(1m)
+    c = open_ticket(ann)
+    expect pass_on(sue, c, "language", "fr", "for C").status() == 200
+    expect pass_on(sue, a, "topic", "api", "for A").status() == 200
+    expect notes_listed(sue.get("/reports/open")) == [(a, "for A"), (b, none), (c, "for C")]
+    expect notes_listed(sue.get("/reports/open?language=fr")) == [(c, "for C")]
+
+    move_clock(120m)
+    late = sue.get("/reports/late")
+    expect late.int_at("tickets.0.minutes_used") == 122 and late.int_at("total") == 2
+    expect notes_listed(late) == [(a, "for A"), (b, none)]
+  })
+}
+
+const refund = `sue: billing en novice to billing en expert, "A large refund."`
+const refund_without_note = "sue: billing en novice to billing en expert, null"
+
+test "the last transfer stays through a question, an answer, a release and a reply" with scenarios {
+  with_transfer_desk(() => {
+    (sue, ann, max) = (appoint_sue(), log_in("ann"), log_in("max"))
+    a = open_ticket(ann)
+    expect latest(pass_on(sue, a, "min_grade", "expert", "A large refund.")) == refund
+    expect next(max) == a
+    expect latest(max.post("/tickets/{a}/question", `{"text":"Which?"}`)) == refund
+    expect latest(ann.post("/tickets/{a}/messages", `{"text":"This"}`)) == refund_without_note
+    expect latest(max.post("/tickets/{a}/release", "")) == refund_without_note
+    again = max.post("/next", "")
+    expect again.text_at("id") == a and latest(again) == refund
+    expect latest(max.post("/tickets/{a}/reply", `{"text":"Done"}`)) == refund_without_note
+
+    kill()
+    start([])
+    closed = sue.get("/tickets/{a}")
+    expect closed.text_at("status") == "replied" and latest(closed) == refund
+  })
+}
+
+test "a customer is shown the last transfer's note only while they're the agent" with scenarios {
+  with_transfer_desk(() => {
+    (sue, max) = (appoint_sue(), log_in("max"))
+    a = open_ticket(max)
+    expect pass_on(sue, a, "min_grade", "expert", "A large refund.").status() == 200
+    expect latest(max.get("/tickets/{a}")) == refund_without_note
+    expect max.get("/tickets").json_at("tickets.0.last_transfer.note") == "null"
+
+    expect next(max) == a and latest(max.get("/tickets/{a}")) == refund
+    expect notes_listed(max.get("/tickets")) == [(a, "A large refund.")]
+    expect latest(pass_on(max, a, "language", "fr", "Not mine"))
+      == "max: billing en expert to billing fr expert, null"
+    expect max.post("/tickets/{a}/withdraw", "").json_at("last_transfer.note") == "null"
+  })
+}
+
+test "the last transfer is the last of a history that's longer than a page" with scenarios {
+  with_transfer_desk(() => {
+    sue = appoint_sue()
+    a = open_ticket(log_in("ann"))
+    for i in 1..=60 {
+      language = if i % 2 == 1 { "fr" } else { "en" }
+      expect pass_on(sue, a, "language", language, "{i}").status() == 200
+    }
+
+    taken = log_in("max").post("/next", "")
+    expect taken.text_at("id") == a
+    expect latest(taken) == `sue: billing fr novice to billing en novice, "60"`
+  })
+}
+
+// Sue may read the notes of tickets that she opened herself, so her own list is as large.
+test "the longest notes are whole, and shorten no page" with scenarios {
+  set_time_limit(2m)
+  opener = each("ann", "sue")
+  with_transfer_desk(() => {
+    sue = appoint_sue()
+    customer = log_in(opener)
+    note = "n".repeat(10_000)
+    expected: List<(Text, Text?)> = List.filled_by(200, _ => (open_ticket(customer), some(note)))
+    for (id, _) in expected {
+      expect pass_on(sue, id, "topic", "api", note).status() == 200
+    }
+
+    expect notes_listed(sue.get("/reports/open?limit=200")) == expected
+
+    own = customer.get("/tickets?limit=200")
+    expect own.int_at("tickets.size") == 200 and own.json_at("next") == "null"
+    if opener == "sue" { expect notes_listed(own) == expected.reversed() }
+  })
+}
