@@ -73,7 +73,7 @@ pub fn ticket_to_handle(state: State, viewer: Viewer, id: Str) -> Ticket {
 }
 
 // Returns whether the viewer is a supervisor or the ticket's present agent.
-fn Viewer.handles(self, state: State, id: Str) -> Bool {
+pub fn Viewer.handles(self, state: State, id: Str) -> Bool {
   @is_supervisor or (state.tickets.get(id) is some(stored) and @is_agent(stored))
 }
 

@@ -41,7 +41,7 @@ data Draft is Json { text: MessageText }
 
 // If the customer owed an answer, this is it, and the clock goes on.
 fn add_from_customer(caller: SignedIn<Text>, request: Request, id: Str, draft: Draft) -> Response {
-  database.write(request, caller, (state, tx) => {
+  sent = database.write(request, caller, (state, tx) => {
     is_owed = state.tickets.get(id)?.status == some(:awaiting_customer)
     response = apply(edit state, tx, id, :customer_wrote)
     if not is_owed {
@@ -51,16 +51,20 @@ fn add_from_customer(caller: SignedIn<Text>, request: Request, id: Str, draft: D
     state.add_message(tx, id, :from_customer, draft.text)
     response
   })
+
+  tickets.without_lost_note(caller, sent)
 }
 
 // The agent asks the customer something, and the clock stops until they answer.
 fn ask(caller: SignedIn<Text>, request: Request, id: Str, draft: Draft) -> Response {
-  database.write(request, caller, (state, tx) => {
+  sent = database.write(request, caller, (state, tx) => {
     response = apply(edit state, tx, id, :asked)
     require_room(questions_on(state, id))
     state.add_message(tx, id, :question, draft.text)
     response
   })
+
+  tickets.without_lost_note(caller, sent)
 }
 
 // The agent gives the reply that was promised, which closes the ticket.

@@ -172,3 +172,51 @@ test "the longest notes are whole, and shorten no page" with scenarios {
     if opener == "sue" { expect notes_listed(own) == expected.reversed() }
   })
 }
+
+// Max opened the ticket too, so that he can send each write that leaves it with him.
+test "a repeated write shows its note only while the agent still has the ticket" with scenarios {
+  verb = each("next", "question", "messages")
+  with_transfer_desk(() => {
+    (sue, max) = (appoint_sue(), log_in("max"))
+    a = open_ticket(max)
+    expect pass_on(sue, a, "min_grade", "expert", "A large refund.").status() == 200
+    if verb != "next" { expect next(max) == a }
+    path = if verb == "next" { "/next" } else { "/tickets/{a}/{verb}" }
+    body = if verb == "next" { "" } else { `{"text":"Hello"}` }
+    repeater = max.with_header("idempotency-key", "once")
+    first = repeater.post(path, body)
+    expect latest(first) == refund and repeater.post(path, body).body == first.body
+
+    expect sue.post("/tickets/{a}/release", "").status() == 200
+    repeated = repeater.post(path, body)
+    expect repeated.body == first.body.replace(`"A large refund."`, "null")
+    expect repeated.status() == 200 and repeated.header("x-already-done") is not ""
+  })
+}
+
+test "a repeat that has no note to lose is as it was" with scenarios {
+  with_transfer_desk(() => {
+    (sue, max) = (appoint_sue(), log_in("max"))
+    (early, late) =
+      (max.with_header("idempotency-key", "1"), max.with_header("idempotency-key", "2"))
+    expect early.post("/next", "").status() == 204
+    a = open_ticket(log_in("ann"))
+    taken = late.post("/next", "")
+    expect pass_on(sue, a, "topic", "api", "Not for Max").status() == 200
+    expect early.post("/next", "").status() == 204 and late.post("/next", "").body == taken.body
+  })
+}
+
+test "a supervisor who is dismissed can't read a note by repeating a write" with scenarios {
+  with_transfer_desk(() => {
+    sue = appoint_sue()
+    a = open_ticket(log_in("ann"))
+    expect pass_on(log_in("boss"), a, "min_grade", "expert", "Secret").status() == 200
+    repeater = sue.with_header("idempotency-key", "once")
+    expect repeater.post("/tickets/{a}/withdraw", "").text_at("last_transfer.note") == "Secret"
+    expect log_in("boss").delete("/supervisors/sue").status() == 204
+    repeated =
+      log_in("sue").with_header("idempotency-key", "once").post("/tickets/{a}/withdraw", "")
+    expect repeated.text_at("error") == "role_lowered" and not repeated.contains("Secret")
+  })
+}

@@ -78,6 +78,18 @@ pub fn view(
   }
 }
 
+// A repeated write gets the ticket as it was first sent, and its agent may have lost it since. Each
+// write that can leave a ticket with its caller passes its response through this.
+pub fn without_lost_note(caller: SignedIn<Text>, take response: Response) -> Response {
+  if not response.is_repeat or response.status != 200 { return response }
+  var shown = json.decode<json.Tree>(response.bytes() else panic("a ticket has no token"))
+  if shown.at("last_transfer").at("note").opt_text() is none { return response }
+  if access.viewer_for(caller).handles(database.state(), shown.at("id").text()) { return response }
+
+  _ = shown.put_at(["last_transfer", "note"], :null)
+  http.json(200, shown.json()).as_repeat()
+}
+
 data NewTicket is Json { topic: Code, language: Code, tier: Code, text: MessageText }
 
 fn open(caller: SignedIn<Text>, request: Request, new: NewTicket) -> Response {

@@ -15,7 +15,7 @@ pub fn add_routes(edit router: http.Router<Text>) {
 }
 
 fn take_next(caller: SignedIn<Text>, request: Request) -> Response {
-  database.write(request, caller, (state, tx) => {
+  sent = database.write(request, caller, (state, tx) => {
     now = state.advance_clock(tx.now)
     assigned = routing.assign_next(edit state, tx.user_id, now) catch e { fail error_for(e) }
     id = assigned else return http.empty(204)
@@ -23,6 +23,8 @@ fn take_next(caller: SignedIn<Text>, request: Request) -> Response {
     ticket = access.ticket(state, viewer, id)
     http.json_of(200, tickets.view(state, tx.members, viewer, id, ticket, now))
   })
+
+  tickets.without_lost_note(caller, sent)
 }
 
 fn error_for(refusal: Refusal) -> error.Error {
