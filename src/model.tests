@@ -2,7 +2,7 @@
 // after each step. The model ticks every ticket's clock a minute at a time, and calls none of the
 // server's code.
 import json { Json }
-import server/scenarios { TestClient, checkpoint, kill, move_clock, start }
+import server/scenarios { Reply, TestClient, checkpoint, kill, move_clock, start }
 import ./scenes { log_in, sign_up, with_desk }
 
 type Topic = billing | login
@@ -31,6 +31,9 @@ table Place | time_zone: Str     | minutes_ahead: Int {
 type Shift = office | split | nights
 data ModelCalendar { place: Place, shift: Shift, works_weekends: Bool, holiday: DayOfMarch? }
 
+// `change` is who made a transfer, and the ticket's needs before and after it.
+data ModelRecord { change: Text, note: Text }
+
 data ModelTicket {
   id: Text,
   topic: Topic,
@@ -39,6 +42,7 @@ data ModelTicket {
   hours: Promise,
   min_rank: Rank = 1,
   transfers: Int = 0,
+  last_transfer: ModelRecord? = none,
   minutes: Int = 0,
   holder: Person? = none,
   is_paused: Bool = false,
@@ -96,6 +100,21 @@ fn ModelTicket.left(self) -> Int { @hours * 60 - @minutes }
 fn ModelTicket.is_running(self) -> Bool { not @is_paused and @closed_as is none }
 
 fn ModelTicket.is_waiting(self) -> Bool { @holder is none and @is_running() }
+
+fn ModelTicket.needs(self) -> Text { "{@topic.name} {@language.name} {grade_names[@min_rank]}" }
+
+// Compares the last transfer of the ticket that a reply has under this path.
+fn ModelTicket.compare_transfer(self, reply: Reply, under: Str, sees_note: Bool) {
+  path = "{under}last_transfer"
+  if @last_transfer is some(record) {
+    fields = "by before.topic before.language before.min_grade "
+      + "after.topic after.language after.min_grade"
+    expect fields.words().map(field => reply.text_at("{path}.{field}")).join(" ") == record.change
+    expect reply.json_at("{path}.note") == if sees_note { json.encode(record.note) } else { "null" }
+  } else {
+    expect reply.json_at(path) == "null"
+  }
+}
 
 fn ModelTicket.status(self) -> Text {
   if @closed_as is some(status) { return status }
@@ -252,6 +271,7 @@ fn Model.ask_next(edit self, cast: Cast, person: Person) {
     @tickets.first_where(ticket => ticket.id == reply.text_at("id")) else panic("no such ticket")
   expect eligible.has(given) and eligible.all(other => given.left() <= other.left())
   given.holder = person
+  given.compare_transfer(reply, "", sees_note: true)
 }
 
 fn Model.act(edit self, cast: Cast, verb: Verb, choice: u8) {
@@ -260,7 +280,8 @@ fn Model.act(edit self, cast: Cast, verb: Verb, choice: u8) {
   edit ticket = @tickets[choice % @tickets.size]
   is_customers = verb is :messages | :withdraw
   client = if is_customers { cast.customer } else { cast.agents[Int(ticket.holder else :eve)] }
-  status = client.post("/tickets/{ticket.id}/{verb.name}", `{"text":"Hello"}`).status()
+  reply = client.post("/tickets/{ticket.id}/{verb.name}", `{"text":"Hello"}`)
+  status = reply.status()
   expect status
     == if not is_customers and ticket.holder is none {
       404
@@ -284,10 +305,11 @@ fn Model.act(edit self, cast: Cast, verb: Verb, choice: u8) {
 
   if verb is :reply { ticket.closed_as = "replied" }
   if verb is :withdraw { ticket.closed_as = "withdrawn" }
+  ticket.compare_transfer(reply, "", sees_note: ticket.holder?.name == client.name)
 }
 
-fn ModelTransfer.body(self) -> Text {
-  var body = json.object().put("note", "Not for me")
+fn ModelTransfer.body(self, note: Str) -> Text {
+  var body = json.object().put("note", note)
   if @topic is some(topic) { body = body.put("topic", topic.name) }
   if @language is some(language) { body = body.put("language", language.name) }
   if @rank > 0 { body = body.put("min_grade", grade_names[@rank]) }
@@ -307,7 +329,14 @@ fn Model.transfer(edit self, cast: Cast, asked: ModelTransfer, choice: u8) {
   is_same =
     not has_new_topic and moved.language == ticket.language and moved.min_rank == ticket.min_rank
   client = if asked.is_by_boss { cast.boss } else { cast.agents[Int(ticket.holder else :eve)] }
-  status = client.post("/tickets/{ticket.id}/transfer", asked.body()).status()
+  note = "Note {moved.transfers} on {ticket.id}"
+  moved.last_transfer = ModelRecord {
+    change: "{client.name} {ticket.needs()} {moved.needs()}",
+    note,
+  }
+
+  reply = client.post("/tickets/{ticket.id}/transfer", asked.body(note))
+  status = reply.status()
   expect status
     == if not asked.is_by_boss and ticket.holder is none {
       404
@@ -323,7 +352,11 @@ fn Model.transfer(edit self, cast: Cast, asked: ModelTransfer, choice: u8) {
       200
     }
 
-  if status == 200 { ticket = moved }
+  if status == 200 {
+    ticket = moved
+    ticket.compare_transfer(reply, "", sees_note: asked.is_by_boss)
+  }
+
   expect cast.boss.get("/tickets/{ticket.id}/transfers").int_at("transfers.size")
     == ticket.transfers
 }
@@ -390,6 +423,7 @@ fn Model.compare_tickets(self, cast: Cast) {
     expect listed.text_at("tickets.{i}.min_grade") == grade_names[ticket.min_rank]
     expect listed.text_at("tickets.{i}.required_grade") == grade_names[@rank_needed(ticket)]
     expect listed.json_at("tickets.{i}.agent") == json.encode(ticket.holder?.name)
+    ticket.compare_transfer(listed, "tickets.{i}.", sees_note: false)
   }
 
   open = @tickets.filter(ticket => ticket.closed_as is none).sorted_by(ticket => ticket.left())
@@ -406,6 +440,11 @@ fn Cast.compare_list(self, path: Str, expected: [ModelTicket]) {
   expect report.int_at("tickets.size") == expected.size and report.int_at("total") == expected.size
   for i, ticket in expected {
     expect report.contains(ticket.id) and report.int_at("tickets.{i}.minutes_left") == ticket.left()
+
+    // Parts of a minute break a tie, so this row may be another ticket's.
+    id = report.text_at("tickets.{i}.id")
+    listed = expected.first_where(it => it.id == id) else panic("no such ticket")
+    listed.compare_transfer(report, "tickets.{i}.", sees_note: true)
   }
 }
 
