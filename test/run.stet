@@ -12,7 +12,7 @@ const customers = 25
 const tickets_each = 200
 
 data Joined is Json { token: Text }
-data Ticket is Json { id: Text }
+data Ticket is Json { id: Text, last_transfer: Transfer? }
 data Tickets is Json { tickets: List<Ticket> }
 data Message is Json { text: Text }
 data Messages is Json { messages: List<Message> }
@@ -114,6 +114,27 @@ fn notes_on(boss: web.Client, id: Str) -> List<Text> {
   }
 }
 
+// Gives the boss as many open tickets as a customer may have, all due before anyone else's and all
+// with this note. Each list that has them is then as large as it can be.
+fn check_longest_lists(boss: web.Client, note: Str) {
+  for _ in 1..tickets_each {
+    id = open_ticket(boss, 0, 49, "Help").id
+    body = json.object().put("note", note).put("min_grade", "expert")
+    _ = boss.post_json<Ticket>("/tickets/{id}/transfer", body.finish())
+  }
+
+  put(boss, "/agents/boss/duty", `{"is_on_duty":true}`)
+  for _ in 0..100 { _ = boss.post_json<Ticket>("/next", json.object().finish()) }
+  require_notes(boss, "/agents/boss/tickets", 100, note)
+  require_notes(boss, "/tickets?limit=200", 200, note)
+  require_notes(boss, "/reports/open?limit=200", 200, note)
+}
+
+fn require_notes(boss: web.Client, path: Url, count: Size, note: Str) {
+  notes = boss.get_json<Tickets>(path).tickets.filter_map(ticket => ticket.last_transfer?.note)
+  if notes != List<Text>.filled(count, note) { panic("a list is short of a note") }
+}
+
 fn main() {
   var server = start()
   boss = signed_in("/login", "boss")
@@ -136,7 +157,7 @@ fn main() {
   if not boss.get_json<Tickets>("/reports/late").tickets.is_empty() { panic("nothing is late yet") }
 
   open = boss.get_json<Report>("/reports/open?limit=200&language={code(0)}")
-  if open.total != customers * tickets_each + 1 or open.tickets.first() != some(urgent) {
+  if open.total != customers * tickets_each + 1 or open.tickets.first()?.id != some(urgent.id) {
     panic("the open list is wrong")
   }
 
@@ -156,5 +177,7 @@ fn main() {
   put(boss, "/agents/boss/duty", `{"is_on_duty":false}`)
   stuck = boss.get_json<Gaps>("/reports/gaps").gaps.sum(gap => gap.stuck_tickets)
   if stuck != customers * tickets_each + 1 { panic("a ticket isn't back in the queue") }
+
+  check_longest_lists(boss, longest_text)
   if exec.stop(server, :term, 10s) is not :exited(0) { panic("the server didn't stop cleanly") }
 }
