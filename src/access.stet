@@ -140,6 +140,31 @@ pub fn transfers(
 
 // Returns a ticket's latest transfer, if it has had one, and its note if the viewer may read that.
 pub fn last_transfer(state: State, viewer: Viewer, id: Str) -> (Transfer, Text?)? {
+  // A history is listed by position, so its last record is the one with none after it.
+  claim if result is some((record, _)) {
+    any last: (Text, Int) {
+      last.0 == id
+        and identical(state.transfers.row(last), some(record))
+        and every key: (Text, Int) {
+          if key.0 == id and key.1 > last.1 { state.transfers.row(key) is none }
+        }
+    }
+  }
+
+  claim if result is none {
+    every key: (Text, Int) {
+      if key.0 == id { state.transfers.row(key) is none }
+    }
+  }
+
+  claim if result is some((record, note)) {
+    if viewer.is_supervisor or state.tickets.row(id)?.agent == some(viewer.id) {
+      note == some(record.read_note())
+    } else {
+      note is none
+    }
+  }
+
   (_, record) = try state.transfers.all().under(id).reversed().limit(1).to_list().first()
   note: Text? = if viewer.handles(state, id) { record.read_note() } else { none }
   (record, note)
