@@ -39,6 +39,7 @@ call $eve POST /tickets/$id/reply '{"text":"We have refunded one."}'
 
 Bodies are JSON, and an error has a code in `error` and a `message`. A write that repeats an
 `idempotency-key` header gets its first response again, so send one with `POST /next` if you retry.
+A transfer's note is null in it if the agent has lost the ticket since.
 
 | Route | Who | What it does |
 |-|-|-|
@@ -73,6 +74,8 @@ Bodies are JSON, and an error has a code in `error` and a `message`. A write tha
   one with 400 `email_name`.
 - A ticket shows its `status`, `agent`, `min_grade`, `required_grade`, `minutes_used`, `minutes_left`
   and `is_late`. Its status is `queued`, `assigned`, `awaiting_customer`, `replied` or `withdrawn`.
+- Wherever a ticket is shown, `last_transfer` is the last transfer in its history, or null if it has
+  had none. Its `note` is null for anyone but the ticket's present agent and supervisors.
 - A ticket never widens below its `min_grade`. That starts as `novice`, and a transfer to another
   topic puts it back there unless it gives one.
 - A well-formed transfer is refused for the first of these that applies:
@@ -139,6 +142,9 @@ zones on trust, and say nothing of a call that panics or never ends.
   route changes or removes a record. That the record has the note that was sent is only tested.
 - A transfer takes the ticket from any agent, and changes nothing else about it but those three values.
   Its promise and its clock stay as they were, and one that awaits its customer still does.
+- The function that finds a ticket's last transfer gives the last record in that ticket's own history,
+  and none only if there's none. It can't change the data, so it moves no clock and gives nobody a
+  ticket. That each reply shows what it found for that ticket is only tested.
 
 **Reports**
 - The late list has exactly the open tickets that are past their promise, once each, as far as it's
@@ -160,8 +166,9 @@ zones on trust, and say nothing of a call that panics or never ends.
   uses this lookup, and passes it the real caller, is only tested.
 - A message's text is only read from the store for those same people. The one exception is an index,
   which looks at each message to record its kind.
-- One function reads transfers' notes. It works only for a supervisor or the ticket's present agent,
-  and returns only that ticket's notes. That its route passes it the real caller is only tested.
+- Two functions read transfers' notes, and return only those of the ticket that's asked for. The
+  history's works only for a supervisor or the ticket's present agent. The last transfer's gives them
+  the whole note, and anyone else none. That their routes pass them the real caller is only tested.
 
 ## What's checked at run time
 
@@ -177,7 +184,8 @@ except that the ticket given was the most urgent, which would take a second sear
 - That the read routes pass the present time to the proved functions, and send what those return.
 - The open list: which tickets it has, their order, its filters and its `total`.
 - That a ticket's transfers are all listed, oldest first, and that no reply gives a note away to the
-  customer or an earlier agent.
+  customer or an earlier agent, even when a write is repeated.
+- That long notes don't shorten a page of tickets.
 - Which names staff may have, who may use each route, and that the lists of a customer's and an
   agent's tickets have only theirs.
 - That no reply gives a ticket away to another customer, to an agent who can't be given it, or to an
@@ -201,6 +209,12 @@ had every `min_grade`.
 
 On that same queue of 1,600,000, a transfer and the open list's first page took about 1 ms. An open
 list that's narrowed looks at every open ticket, and took 0.7 s. Its last page took 0.9 s.
+
+A ticket's last transfer is found without reading the rest of its history. On 100,000 tickets, where
+the first 200 had 200 transfers each and the longest notes, `POST /next` took about 1 ms. A page of
+those 200 was 12 MB, and took 25 ms. Once memory is half full, a response of over 2,000 bytes isn't
+kept for its `idempotency-key`. So a retry whose ticket has a long note then gets 409 `already_done`.
+It takes no second ticket, and the first is on the agent's list.
 
 The first start on an earlier build's data took 7 s to put back 200,000 tickets that off-duty agents
 held, which is the most there can be. Tickets take more memory in the queue, so a desk that's
