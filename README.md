@@ -95,21 +95,24 @@ A transfer's note is null in it if the agent has lost the ticket since.
 These hold for every input. They take the machine's clock and the library's store, sign-in and time
 zones on trust, and say nothing of a call that panics or never ends.
 
+They cover what's saved, and what each search or lookup finds, but not the response. That a route
+gives a lookup the real caller and the present time, and sends what it found, is only tested. A write
+that's repeated with its `idempotency-key` gets its first response again. So it can show an agent a
+ticket that they've since lost, or a transfer that's no longer the last.
+
 **Who gets a ticket**
 - An agent on duty with room is given the eligible ticket with the least time left, and gets none
   only if no ticket is eligible. Eligible means that it's in the queue, they speak its language, and
-  their grade in its topic is at least its `min_grade`, and is expert or one that its schedule has
-  reached. That `POST /next` says "none" only when this search does is only tested.
-- A tie goes to the lowest id. That later tickets have higher ids is the library's promise, and is
-  only tested here.
-- No route gives an agent any other ticket than that one, or gives them one unless they asked, are
-  on duty and stay within their capacity.
+  their grade in its topic is high enough for both its `min_grade` and its schedule so far.
+- A tie goes to the lowest id. That this is the oldest ticket is only tested.
+- No route gives an agent any other ticket than that one. They get one only by their own request,
+  while they're on duty and have room.
 - No route gives a ticket to an agent whose grade in its topic is below its `min_grade`, however long
   it has waited.
-- No route leaves a ticket with an agent who doesn't speak its language. The step that takes such
-  tickets back, after a profile changes, takes none that the agent may keep.
-- No route leaves a ticket running with an agent who is off duty. Such a ticket in an earlier build's
-  data is put back by the same step, but that a start runs it for every agent is only tested.
+- No route leaves a ticket with an agent who doesn't speak its language. Taking those back after a
+  profile changes takes none that the agent may keep.
+- No route leaves a ticket running with an agent who is off duty. That a start puts back those that
+  an earlier build left is only tested.
 - A change of duty moves no clock and takes no ticket from anyone else. It leaves the agent every
   ticket that they may keep, which includes those that await a customer, and gives them none.
 
@@ -127,12 +130,12 @@ zones on trust, and say nothing of a call that panics or never ends.
 - A new ticket is in the queue, belongs to whoever sent it, has a topic, a language and a tier that
   are offered, and is promised that tier's hours. Its `min_grade` is novice.
 - A ticket is closed as replied only with its agent's reply, and every reply closes it. Only its
-  customer or a supervisor withdraws it, and only its agent or a supervisor releases it, unless the
-  agent may no longer keep it.
+  customer or a supervisor withdraws it.
+- Only its agent or a supervisor releases a ticket. It's also released when its agent may no longer
+  keep it, as when the customer answers while they're off duty.
 - No route removes a ticket or a message, changes what a ticket was promised, or changes a closed one.
-- The function that adds a message, which is the only way for a route to store one, counts a
-  customer's against their 20 MB unless it follows a question. It refuses exactly those that don't
-  fit.
+- Each message from a customer counts against their 20 MB, unless it answers a question. That limit
+  refuses exactly those that don't fit.
 
 **Transfers**
 - The function that makes a transfer accepts exactly those that none of the six refusals above applies
@@ -142,33 +145,31 @@ zones on trust, and say nothing of a call that panics or never ends.
   route changes or removes a record. That the record has the note that was sent is only tested.
 - A transfer takes the ticket from any agent, and changes nothing else about it but those three values.
   Its promise and its clock stay as they were, and one that awaits its customer still does.
-- The function that finds a ticket's last transfer gives the last record in that ticket's own history,
-  and none only if there's none. It can't change the data, so it moves no clock and gives nobody a
-  ticket. That each reply shows what it found for that ticket is only tested.
+- Looking up a ticket's last transfer gives the last in that ticket's own history, and none only if
+  it has had none. It changes nothing, so it moves no clock and gives nobody a ticket.
 
 **Reports**
-- The late list has exactly the open tickets that are past their promise, once each, as far as it's
-  read. The most overdue come first, and a tie goes to the lowest id. Cutting it into pages is only tested.
-- The list's `total` counts two ranges of indexes, which between them have exactly the open tickets
-  that are late. That the count is right is only tested, and what the store promises can't carry a
-  proof of it. The store says which rows are in a range of an index, but not what `count` returns for
-  one, and counting the rows one by one would slow the list.
-- The gaps report lists a topic and language, once, exactly if it has a ticket in the queue for which
-  nobody on duty is eligible, or it's offered and nobody on duty has it at a grade that every offered
-  tier admits within its promise. Each row has the number of those tickets and the best grade on duty.
-  The most tickets come first, and a tie goes by topic and then language.
+- The late list has exactly the open tickets that are at least a minute past their promise, once each.
+  The most overdue come first, and a tie goes to the lowest id. Cutting it into pages is only tested.
+- The same tickets are picked out for the list's `total`, but counting them is only tested. What the
+  store promises about its counts can't carry a proof, and counting one by one would slow the list.
+- The gaps report lists a topic and language, once, in just two cases. One is that it has a stuck
+  ticket, which is one in the queue that nobody on duty is eligible for. The other is that it's
+  offered, and nobody on duty has it at a grade that every offered tier accepts within its promise.
+- Each row of that report has its number of stuck tickets and the best grade on duty. The most stuck
+  come first, and a tie goes by topic and then language.
 - If an offered topic and language isn't on that report, then for a new ticket in any offered tier,
   someone now on duty becomes eligible before it's late. They may have no room for it.
 
 **Who sees a ticket**
 - Looking a ticket up by its id works for its customer, its agent and supervisors. For anyone else
   the refusal is the same whatever the ticket holds, and whether or not it exists. That each route
-  uses this lookup, and passes it the real caller, is only tested.
-- A message's text is only read from the store for those same people. The one exception is an index,
-  which looks at each message to record its kind.
-- Two functions read transfers' notes, and return only those of the ticket that's asked for. The
-  history's works only for a supervisor or the ticket's present agent. The last transfer's gives them
-  the whole note, and anyone else none. That their routes pass them the real caller is only tested.
+  for one ticket uses this lookup is only tested, and so is who sees a ticket in a list.
+- A ticket's messages are read only for those same people. The store also reads each one, to record
+  its kind.
+- A ticket's history of transfers is read only for its present agent and supervisors, and has no other
+  ticket's. Looking up its last transfer gives those people the whole note, and anyone else none.
+  That a repeated write drops the note once the agent has lost the ticket is only tested.
 
 ## What's checked at run time
 
@@ -181,7 +182,8 @@ except that the ticket given was the most urgent, which would take a second sear
 - That each route does what it's asked: it accepts a valid request, saves the text and the settings
   that were sent, and sends the right JSON. A server that refused everything would keep every rule
   above that's about all routes.
-- That the read routes pass the present time to the proved functions, and send what those return.
+- That routes pass the real caller and the present time to the proved searches and lookups, and send
+  what those find. That includes `POST /next` saying "none" only when no ticket was found.
 - The open list: which tickets it has, their order, its filters and its `total`.
 - That a ticket's transfers are all listed, oldest first, and that no reply gives a note away to the
   customer or an earlier agent, even when a write is repeated.
