@@ -109,3 +109,24 @@ pub fn next(agent: TestClient) -> Text? {
 pub fn transfer(client: TestClient, id: Str, fields: Str) -> Reply {
   client.post("/tickets/{id}/transfer", "\{\"note\":\"Note by {client.name}\",{fields}}")
 }
+
+// Like `with_server`, with billing and api, English, and gold, which promises 2 hours, and widens to
+// advanced after 10 minutes and to novice after 20. Max is an expert in both topics. Ida is a novice
+// in billing, and is off duty. Sue is a supervisor, and Ann a customer.
+pub fn with_supervised_desk(scene: fn()) {
+  with_server(() => {
+    (boss, _, _) = (log_in("boss"), sign_up("sue"), sign_up("ann"))
+    for path in ["/topics/billing", "/topics/api", "/languages/en", "/supervisors/sue"] {
+      expect boss.put(path, "").status() == 204
+    }
+
+    gold = `{"hours":2,"widening":[{"after_minutes":10,"grade":"advanced"},`
+      + `{"after_minutes":20,"grade":"novice"}]}`
+    expect boss.put("/tiers/gold", gold).status() == 204
+    _ = hire("max")
+    max = `{"languages":["en"],"skills":{"billing":"expert","api":"expert"},"capacity":3}`
+    expect boss.put("/agents/max", max).status() == 204
+    set_duty(hire("ida", "novice"), false)
+    scene()
+  })
+}
