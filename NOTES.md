@@ -30,6 +30,7 @@
 15. A transfer's note is seen only by the ticket's present agent and supervisors.
 16. A transfer that's shown on a ticket is always the last one in that ticket's own history.
 17. Showing it makes no difference to which ticket an agent gets, or to any ticket's clock.
+18. No admin can dismiss one who was added later.
 
 ## Other rules
 - An agent's question only pauses a ticket's clock, which goes on from where it stopped. The promise
@@ -92,6 +93,10 @@
   as `joe@home`. Trying gets 400 `email_name`, whether or not anyone has the name.
 - That goes for an admin who is named by an address too. If an earlier build made them an agent they
   stay one, and can set their duty or be removed, but their profile can't be changed.
+- Admins rank in the order that they were added. Those that an earlier build added go by the time on
+  the machine's clock then, which is all that it saved.
+- An admin who is dismissed is never one again, and nor is one whom a later admin appoints as a
+  supervisor. Either then has no rank, so any admin may appoint or dismiss them.
 - A topic, a language or a tier is named by 1 to 40 lower-case letters, digits and hyphens.
 - A desk has at most 200 topics, 50 languages, 50 tiers, 2,000 agents, 70 openings a week and 1,000
   holidays. A tier promises at most 10,000 hours, and a schedule's step is within 1,000,000 minutes.

@@ -11,6 +11,14 @@ out reserved for experts, and widens to lower grades on a schedule, but never to
 It listens on 127.0.0.1:8080 and keeps its data in data/. `HOST`, `PORT` and `DATA` change those.
 The admin is the first supervisor. Anyone else who joins is a customer until they're given more.
 
+A new `ADMIN_PASSWORD` alone changes nothing. To shut out an admin, as when their password has leaked:
+1. Restart with a new password, and an `ADMIN_NAME` that no member has. That adds an admin who
+   outranks every earlier one. If the name is taken, nobody is added, and the log says so.
+2. Log in as the new admin, and send `DELETE /supervisors/boss`, with the old admin's name. They're
+   then no longer a supervisor, even with a token that they had, or after a start with their name.
+3. If `GET /agents` lists them, send `DELETE /agents/boss` too. Any other agents and supervisors that
+   they appointed also stay until they're removed.
+
 Whoever runs the desk should know of two limits:
 - Anyone may join, and nothing is erased, so enough accounts can fill the server.
 - A write that's made while the machine's clock is wrong, whether it's fast or slow, can cost running
@@ -67,7 +75,7 @@ A transfer's note is null in it if the agent has lost the ticket since.
 | `GET /reports/late` | supervisors | Open tickets that are late, most overdue first, by `skip` and `limit` |
 | `GET /reports/open` | supervisors | Every open ticket, in the same order and shape. A `topic` and a `language` narrow it |
 | `GET /reports/gaps` | supervisors | Each topic and language for which nobody on duty qualifies, or wouldn't before a new ticket was late |
-| `PUT`, `DELETE /supervisors/:name` | the admin | Appoints or dismisses a supervisor |
+| `PUT`, `DELETE /supervisors/:name` | admins | Appoints or dismisses a supervisor, or dismisses an earlier admin. For a later one it's 403 `outranked` |
 
 - The grades are `novice`, `intermediate`, `advanced` and `expert`.
 - Staff can't be named by an email address. `PUT /agents/:name` and `PUT /supervisors/:name` refuse
@@ -190,6 +198,7 @@ except that the ticket given was the most urgent, which would take a second sear
 - That long notes don't shorten a page of tickets.
 - Which names staff may have, who may use each route, and that the lists of a customer's and an
   agent's tickets have only theirs.
+- That an admin can dismiss every earlier admin and no later one, also in an earlier build's data.
 - That no reply gives a ticket away to another customer, to an agent who can't be given it, or to an
   agent while another holds it. That's tested by playing a scene with and without the secret.
 - The order of the grades, reading a calendar's JSON, the standard calendar, and the limits on a

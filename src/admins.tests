@@ -1,10 +1,8 @@
 // Which admin may dismiss which, when several have been added at different starts.
-import server/members
 import server/saved_state
 import server/scenarios { TestClient, anonymous, kill, move_clock, run_command, start }
 import ./main
-import ./scenes { log_in, open_ticket, with_supervised_desk }
-import ./state { database }
+import ./scenes { log_in, open_ticket, sign_up, with_server, with_supervised_desk }
 
 fn restart_as(name: Str) {
   start(["ADMIN_NAME={name}", "ADMIN_PASSWORD={name} password"])
@@ -53,6 +51,42 @@ test "a start changes no password, and makes no admin of someone who has joined"
   })
 }
 
+test "a new admin outranks the old one even if the machine's clock was set back" with scenarios {
+  with_server(() => {
+    kill()
+    move_clock(-1h)
+    restart_as("chief")
+    restart_as("boss")
+    expect dismissal(log_in("boss"), "chief") == "403 outranked"
+    expect dismissal(log_in("chief"), "boss") == "204"
+  })
+}
+
+test "an admin is ranked however many members joined before them" with scenarios {
+  set_time_limit(2m)
+  with_server(() => {
+    for i in 0..1_001 {
+      if i == 500 { start([]) }  // An address may only join so often.
+      _ = sign_up("customer-{i}")
+    }
+
+    for name in ["chief", "head"] { restart_as(name) }
+    expect dismissal(log_in("head"), "chief") == "204"
+  })
+}
+
+test "an earlier admin who is appointed is left a supervisor, and a later one can't be"
+    with scenarios {
+  with_supervised_desk(() => {
+    restart_as("chief")
+    (boss, chief) = (log_in("boss"), log_in("chief"))
+    expect boss.put("/supervisors/chief", "").text_at("error") == "outranked"
+    expect chief.put("/supervisors/boss", "").status() == 204
+    restart_as("boss")
+    expect boss.get("/reports/open").status() == 200 and dismissal(boss, "sue") == "403 forbidden"
+  })
+}
+
 // Earlier builds gave every admin role 2, and saved nothing else about them.
 fn start_of_earlier_build(_program: Str) -> u8 {
   {
@@ -67,35 +101,61 @@ fn start_of_earlier_build(_program: Str) -> u8 {
   0
 }
 
+// Neither has been started yet.
+fn with_both_builds(scene: fn()) {
+  scenarios.run(main.main, autostart: false, other_programs: start_of_earlier_build, scene)
+}
+
 fn start_earlier_build_as(name: Str) {
   settings = "DATA=data ADMIN_NAME={name} ADMIN_PASSWORD='{name} password'"
   expect run_command(settings, program: "earlier").exit_code == 0
 }
 
+test "whatever cuts a start short, the admins end up in the order that they were added"
+    with scenarios {
+  with_both_builds(() => {
+    for name in ["boss", "chief"] { start_earlier_build_as(name) }
+    simulate(() => restart_as("head"))
+    restart_as("head")
+    (boss, chief, head) = (log_in("boss"), log_in("chief"), log_in("head"))
+    expect dismissal(boss, "chief") == "403 outranked"
+      and dismissal(chief, "head") == "403 outranked"
+    expect dismissal(chief, "boss") == "204" and dismissal(head, "chief") == "204"
+  })
+}
+
 type Name = boss | chief | head | alpha
-data Start { name: Name, is_earlier_build: Bool, sets_clock_back: Bool }
+
+// An earlier build saved only the time that it added an admin, so a slow clock there can't be told.
+type Server = earlier_build | this_build | this_build_with_slow_clock
+data Start { name: Name, server: Server }
 type Step = restart(Start) | dismiss(by: Name, whom: Name)
 type Steps = List<Step> where it.size <= 12
 
 // `added` is in the order that they were.
-data Roster { added: List<Name> = [], dismissed: List<Name> = [] }
+data Roster { added: List<Name> = [], dismissed: List<Name> = [], is_serving: Bool = false }
 
 fn Roster.restart(edit self, how: Start) {
-  kill()
-  if how.sets_clock_back { move_clock(-1h) }
-  if how.is_earlier_build {
-    start_earlier_build_as(how.name.name)
-    start(["ADMIN_NAME=boss", "ADMIN_PASSWORD=boss password"])
-  } else {
-    restart_as(how.name.name)
+  if @is_serving { kill() }
+  move_clock(1s)
+  match how.server {
+    :earlier_build => start_earlier_build_as(how.name.name)
+    :this_build => restart_as(how.name.name)
+    :this_build_with_slow_clock => {
+      move_clock(-1h)
+      restart_as(how.name.name)
+      move_clock(1h)
+    }
   }
 
+  @is_serving = how.server is not :earlier_build
   @added.push_unique(how.name)
 }
 
 fn Roster.dismiss(edit self, by: Name, whom: Name) {
   own_place = @added.find(by) else return
   their_place = @added.find(whom) else return
+  if not @is_serving { @restart(Start { name: by, server: :this_build }) }
   expected = if @dismissed.has(by) {
     "403 forbidden"
   } else if their_place < own_place or @dismissed.has(whom) {
@@ -111,13 +171,12 @@ fn Roster.dismiss(edit self, by: Name, whom: Name) {
 // It starts with a few admins, and ends with each trying it on each, so that short histories test
 // those too.
 test "whatever starts there have been, an admin dismisses just the admins who were added earlier" (
-  first_starts: [Start; 3],
+  first_starts: [Start; 4],
   steps: Steps,
 ) with scenarios {
   set_time_limit(2m)
-  settings = ["ADMIN_NAME=boss", "ADMIN_PASSWORD=boss password"]
-  scenarios.run(main.main, settings: settings, other_programs: start_of_earlier_build, () => {
-    var roster = Roster { added: [:boss] }
+  with_both_builds(() => {
+    var roster = Roster {}
     for how in first_starts { roster.restart(how) }
     for step in steps {
       match step {

@@ -12,13 +12,14 @@ import server/private_rows
 import server/saved_state
 import ./access
 import ./accounts
+import ./admins
 import ./business_hours
 import ./catalog
 import ./conversation
 import ./privacy
 import ./reports
 import ./staff
-import ./state { admin_role, database, supervisor_role }
+import ./state { database, supervisor_role }
 import ./tickets
 import ./transfer
 import ./transfers
@@ -57,7 +58,7 @@ fn main() {
   // Check the settings first, since opening the data may upgrade it, and that can't be undone.
   http_config.validate(host)
   with saved_state.Store = database.open() {
-    members.add_admin_from_env("ADMIN_NAME", "ADMIN_PASSWORD", database, role: admin_role)
+    admins.add_from_env()
     staff.recall_stranded_tickets()
     cores.each(config.core_count(port), _ => {
       http.serve(

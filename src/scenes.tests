@@ -110,9 +110,9 @@ pub fn transfer(client: TestClient, id: Str, fields: Str) -> Reply {
   client.post("/tickets/{id}/transfer", "\{\"note\":\"Note by {client.name}\",{fields}}")
 }
 
-// Like `with_server`, with billing and api, English, and gold, which promises 2 hours, and widens to
-// advanced after 10 minutes and to novice after 20. Max is an expert in both topics. Ida is a novice
-// in billing, and is off duty. Sue is a supervisor, and Ann a customer.
+// Like `with_server`, with billing and api, English, and gold, which promises 2 hours, and widens
+// to advanced after 10 minutes and to novice after 20. Max is an expert in both topics. Ida is a
+// novice in billing, and is off duty. Sue is a supervisor, and Ann a customer.
 pub fn with_supervised_desk(scene: fn()) {
   with_server(() => {
     (boss, _, _) = (log_in("boss"), sign_up("sue"), sign_up("ann"))

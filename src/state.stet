@@ -11,7 +11,7 @@ import ./skills { Agent, Code, Grade, Schedule }
 import ./ticket { Hours, Terms, Ticket }
 import ./transfer { Transfer }
 
-// Members' roles. Everyone else has role 0.
+// Members' roles. Everyone else has role 0. admins.stet raises admins to rank them.
 pub const supervisor_role = 1
 pub const admin_role = 2
 
