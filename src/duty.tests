@@ -1,7 +1,9 @@
 // What becomes of an agent's tickets when they go off duty.
 import tasks
 import server/scenarios { Reply, TestClient, day, move_clock }
-import ./scenes { hire, log_in, next, open_ticket, set_duty, sign_up, with_small_desk }
+import ./scenes {
+  hire, log_in, next, open_ticket, set_duty, sign_up, with_small_desk, with_supervised_desk,
+}
 
 // Returns a ticket's status, its agent, and its minutes used and left.
 fn summary(ticket: Reply) -> Text {
@@ -129,5 +131,45 @@ test "an agent who goes off duty just as they get a ticket and an answer is left
 
     expect held_by(eve).is_empty()
     expect next(max) == running and next(max) == asked and next(max) == newest
+  })
+}
+
+fn is_on_duty(name: Str) -> Bool {
+  log_in("boss").get("/agents/{name}").json_at("is_on_duty") == "true"
+}
+
+test "logging out puts an agent off duty, though they have another session" with scenarios {
+  with_supervised_desk(() => {
+    (ann, first) = (log_in("ann"), log_in("max"))
+    (a, b) = (open_ticket(ann), open_ticket(ann))
+    expect next(first) == a and next(first) == b
+    expect first.post("/tickets/{b}/question", `{"text":"Which?"}`).status() == 200
+    second = log_in("max")
+    move_clock(5m)
+    expect first.post("/logout", "").status() == 204 and first.get("/catalog").status() == 401
+
+    expect second.get("/agents/max").json_at("is_on_duty") == "false"
+    refused = second.post("/next", "")
+    expect refused.status() == 409 and refused.text_at("error") == "off_duty"
+    expect summary(ann.get("/tickets/{a}")) == "queued null 5 115"
+    expect summary(ann.get("/tickets/{b}")) == "awaiting_customer max 0 120"
+    expect log_in("sue").get("/reports/gaps").body
+      == `{"gaps":[{"topic":"billing","language":"en","best_grade_on_duty":null,"stuck_tickets":1},`
+        + `{"topic":"api","language":"en","best_grade_on_duty":null,"stuck_tickets":0}]}`
+
+    expect summary(answer(ann, b)) == "queued null 0 120"
+    expect log_in("max").get("/agents/max").json_at("is_on_duty") == "false"
+  })
+}
+
+test "neither a session's expiry nor someone else's logout changes an agent's duty" with scenarios {
+  with_shift((Shift { ann, eve, max, running, asked }) => {
+    for other in [ann, max, log_in("boss")] {
+      expect other.post("/logout", "").status() == 204 and other.get("/catalog").status() == 401
+    }
+
+    move_clock(day * 31)
+    expect eve.post("/logout", "").status() == 401
+    expect is_on_duty("eve") and held_by(log_in("eve")) == [running, asked]
   })
 }
