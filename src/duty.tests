@@ -173,3 +173,29 @@ test "neither a session's expiry nor someone else's logout changes an agent's du
     expect is_on_duty("eve") and held_by(log_in("eve")) == [running, asked]
   })
 }
+
+test "whatever fails, an agent's logout ends both their session and their duty, or neither"
+    with scenarios {
+  with_shift((Shift { eve, max, running, .. }) => {
+    reply = simulate(() => eve.post("/logout", ""))
+    has_session = eve.get("/catalog").status() == 200
+    if reply.end is :status(204) { expect not has_session }
+    expect is_on_duty("eve") == has_session
+    expect next(max) == if has_session { none } else { some(running) }
+  })
+}
+
+test "nothing that a session sends as it logs out leaves its agent on duty" with scenarios {
+  with_shift((Shift { ann, eve, asked, .. }) => {
+    _ = open_ticket(ann)
+    _ = simulate(only: [], () => tasks.map_index(3, i => match i {
+      0 => { expect eve.post("/logout", "").status() == 204 }
+      1 => {
+        expect eve.put("/agents/eve/duty", `{"is_on_duty":true}`).status() is 204 | 401
+      }
+      else => { expect eve.post("/next", "").status() is 200 | 401 }
+    }))
+
+    expect not is_on_duty("eve") and held_by(log_in("eve")) == [asked]
+  })
+}

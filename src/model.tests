@@ -181,6 +181,7 @@ type Step =
   | transfer(ModelTransfer, u8)
   | pass(Wait)
   | toggle_duty(Person)
+  | log_out(Person)
   | retrain(Person, ModelAgent)
   | set_tier(Tier, ModelTier)
   | set_calendar(ModelCalendar)
@@ -361,6 +362,13 @@ fn Model.transfer(edit self, cast: Cast, asked: ModelTransfer, choice: u8) {
     == ticket.transfers
 }
 
+fn Model.set_duty(edit self, person: Person, is_on_duty: Bool) {
+  @on_duty[Int(person)] = is_on_duty
+  for edit ticket in @tickets {
+    if ticket.holder == person and ticket.is_running() and not is_on_duty { ticket.holder = none }
+  }
+}
+
 fn Model.take_step(edit self, cast: Cast, step: Step) {
   match step {
     :open(topic, language, tier) => @open(cast, topic, language, tier)
@@ -369,13 +377,12 @@ fn Model.take_step(edit self, cast: Cast, step: Step) {
     :transfer(asked, choice) => @transfer(cast, asked, choice)
     :pass(wait) => @pass(wait.minutes)
     :toggle_duty(person) => {
-      @on_duty[Int(person)] = not @on_duty[Int(person)]
+      @set_duty(person, not @on_duty[Int(person)])
       cast.set_duty(person, @on_duty[Int(person)])
-      for edit ticket in @tickets {
-        if ticket.holder == person and ticket.is_running() and not @on_duty[Int(person)] {
-          ticket.holder = none
-        }
-      }
+    }
+    :log_out(person) => {
+      @set_duty(person, false)
+      expect log_in(person.name).post("/logout", "").status() == 204  // They keep another session.
     }
     :retrain(person, agent) => {
       cast.set_profile(person, agent)
