@@ -59,6 +59,8 @@
   queue as if released. Coming on duty gives nothing back.
 - They keep the tickets that await a customer, and may still act on those. If the answer comes while
   they're off duty, the ticket goes to the queue. If they're back by then, it stays theirs.
+- An agent's logout ends their session and their duty together. If it fails, as when the disk can't be
+  written at all, it does neither.
 - A start puts back in the queue any running ticket that an earlier build left with an off-duty agent.
 - A released ticket may go to the same agent again, and an agent may get a ticket that they opened.
 - A ticket's `min_grade` starts as `novice`, also in saved data. Its `required_grade` is the higher

@@ -52,7 +52,7 @@ A transfer's note is null in it if the agent has lost the ticket since.
 | Route | Who | What it does |
 |-|-|-|
 | `POST /join`, `/login` | anyone | Takes `name` and `password`, and returns a bearer `token` |
-| `POST /logout` | members | Ends the session |
+| `POST /logout` | members | Ends the session. An agent also goes off duty, even if they have other sessions |
 | `GET /catalog`, `/calendar` | members | The topics, languages and tiers on offer, and the business hours |
 | `POST /tickets` | members | Opens a ticket with `topic`, `language`, `tier` and `text` |
 | `GET /tickets` | members | The caller's own tickets, newest first |
@@ -78,6 +78,9 @@ A transfer's note is null in it if the agent has lost the ticket since.
 | `PUT`, `DELETE /supervisors/:name` | admins | Appoints or dismisses a supervisor, or dismisses an earlier admin. For a later one it's 403 `outranked` |
 
 - The grades are `novice`, `intermediate`, `advanced` and `expert`.
+- Logging in doesn't put an agent back on duty. A logout has two limits. A session that merely
+  expires changes no duty. And if the desk is too full to take an agent off duty, their logout still
+  ends the session and gets 204, but they stay on duty and keep their tickets.
 - Staff can't be named by an email address. `PUT /agents/:name` and `PUT /supervisors/:name` refuse
   one with 400 `email_name`.
 - A ticket shows its `status`, `agent`, `min_grade`, `required_grade`, `minutes_used`, `minutes_left`
@@ -199,6 +202,8 @@ except that the ticket given was the most urgent, which would take a second sear
 - Which names staff may have, who may use each route, and that the lists of a customer's and an
   agent's tickets have only theirs.
 - That an admin can dismiss every earlier admin and no later one, also in an earlier build's data.
+- That logging out puts an agent off duty, and ends their session even when memory is full. What
+  follows from that change of duty is proved.
 - That no reply gives a ticket away to another customer, to an agent who can't be given it, or to an
   agent while another holds it. That's tested by playing a scene with and without the secret.
 - The order of the grades, reading a calendar's JSON, the standard calendar, and the limits on a
@@ -208,7 +213,8 @@ except that the ticket given was the most urgent, which would take a second sear
 - That nothing acknowledged is lost in a crash, and that callers who act at once don't clash.
 
 Generated histories also run the whole server against a plain model of the spec, by day and by
-night, while tickets are transferred, and tiers, calendars, topics and agents change.
+night, while tickets are transferred, and tiers, calendars, topics and agents change, and agents log
+out.
 
 ## How large it can get
 

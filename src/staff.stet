@@ -4,6 +4,7 @@ import json { Json }
 import server/http { Request, Response, SignedIn, Staff }
 import server/members
 import server/rules
+import server/saved_state { Tx }
 import server/verbs { Verbs }
 import ./access
 import ./paging { Paging }
@@ -99,12 +100,18 @@ data Duty is Json { is_on_duty: Bool }
 fn set_duty(caller: SignedIn<Text>, request: Request, name: Str, duty: Duty) -> Response {
   database.write(request, caller, (state, tx) => {
     id = access.member_id(access.writer_for(tx), tx.members, name)
-    agent = error.found(state.agents.get(id))
-    state.agents.put(id, Agent { ..agent, is_on_duty: duty.is_on_duty })
-    tx.allow_when_full()  // Tickets take more memory in the queue.
-    routing.recall_tickets(edit state, id)
+    _ = error.found(state.agents.get(id))
+    change_duty(edit state, edit tx, id, duty.is_on_duty)
     http.empty(204)
   })
+}
+
+// Does nothing to a member who isn't an agent.
+pub fn change_duty(edit state: State, edit tx: Tx, id: Str, is_on_duty: Bool) {
+  agent = state.agents.get(id) else return
+  state.agents.put(id, Agent { ..agent, is_on_duty })
+  tx.allow_when_full()  // Tickets take more memory in the queue.
+  routing.recall_tickets(edit state, id)
 }
 
 // Earlier builds let an agent go off duty with running tickets, so their data may have some. Each

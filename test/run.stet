@@ -21,10 +21,11 @@ data Transfers is Json { transfers: List<Transfer>, next: Text? }
 data Report is Json { total: Int, tickets: List<Ticket> }
 data Gap is Json { stuck_tickets: Int }
 data Gaps is Json { gaps: List<Gap> }
+data Agent is Json { is_on_duty: Bool }
 data Opening is Json { day: Text, opens: Text, closes: Text }
 
 // Starts the server, and waits until it says that it's ready.
-fn start() -> exec.Child {
+fn start(more_settings: List<exec.EnvVar> = []) -> exec.Child {
   program = settings.program("PROGRAM") else panic("PROGRAM isn't set")
   admin = [
     exec.EnvVar { name: "ADMIN_NAME", value: "boss" },
@@ -33,7 +34,7 @@ fn start() -> exec.Child {
   options = exec.Start {
     output: :pipe,
     error: :discard,
-    settings: admin,
+    settings: admin + more_settings,
     overrides: exec.any_environment(),
   }
 
@@ -83,13 +84,13 @@ fn fill_calendar(boss: web.Client) {
   put(boss, "/calendar", calendar.finish())
 }
 
-fn become_agent(boss: web.Client) {
+fn hire(boss: web.Client, name: Str) {
   profile = json.object()
     .put("languages", List.filled_by(20, code))
     .put("skills", Map.of_pairs(List.filled_by(200, i => (code(i), "expert"))))
     .put("capacity", 100)
-  put(boss, "/agents/boss", profile.finish())
-  put(boss, "/agents/boss/duty", `{"is_on_duty":true}`)
+  put(boss, "/agents/{name}", profile.finish())
+  put(boss, "/agents/{name}/duty", `{"is_on_duty":true}`)
 }
 
 fn open_ticket(customer: web.Client, topic: Int, tier: Int, text: Str) -> Ticket {
@@ -135,6 +136,59 @@ fn require_notes(boss: web.Client, path: Url, count: Size, note: Str) {
   if notes != List<Text>.filled(count, note) { panic("a list is short of a note") }
 }
 
+fn status_of_post(client: web.Client, path: Url, body: Str = "") -> u16 {
+  request = web.Request { method: "POST", body: :bytes("application/json", body) }
+  client.send(path, request).status() else panic("there was no response")
+}
+
+// Has customers open the longest tickets until one is refused for lack of room.
+fn fill_memory() {
+  fields = json.object().put("topic", code(0)).put("language", code(0)).put("tier", code(0))
+  ticket = fields.put("text", "x".repeat(10_000)).finish()
+
+  // They all join first, since a desk that's nearly full has no memory for hashing a password.
+  for customer in List.filled_by(60, number => signed_in("/join", "filler-{number}")) {
+    for _ in 0..tickets_each {
+      if status_of_post(customer, "/tickets", ticket) == 507 { return }
+    }
+  }
+
+  panic("the desk didn't fill up")
+}
+
+// A simulated server has no memory limit, so only this can show a desk that's too full to put
+// tickets back in the queue.
+fn check_logouts_on_full_desk() {
+  server = start([
+    exec.EnvVar { name: "DATA", value: "full" },
+    exec.EnvVar { name: "STET_MEMORY", value: "128M" },
+  ])
+
+  boss = signed_in("/login", "boss")
+  fill_catalog(boss)
+  names = List.filled_by(10, i => "agent-{i}")
+  agents = names.map(name => signed_in("/join", name))
+  for i, agent in agents {
+    hire(boss, names[i])
+    for _ in 0..100 {
+      _ = open_ticket(agent, 0, 0, "Help")
+      _ = agent.post_json<Ticket>("/next", json.object().finish())
+    }
+  }
+
+  fill_memory()
+  for agent in agents {
+    if status_of_post(agent, "/logout") != 204 { panic("a logout was refused") }
+    if status_of_post(agent, "/next") != 401 { panic("a session outlasted its logout") }
+  }
+
+  if not names.any(name => boss.get_json<Agent>("/agents/{name}").is_on_duty) {
+    panic("the desk had room for everyone, so this tested nothing")
+  }
+
+  _ = exec.stop(server, :kill, 0s)
+}
+
 fn main() {
   var server = start()
   boss = signed_in("/login", "boss")
@@ -161,7 +215,7 @@ fn main() {
     panic("the open list is wrong")
   }
 
-  become_agent(boss)
+  hire(boss, "boss")
   taken = List.filled_by(100, _ => boss.post_json<Ticket>("/next", json.object().finish()).id)
   if taken[0] != urgent.id { panic("the most urgent ticket didn't come first") }
 
@@ -180,4 +234,6 @@ fn main() {
 
   check_longest_lists(boss, longest_text)
   if exec.stop(server, :term, 10s) is not :exited(0) { panic("the server didn't stop cleanly") }
+
+  check_logouts_on_full_desk()
 }
