@@ -1,6 +1,8 @@
 import tasks
 import server/scenarios { Reply, TestClient, kill, move_clock, start }
-import ./scenes { log_in, next, open_ticket, set_duty, transfer, with_transfer_desk }
+import ./scenes {
+  log_in, next, open_ticket, set_duty, transfer, with_supervised_desk, with_transfer_desk,
+}
 
 // Returns these fields of a reply's JSON, with spaces between them.
 fn shown(reply: Reply, fields: Str, under: Str = "") -> Text {
@@ -122,6 +124,66 @@ test "only a supervisor or a new topic lowers min_grade" with scenarios {
       "boss: billing fr intermediate to api fr novice",
       "boss: api fr novice to billing fr advanced",
     ]
+  })
+}
+
+test "an agent can't shed a supervisor's min_grade by going through another topic" with scenarios {
+  with_supervised_desk(() => {
+    (sue, max, ida) = (log_in("sue"), log_in("max"), log_in("ida"))
+    set_duty(ida, true)
+    a = open_ticket(log_in("ann"))
+    expect transfer(sue, a, `"min_grade":"expert"`).status() == 200 and next(max) == a
+    expect transfer(max, a, `"topic":"api"`).text_at("min_grade") == "novice" and next(max) == a
+    expect transfer(max, a, `"topic":"billing","min_grade":"advanced"`).status() == 403
+    expect max.get("/tickets/{a}").text_at("agent") == "max"
+
+    back = transfer(max, a, `"topic":"billing"`)
+    expect back.status() == 200 and back.text_at("min_grade") == "expert"
+    expect history(sue, a)[2..] == ["max: api en novice to billing en expert"]
+    move_clock(30m)
+    expect next(ida) is none
+  })
+}
+
+test "a ticket returns to each topic with the min_grade that it last had there" with scenarios {
+  with_supervised_desk(() => {
+    sue = log_in("sue")
+    a = open_ticket(log_in("ann"))
+    for fields in [
+      `"min_grade":"expert"`,
+      `"topic":"api","min_grade":"advanced"`,
+      `"topic":"billing","min_grade":"intermediate"`,
+    ] {
+      expect transfer(sue, a, fields).status() == 200
+    }
+
+    start([])
+    expect transfer(sue, a, `"topic":"api"`).text_at("min_grade") == "advanced"
+    expect transfer(sue, a, `"topic":"billing"`).text_at("min_grade") == "intermediate"
+    expect transfer(sue, open_ticket(log_in("ann")), `"topic":"api"`).text_at("min_grade")
+      == "novice"
+  })
+}
+
+test "a lower min_grade on a return is refused after what isn't offered, and before the limit"
+    with scenarios {
+  with_transfer_desk(() => {
+    (boss, eve) = (log_in("boss"), log_in("eve"))
+    a = open_ticket(log_in("ann"))
+    for fields in [`"min_grade":"advanced"`, `"topic":"api"`] {
+      expect transfer(boss, a, fields).status() == 200
+    }
+
+    shuttle(boss, a, 0, 8)
+    move_clock(10m)
+    expect next(eve) == a
+    for (fields, expected) in [
+      (`"topic":"billing","min_grade":"novice","language":"de"`, "400 language"),
+      (`"topic":"billing","min_grade":"novice"`, "403"),
+      (`"topic":"billing","min_grade":"advanced"`, "409 too_many_transfers"),
+    ] {
+      expect outcome(transfer(eve, a, fields)) == expected
+    }
   })
 }
 
