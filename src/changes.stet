@@ -177,6 +177,14 @@ pub fn transfers_own(before: State, after: State, user_id: Str) -> Bool {
   })
 }
 
+pub fn min_grades_stay_up(before: State, after: State) -> Bool {
+  after.tickets.all_changes(before.tickets, (id, old_row, new_row) => {
+    earlier = old_row else return true
+    terms = new_row?.terms else return true
+    terms.min_grade.rank >= before.last_min_grade(id, earlier, terms.topic).rank
+  })
+}
+
 pub fn withdraws_own(before: State, after: State, user_id: Str) -> Bool {
   after.tickets.all_changes(before.tickets, (_, old_row, new_row) => {
     new_row?.status is not some(:withdrawn) or old_row?.terms.customer == some(user_id)

@@ -40,7 +40,7 @@ data ModelTicket {
   language: Language,
   tier: Tier,
   hours: Promise,
-  min_rank: Rank = 1,
+  min_ranks: List<Rank> = [1, 1],  // by topic, as it last was in each
   transfers: Int = 0,
   last_transfer: ModelRecord? = none,
   minutes: Int = 0,
@@ -88,12 +88,14 @@ fn ModelTier.steps(self) -> List<(Int, Int)> {
 
 fn Model.rank_needed(self, ticket: ModelTicket) -> Int {
   steps = @tiers[Int(ticket.tier)].steps()
-  max(steps.last_where(((minute, _)) => minute <= ticket.minutes)?.1 else 4, ticket.min_rank)
+  max(steps.last_where(((minute, _)) => minute <= ticket.minutes)?.1 else 4, ticket.min_rank())
 }
 
 fn Model.can_take(self, agent: ModelAgent, ticket: ModelTicket) -> Bool {
   agent.understands(ticket.language) and agent.rank(ticket.topic) >= @rank_needed(ticket)
 }
+
+fn ModelTicket.min_rank(self) -> Rank { @min_ranks[Int(@topic)] }
 
 fn ModelTicket.left(self) -> Int { @hours * 60 - @minutes }
 
@@ -101,7 +103,7 @@ fn ModelTicket.is_running(self) -> Bool { not @is_paused and @closed_as is none 
 
 fn ModelTicket.is_waiting(self) -> Bool { @holder is none and @is_running() }
 
-fn ModelTicket.needs(self) -> Text { "{@topic.name} {@language.name} {grade_names[@min_rank]}" }
+fn ModelTicket.needs(self) -> Text { "{@topic.name} {@language.name} {grade_names[@min_rank()]}" }
 
 // Compares the last transfer of the ticket that a reply has under this path.
 fn ModelTicket.compare_transfer(self, reply: Reply, under: Str, sees_note: Bool) {
@@ -324,11 +326,12 @@ fn Model.transfer(edit self, cast: Cast, asked: ModelTransfer, choice: u8) {
   if asked.topic is some(topic) { moved.topic = topic }
   if asked.language is some(language) { moved.language = language }
   has_new_topic = moved.topic != ticket.topic
-  if has_new_topic { moved.min_rank = 1 }
-  if asked.rank > 0 { moved.min_rank = asked.rank }
+  is_lowered = 0 < asked.rank < moved.min_rank()
+  if asked.rank > 0 { moved.min_ranks[Int(moved.topic)] = asked.rank }
 
-  is_same =
-    not has_new_topic and moved.language == ticket.language and moved.min_rank == ticket.min_rank
+  is_same = not has_new_topic
+    and moved.language == ticket.language
+    and moved.min_rank() == ticket.min_rank()
   client = if asked.is_by_boss { cast.boss } else { cast.agents[Int(ticket.holder else :eve)] }
   note = "Note {moved.transfers} on {ticket.id}"
   moved.last_transfer = ModelRecord {
@@ -345,7 +348,7 @@ fn Model.transfer(edit self, cast: Cast, asked: ModelTransfer, choice: u8) {
       409
     } else if has_new_topic and not @is_offered[Int(moved.topic)] {
       400
-    } else if not asked.is_by_boss and not has_new_topic and moved.min_rank < ticket.min_rank {
+    } else if not asked.is_by_boss and is_lowered {
       403
     } else if is_same or (not asked.is_by_boss and ticket.transfers >= 10) {
       409
@@ -427,7 +430,7 @@ fn Model.compare_tickets(self, cast: Cast) {
     expect listed.text_at("tickets.{i}.status") == ticket.status()
     expect listed.text_at("tickets.{i}.topic") == ticket.topic.name
     expect listed.text_at("tickets.{i}.language") == ticket.language.name
-    expect listed.text_at("tickets.{i}.min_grade") == grade_names[ticket.min_rank]
+    expect listed.text_at("tickets.{i}.min_grade") == grade_names[ticket.min_rank()]
     expect listed.text_at("tickets.{i}.required_grade") == grade_names[@rank_needed(ticket)]
     expect listed.json_at("tickets.{i}.agent") == json.encode(ticket.holder?.name)
     ticket.compare_transfer(listed, "tickets.{i}.", sees_note: false)
@@ -601,14 +604,17 @@ test "the server agrees with the model when each ticket in a queue has another m
       :ask_next(:eve),
       :ask_next(:eve),
 
-      // Max can't lower the first in its own topic, but a new topic does, and he then gets it
-      // again.
+      // Max can't lower the first in its own topic. It starts lower in a new one, where he gets it
+      // again, but not when he sends it back.
       :ask_next(:max),
       :transfer(ModelTransfer { ..raise, is_by_boss: false, rank: 1 }, 0),
       :transfer(ModelTransfer { is_by_boss: false, topic: :login, language: :fr, rank: 0 }, 0),
       :crash,
       :ask_next(:max),
       :ask_next(:max),
+      :transfer(ModelTransfer { is_by_boss: false, topic: :billing, language: :en, rank: 2 }, 0),
+      :transfer(ModelTransfer { is_by_boss: false, topic: :billing, language: :en, rank: 0 }, 0),
+      :ask_next(:eve),
       :act(:reply, 1),
     ],
   )

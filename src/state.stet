@@ -124,6 +124,35 @@ pub fn State.required_grade(self, ticket: Ticket, now: BusinessTime) -> Grade {
   if scheduled.rank >= ticket.terms.min_grade.rank { scheduled } else { ticket.terms.min_grade }
 }
 
+// Returns the `min_grade` that the ticket has in a topic, or else had when it last left that topic,
+// or novice if it has never been there.
+pub fn State.last_min_grade(self, id: Str, ticket: Ticket, topic: Code) -> Grade {
+  claim if topic == ticket.terms.topic {
+    result == ticket.terms.min_grade
+  } else {
+    (result is :novice and every key: (Text, Int) { @grade_before(key, id, topic) is none })
+      or any last: (Text, Int) {
+        @grade_before(last, id, topic) == some(result) and every key: (Text, Int) {
+          if key.1 > last.1 { @grade_before(key, id, topic) is none }
+        }
+      }
+  }
+
+  if topic == ticket.terms.topic { return ticket.terms.min_grade }
+  for key in reverse @transfers.all().under(id).keys() {
+    needs = @transfers.get(key)?.before else panic("it was just listed")
+    if needs.topic == topic { return needs.min_grade }
+  }
+
+  :novice
+}
+
+// The ticket's `min_grade` before the transfer with this key, if that found it in this topic.
+spec fn State.grade_before(self, key: (Text, Int), id: Str, topic: Code) -> Grade? {
+  needs = try @transfers.row(key)?.before
+  if key.0 == id and needs.topic == topic { needs.min_grade } else { none }
+}
+
 // Returns whether the agent has the ticket's language, and a high enough grade in its topic.
 pub fn State.qualifies(self, agent: Agent, ticket: Ticket, now: BusinessTime) -> Bool {
   agent.languages.has(ticket.terms.language)
@@ -373,6 +402,12 @@ pub State is saved_state.Stored {
       is_supervisor or changes.transfers_own(before, after, tx.user_id),
     )
     proved require may_transfer
+
+    may_lower = tx.keeps_rule(
+      "only a supervisor makes a min_grade lower than it last was in its topic",
+      is_supervisor or changes.min_grades_stay_up(before, after),
+    )
+    proved require may_lower
 
     is_understood = tx.keeps_rule(
       "a ticket's agent speaks its language",

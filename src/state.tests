@@ -225,6 +225,30 @@ test "a transfer is as its record says, takes the ticket from its agent, and mov
   }) == rule
 }
 
+// Transfers the ticket "a" in Eve's name.
+fn move(edit state: State, topic: Code, min_grade: Grade) {
+  ticket = state.tickets.get("a") else panic("no such ticket")
+  needs = Needs { topic, language: "en", min_grade }
+  state.tickets.put("a", ticket.transferred(needs))
+  state.transfers.put(("a", state.transfers.count_under("a")), record("eve", ticket.needs(), needs))
+}
+
+test "only a supervisor makes a min_grade lower than it last was in its topic" {
+  rule = "only a supervisor makes a min_grade lower than it last was in its topic"
+  var before = with_tickets()
+  move(edit before, "billing", :expert)
+  move(edit before, "api", :novice)
+  move(edit before, "billing", :intermediate)
+  move(edit before, "api", :advanced)
+  _ = before.tickets.update("a", ticket => ticket.agent = "eve")
+
+  (topic, last) = each(("billing", Grade.intermediate), ("api", :advanced), ("login", :novice))
+  grade = each(Grade.all)
+  expect broken_rule(before, "eve", supervisor_role, state => move(edit state, topic, grade)) == ""
+  expect broken_rule(before, "eve", 0, state => move(edit state, topic, grade))
+    == if grade.rank < last.rank { rule } else { "" }
+}
+
 test "a transfer's record is never changed or removed" {
   rule = "a transfer's record is never changed or removed"
   var before = with_tickets()

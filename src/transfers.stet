@@ -74,7 +74,7 @@ const max_for_supervisors = 200
 fn make_transfer(edit state: State, tx: Tx, id: Str, new: NewTransfer) -> Ticket {
   claim succeeds == is_allowed(old state, tx, id, new)
   claim if succeeds and (old state).tickets.row(id) is some(earlier) {
-    state.tickets.row(id) == some(result) and is_as_asked(new, earlier, result)
+    state.tickets.row(id) == some(result) and is_as_asked(old state, id, new, earlier, result)
   }
 
   viewer = access.writer_for(tx)
@@ -121,24 +121,22 @@ spec fn is_allowed(state: State, tx: Tx, id: Str, new: NewTransfer) -> Bool {
   is_supervisor = tx.role >= supervisor_role
   has_new_topic = new.topic is some(topic) and topic != terms.topic
   has_new_language = new.language is some(language) and language != terms.language
-  asked_rank = new.min_grade?.rank else terms.min_grade.rank
+  last_rank = state.last_min_grade(id, ticket, new.topic else terms.topic).rank
+  asked_rank = new.min_grade?.rank else last_rank
 
   (is_supervisor or ticket.agent == some(tx.user_id))
     and ticket.is_open()
     and (not has_new_topic or (new.topic is some(topic) and state.topics.row(topic) is not none))
     and (not has_new_language
       or (new.language is some(language) and state.languages.row(language) is not none))
-    and (is_supervisor or has_new_topic or asked_rank >= terms.min_grade.rank)
+    and (is_supervisor or asked_rank >= last_rank)
     and (has_new_topic or has_new_language or asked_rank != terms.min_grade.rank)
     and state.transfers.count_under(id) < if is_supervisor { 200 } else { 10 }
 }
 
-spec fn is_as_asked(new: NewTransfer, earlier: Ticket, later: Ticket) -> Bool {
+spec fn is_as_asked(state: State, id: Str, new: NewTransfer, earlier: Ticket, later: Ticket) -> Bool {
   later.terms.topic == (new.topic else earlier.terms.topic)
     and later.terms.language == (new.language else earlier.terms.language)
-    and later.terms.min_grade == match new.min_grade {
-      some(given) => given
-      none if later.terms.topic != earlier.terms.topic => Grade.novice
-      none => earlier.terms.min_grade
-    }
+    and later.terms.min_grade
+      == (new.min_grade else state.last_min_grade(id, earlier, later.terms.topic))
 }
