@@ -31,6 +31,7 @@
 16. A transfer that's shown on a ticket is always the last one in that ticket's own history.
 17. Showing it makes no difference to which ticket an agent gets, or to any ticket's clock.
 18. No admin can dismiss one who was added later.
+19. Only a supervisor ever makes a ticket's `min_grade` in a topic lower than it last was in that topic.
 
 ## Other rules
 - An agent's question only pauses a ticket's clock, which goes on from where it stopped. The promise
@@ -67,8 +68,8 @@
   of that and what its schedule says.
 - A transfer takes a ticket from its agent as a release does. It keeps its place by time left, and
   one that awaits its customer still does. It's accepted even if nobody on duty then qualifies.
-- A change of topic puts `min_grade` back to `novice`, unless the request gives one. Otherwise what's
-  left out stays. Only a supervisor may lower `min_grade` without changing the topic.
+- What a transfer leaves out stays, except that `min_grade` goes with the topic. Transfers that an
+  earlier build saved count toward what it last was there, but change no ticket until its next one.
 - A transfer has to change something, and a new topic or language has to be offered.
 - Once a ticket has had 10 transfers, whoever made them, only a supervisor may make another. Once it
   has had 200, nobody may. A note is bounded like a message, and uses up none of the messages' limits.

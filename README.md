@@ -87,13 +87,13 @@ A transfer's note is null in it if the agent has lost the ticket since.
   and `is_late`. Its status is `queued`, `assigned`, `awaiting_customer`, `replied` or `withdrawn`.
 - Wherever a ticket is shown, `last_transfer` is the last transfer in its history, or null if it has
   had none. Its `note` is null for anyone but the ticket's present agent and supervisors.
-- A ticket never widens below its `min_grade`. That starts as `novice`, and a transfer to another
-  topic puts it back there unless it gives one.
+- A ticket never widens below its `min_grade`. That starts as `novice` in each topic. A ticket that
+  returns to a topic gets the one that it had when it last left, unless the transfer gives one.
 - A well-formed transfer is refused for the first of these that applies:
   1. 404 if the caller may not see the ticket, and 403 if they're only its customer.
   2. 409 `closed`.
   3. 400 for a new topic, or else a new language, that isn't offered.
-  4. 403 if anyone but a supervisor would lower `min_grade` without changing the topic.
+  4. 403 if anyone but a supervisor gives a lower `min_grade` than the ticket last had in that topic.
   5. 409 `no_change`.
   6. 409 `too_many_transfers` once the ticket has had 10, or for a supervisor 200.
 - A list that has a `next` comes in pages. Pass that as `from`, and a `limit` of up to 200.
@@ -151,6 +151,10 @@ ticket that they've since lost, or a transfer that's no longer the last.
 **Transfers**
 - The function that makes a transfer accepts exactly those that none of the six refusals above applies
   to, and gives the ticket the values that were asked for. Which refusal is sent is only tested.
+- If a transfer gives no `min_grade`, the ticket keeps its own within a topic. In another, it gets the
+  one that its history shows when it last left that topic, or novice if it was never there.
+- On no route does anyone but a supervisor make a ticket's `min_grade` in a topic lower than it last
+  was in that topic.
 - No route changes a ticket's topic, language or `min_grade` without adding a record of who did it,
   when, and all three values before and after. Only its agent or a supervisor can do that, and no
   route changes or removes a record. That the record has the note that was sent is only tested.

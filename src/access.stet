@@ -7,8 +7,9 @@ import server/private_rows
 import server/saved_state { Tx }
 import server/store
 import ./paging { Paging }
+import ./skills { Grade }
 import ./state { admin_role, Message, State, supervisor_role }
-import ./ticket { Event, Needs, Ticket }
+import ./ticket { Event, Ticket }
 import ./transfer { Transfer }
 
 // Who is asking.
@@ -93,10 +94,9 @@ pub fn Viewer.permit(self, event: Event, on: Ticket) {
   if not is_allowed { fail error.forbidden() }
 }
 
-// Only a supervisor may lower a ticket's `min_grade` within its topic.
-pub fn Viewer.permit_transfer(self, before: Needs, after: Needs) {
-  is_lowered = after.topic == before.topic and after.min_grade.rank < before.min_grade.rank
-  if is_lowered and not @is_supervisor { fail error.forbidden() }
+// Only a supervisor may make a ticket's `min_grade` lower than it last was in the same topic.
+pub fn Viewer.permit_min_grade(self, last: Grade, asked: Grade) {
+  if asked.rank < last.rank and not @is_supervisor { fail error.forbidden() }
 }
 
 // This is the only way to read a message (see the claim in main.stet).

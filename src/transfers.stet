@@ -46,16 +46,6 @@ fn list(caller: SignedIn<Text>, id: Str, paging: Paging) -> TransferPage {
 data NewTransfer { note: MessageText, topic: Code?, language: Code?, min_grade: Grade? }
 NewTransfer is Json { null_is_none = false }
 
-// What's left out stays, except that a grade was only meant for the topic that it was set in.
-fn NewTransfer.applied_to(self, present: Needs) -> Needs {
-  topic = @topic else present.topic
-  Needs {
-    topic,
-    language: @language else present.language,
-    min_grade: @min_grade else if topic == present.topic { present.min_grade } else { :novice },
-  }
-}
-
 // The desk's clock isn't saved, so a transfer costs no time even while the machine's is wrong.
 fn post_transfer(caller: SignedIn<Text>, request: Request, id: Str, new: NewTransfer) -> Response {
   database.write(request, caller, (state, tx) => {
@@ -84,9 +74,11 @@ fn make_transfer(edit state: State, tx: Tx, id: Str, new: NewTransfer) -> Ticket
   }
 
   before = ticket.needs()
-  after = new.applied_to(before)
+  (topic, language) = (new.topic else before.topic, new.language else before.language)
+  last_grade = state.last_min_grade(id, ticket, topic)
+  after = Needs { topic, language, min_grade: new.min_grade else last_grade }
   require_offered(state, before, after)
-  viewer.permit_transfer(before, after)
+  viewer.permit_min_grade(last_grade, after.min_grade)
   if after == before {
     fail error.conflict("That would change nothing.", code: "no_change")
   }
@@ -114,7 +106,8 @@ fn require_offered(state: State, before: Needs, after: Needs) {
   }
 }
 
-// This and the next go by the request, and not by `applied_to`, so a mistake there would show.
+// This and the next go by the request, and not by the needs that were worked out from it, so a
+// mistake there would show.
 spec fn is_allowed(state: State, tx: Tx, id: Str, new: NewTransfer) -> Bool {
   ticket = state.tickets.row(id) else return false
   terms = ticket.terms
@@ -134,7 +127,13 @@ spec fn is_allowed(state: State, tx: Tx, id: Str, new: NewTransfer) -> Bool {
     and state.transfers.count_under(id) < if is_supervisor { 200 } else { 10 }
 }
 
-spec fn is_as_asked(state: State, id: Str, new: NewTransfer, earlier: Ticket, later: Ticket) -> Bool {
+spec fn is_as_asked(
+  state: State,
+  id: Str,
+  new: NewTransfer,
+  earlier: Ticket,
+  later: Ticket,
+) -> Bool {
   later.terms.topic == (new.topic else earlier.terms.topic)
     and later.terms.language == (new.language else earlier.terms.language)
     and later.terms.min_grade

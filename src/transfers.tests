@@ -102,7 +102,7 @@ test "a transferred ticket still awaits its customer, and may then be stuck" wit
   })
 }
 
-test "only a supervisor or a new topic lowers min_grade" with scenarios {
+test "only a supervisor lowers min_grade, and a topic that's new starts at novice" with scenarios {
   with_transfer_desk(() => {
     (boss, ann, max) = (log_in("boss"), log_in("ann"), log_in("max"))
     a = open_ticket(ann)
