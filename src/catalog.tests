@@ -1,5 +1,5 @@
-import server/scenarios { anonymous }
-import ./scenes { log_in, sign_up, with_server }
+import server/scenarios { anonymous, move_clock }
+import ./scenes { log_in, open_ticket, sign_up, with_server, with_supervised_desk }
 
 test "only a supervisor offers a topic" with scenarios {
   with_server(() => {
@@ -33,11 +33,41 @@ test "a tier's terms are checked, and read back as they were set" with scenarios
     boss = log_in("boss")
     terms = `{"hours":4,"widening":[{"after_minutes":30,"grade":"advanced"}],"is_offered":true}`
     expect boss.put("/tiers/gold", terms).status() == 204
-    for (good, bad) in [("4", "0"), ("30", "0"), ("advanced", "expert"), ("advanced", "guru")] {
+    for (good, bad) in [
+      ("4", "0"),
+      ("30", "0"),
+      ("advanced", "expert"),
+      ("advanced", "guru"),
+      ("true", "null"),
+    ] {
       expect boss.put("/tiers/gold", terms.replace(good, bad)).status() == 400
     }
 
     expect boss.get("/tiers/gold").body == terms
     expect boss.get("/tiers/tin").status() == 404
+  })
+}
+
+test "a tier stays offered or withdrawn unless the request says which" with scenarios {
+  with_supervised_desk(() => {
+    (sue, ann) = (log_in("sue"), log_in("ann"))
+    a = open_ticket(ann)
+    expect sue.put("/tiers/gold", sue.get("/tiers/gold").body.replace("true", "false")).status()
+      == 204
+    sooner = `{"hours":2,"widening":[{"after_minutes":5,"grade":"novice"}]}`
+    expect sue.put("/tiers/gold", sooner).status() == 204
+    expect sue.get("/tiers/gold").body == sooner.replace("]}", `],"is_offered":false}`)
+    expect ann.get("/catalog").json_at("tiers") == "[]"
+    ticket = `{"topic":"billing","language":"en","tier":"gold","text":"Help"}`
+    expect ann.post("/tickets", ticket).status() == 400
+    move_clock(5m)
+    expect ann.get("/tickets/{a}").text_at("required_grade") == "novice"
+
+    expect sue.put("/tiers/silver", sooner).status() == 204
+    expect ann.get("/catalog").json_at("tiers") == `[{"name":"silver","hours":2}]`
+    for terms in [sooner.replace("]}", `],"is_offered":true}`), sooner] {
+      expect sue.put("/tiers/gold", terms).status() == 204
+      expect ann.get("/catalog").text_at("tiers.0.name") == "gold"
+    }
   })
 }
