@@ -1,3 +1,4 @@
+import json
 import server/scenarios { anonymous, move_clock }
 import ./scenes { log_in, open_ticket, sign_up, with_server, with_supervised_desk }
 
@@ -68,6 +69,26 @@ test "a tier stays offered or withdrawn unless the request says which" with scen
     for terms in [sooner.replace("]}", `],"is_offered":true}`), sooner] {
       expect sue.put("/tiers/gold", terms).status() == 204
       expect ann.get("/catalog").text_at("tiers.0.name") == "gold"
+    }
+  })
+}
+
+type Name = gold | silver
+data TierChange { name: Name, is_offered: Bool? }
+type TierChanges = List<TierChange> where it.size <= 20
+
+test "a tier is offered unless the last request that said either way withdrew it" (
+  changes: TierChanges,
+) with scenarios {
+  with_server(() => {
+    boss = log_in("boss")
+    for done, TierChange { name, is_offered } in changes {
+      var terms = json.object().put("hours", done + 1).put("widening", List<Int>())
+      if is_offered is some(asked) { terms = terms.put("is_offered", asked) }
+      expect boss.put("/tiers/{name.name}", terms.finish()).status() == 204
+
+      said = changes[..done + 1].filter(it => it.name == name).filter_map(it => it.is_offered)
+      expect boss.get("/catalog").contains(name.name) == (said.last() != some(false))
     }
   })
 }

@@ -64,6 +64,7 @@ data Model {
     ModelTier { hours: 8, advanced: none, intermediate: none, novice: none },
   ],
   is_offered: List<Bool> = [true, true],  // by topic
+  is_tier_offered: List<Bool> = [true, true],
   agents: List<ModelAgent>,
   on_duty: List<Bool> = [true, true],
   tickets: List<ModelTicket> = [],
@@ -185,7 +186,7 @@ type Step =
   | toggle_duty(Person)
   | log_out(Person)
   | retrain(Person, ModelAgent)
-  | set_tier(Tier, ModelTier)
+  | set_tier(Tier, ModelTier, is_offered: Bool?)
   | set_calendar(ModelCalendar)
   | toggle_topic(Topic)
   | crash
@@ -216,10 +217,11 @@ fn Cast.set_duty(self, person: Person, is_on_duty: Bool) {
 
 data StepBody is Json { after_minutes: Int, grade: Text }
 
-fn Cast.set_tier(self, name: Tier, tier: ModelTier) {
+fn Cast.set_tier(self, name: Tier, tier: ModelTier, is_offered: Bool?) {
   widening = tier.steps()
     .map(((after_minutes, rank)) => StepBody { after_minutes, grade: grade_names[rank] })
-  body = json.object().put("hours", tier.hours).put("widening", widening)
+  var body = json.object().put("hours", tier.hours).put("widening", widening)
+  if is_offered is some(asked) { body = body.put("is_offered", asked) }
   expect @boss.put("/tiers/{name.name}", body.finish()).status() == 204
 }
 
@@ -248,7 +250,8 @@ fn Model.open(edit self, cast: Cast, topic: Topic, language: Language, tier: Tie
   body =
     json.object().put("topic", topic.name).put("language", language.name).put("tier", tier.name)
   reply = cast.customer.post("/tickets", body.put("text", "Help").finish())
-  expect reply.status() == if @is_offered[Int(topic)] { 201 } else { 400 }
+  expect reply.status()
+    == if @is_offered[Int(topic)] and @is_tier_offered[Int(tier)] { 201 } else { 400 }
   if reply.status() != 201 { return }
 
   hours = @tiers[Int(tier)].hours
@@ -396,9 +399,10 @@ fn Model.take_step(edit self, cast: Cast, step: Step) {
         }
       }
     }
-    :set_tier(name, tier) => {
-      cast.set_tier(name, tier)
+    :set_tier(name, tier, is_offered) => {
+      cast.set_tier(name, tier, is_offered)
       @tiers[Int(name)] = tier
+      if is_offered is some(asked) { @is_tier_offered[Int(name)] = asked }
     }
     :set_calendar(calendar) => {
       if not @is_open() { @pass(1, short_by: head_start) }
@@ -458,6 +462,14 @@ fn Cast.compare_list(self, path: Str, expected: [ModelTicket]) {
   }
 }
 
+fn Model.offered_tiers(self) -> List<Tier> { Tier.all.filter(tier => @is_tier_offered[Int(tier)]) }
+
+fn Model.compare_catalog(self, cast: Cast) {
+  catalog = cast.customer.get("/catalog")
+  expect List.filled_by(catalog.int_at("tiers.size"), i => catalog.text_at("tiers.{i}.name"))
+    == @offered_tiers().map(tier => "{tier.name}").sorted()
+}
+
 fn Model.compare_gaps(self, cast: Cast) {
   present = Person.all.filter(person => @on_duty[Int(person)]).map(person => @agents[Int(person)])
   var expected = List<(Int, Text)>()
@@ -471,7 +483,8 @@ fn Model.compare_gaps(self, cast: Cast) {
 
       ranks = present.filter(agent => agent.understands(language)).map(agent => agent.rank(topic))
       best = ranks.max() else 0
-      is_too_low = @tiers.any(tier => {
+      is_too_low = @offered_tiers().any(name => {
+        tier = @tiers[Int(name)]
         best < 4
           and not tier.steps().any(((minute, rank)) => rank <= best and minute <= tier.hours * 60)
       })
@@ -514,6 +527,7 @@ fn compare_history(first: ModelAgent, second: ModelAgent, history: [Step]) {
     for step in history {
       model.take_step(cast, step)
       model.compare_tickets(cast)
+      model.compare_catalog(cast)
       model.compare_gaps(cast)
     }
   })
@@ -536,7 +550,7 @@ test "the server agrees with a plain model of the desk" (
     :pass(wait),
   ])
   changing: List<Step> = [
-    :set_tier(:basic, new_tier),
+    :set_tier(:basic, new_tier, none),
     :set_calendar(new_calendar),
     :transfer(ModelTransfer { ..first_transfer, is_by_boss: true }, 0),
   ]
@@ -556,7 +570,7 @@ test "the server agrees with the model through a night, a new schedule and a new
     // Eve is intermediate, so the new schedule lets her in after 30 minutes.
     :open(:billing, :en, :basic),
     :pass(:short),
-    :set_tier(:basic, tier),
+    :set_tier(:basic, tier, none),
     :ask_next(:eve),
     :pass(:minute),
     :ask_next(:eve),
