@@ -32,6 +32,7 @@
 17. Showing it makes no difference to which ticket an agent gets, or to any ticket's clock.
 18. No admin can dismiss one who was added later.
 19. Only a supervisor ever makes a ticket's `min_grade` in a topic lower than it last was in that topic.
+20. A withdrawn tier is offered again only when a supervisor asks for that.
 
 ## Other rules
 - An agent's question only pauses a ticket's clock, which goes on from where it stopped. The promise

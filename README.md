@@ -70,7 +70,7 @@ A transfer's note is null in it if the agent has lost the ticket since.
 | `GET /agents` | supervisors | Every agent |
 | `PUT`, `DELETE /agents/:name` | supervisors | Sets a member's `languages`, `skills` and `capacity`, or ends their being an agent |
 | `PUT`, `DELETE /topics/:topic`, `/languages/:language` | supervisors | Offers it, or stops offering it |
-| `GET`, `PUT /tiers/:tier` | supervisors | Its `hours`, its `widening` schedule, and `is_offered` |
+| `GET`, `PUT /tiers/:tier` | supervisors | Its `hours`, its `widening` schedule, and `is_offered`. If that's left out, a new tier is offered, and any other stays as it was |
 | `PUT /calendar` | supervisors | Replaces the business hours |
 | `GET /reports/late` | supervisors | Open tickets that are late, most overdue first, by `skip` and `limit` |
 | `GET /reports/open` | supervisors | Every open ticket, in the same order and shape. A `topic` and a `language` narrow it |
@@ -208,6 +208,7 @@ except that the ticket given was the most urgent, which would take a second sear
 - That an admin can dismiss every earlier admin and no later one, also in an earlier build's data.
 - That logging out puts an agent off duty, and ends their session even when memory is full. What
   follows from that change of duty is proved.
+- That a withdrawn tier is offered again only by a request that says so.
 - That no reply gives a ticket away to another customer, to an agent who can't be given it, or to an
   agent while another holds it. That's tested by playing a scene with and without the secret.
 - The order of the grades, reading a calendar's JSON, the standard calendar, and the limits on a

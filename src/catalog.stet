@@ -61,7 +61,8 @@ fn withdraw_language(caller: Staff<Text>, request: Request, language: Code) -> R
   })
 }
 
-data TierTerms is Json { hours: Hours, widening: Schedule, is_offered: Bool = true }
+data TierTerms { hours: Hours, widening: Schedule, is_offered: Bool? }
+TierTerms is Json { null_is_none = false }
 
 fn show_tier(_: Staff<Text>, tier: Code) -> TierTerms {
   Tier { hours, widening, is_offered } = error.found(database.state().tiers.get(tier))
@@ -70,8 +71,8 @@ fn show_tier(_: Staff<Text>, tier: Code) -> TierTerms {
 
 fn set_tier(caller: Staff<Text>, request: Request, tier: Code, terms: TierTerms) -> Response {
   database.write(request, caller, (state, _) => {
-    TierTerms { hours, widening, is_offered } = terms
-    state.tiers.put(tier, Tier { hours, widening, is_offered })
+    is_offered = terms.is_offered else state.tiers.get(tier)?.is_offered else true
+    state.tiers.put(tier, Tier { hours: terms.hours, widening: terms.widening, is_offered })
     http.empty(204)
   })
 }
