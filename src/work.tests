@@ -1,6 +1,8 @@
 import tasks
-import server/scenarios { TestClient, day, kill, move_clock, start }
-import ./scenes { hire, log_in, next, open_ticket, profile, sign_up, with_desk }
+import server/scenarios { TestClient, day, kill, move_clock, start, stored_rows }
+import ./scenes {
+  hire, log_in, next, open_ticket, profile, sign_up, with_desk, with_supervised_desk,
+}
 
 test "a ticket starts with experts, and widens on its tier's schedule" with scenarios {
   with_desk(() => {
@@ -123,6 +125,50 @@ test "a repeated request shows a lost ticket only as it was, and only to an agen
 
     expect boss.delete("/agents/eve").status() == 204
     expect repeater.post("/next", "").text_at("error") == "already_done"
+  })
+}
+
+test "a key looks again until it's given a ticket, and then always gets that one" with scenarios {
+  with_supervised_desk(() => {
+    (ann, poller) = (log_in("ann"), log_in("max").with_header("idempotency-key", "k"))
+    expect next(poller) is none
+    (a, b) = (open_ticket(ann), open_ticket(ann))
+    expect next(poller) == a and next(poller) == a
+    start([])
+    expect next(poller) == a and ann.get("/tickets/{b}").text_at("status") == "queued"
+  })
+}
+
+fn stored_keys() -> Int {
+  stored_rows().count(row => row.table.starts_with("kit_keys_used"))
+}
+
+// It's the stored keys that count toward a caller's limit.
+test "only a poll that's given a ticket uses up a key" with scenarios {
+  with_supervised_desk(() => {
+    max = log_in("max")
+    for i in 0..3 {
+      expect next(max.with_header("idempotency-key", "poll-{i}")) is none
+    }
+
+    expect stored_keys() == 0
+    a = open_ticket(log_in("ann"))
+    expect next(max.with_header("idempotency-key", "last")) == a and stored_keys() == 1
+  })
+}
+
+test "polls with one key that cross new tickets take only one of them" with scenarios {
+  with_supervised_desk(() => {
+    (ann, poller) = (log_in("ann"), log_in("max").with_header("idempotency-key", "k"))
+    seen = simulate(only: [], () => tasks.map_index(4, i => {
+      if i % 2 == 0 { return next(poller) }
+      _ = open_ticket(ann)
+      none
+    }))
+
+    given = next(poller)
+    expect given is not none and seen.all(id => id is none or id == given)
+    expect poller.get("/agents/max/tickets").int_at("tickets.size") == 1
   })
 }
 
