@@ -45,7 +45,8 @@
 - If its customer never answers, a ticket stays open for good. Supervisors find it on the open list.
 - Anyone may join, up to 600 an hour from one address. No route shuts an account out, and nothing is
   erased, so a customer who reaches their limit of text or of tickets in all can't open another.
-- The desk believes the machine's clock, and never takes back time that it has counted.
+- The desk believes the machine's clock, and never takes back time that a write has counted. A
+  `POST /next` that gets 204 saves nothing, so in that it's like a read.
 - A ticket widens by its own clock, so not at night or while the customer owes an answer.
 - Each step of a schedule is later and lower than the last. A grade below the last step never
   qualifies, and nor does an agent who has no grade in the topic.

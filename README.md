@@ -49,6 +49,9 @@ Bodies are JSON, and an error has a code in `error` and a `message`. A write tha
 `idempotency-key` header gets its first response again, so send one with `POST /next` if you retry.
 A transfer's note is null in it if the agent has lost the ticket since.
 
+A key lasts a day, and one caller may use 100,000 in that time. Past that, a write with a new key gets
+429. A `POST /next` that gets 204 uses up no key, so sending that key again looks again.
+
 | Route | Who | What it does |
 |-|-|-|
 | `POST /join`, `/login` | anyone | Takes `name` and `password`, and returns a bearer `token` |
@@ -209,6 +212,7 @@ except that the ticket given was the most urgent, which would take a second sear
 - That logging out puts an agent off duty, and ends their session even when memory is full. What
   follows from that change of duty is proved.
 - That a withdrawn tier is offered again only by a request that says so.
+- That a `POST /next` that gets 204 uses up no key.
 - That no reply gives a ticket away to another customer, to an agent who can't be given it, or to an
   agent while another holds it. That's tested by playing a scene with and without the secret.
 - The order of the grades, reading a calendar's JSON, the standard calendar, and the limits on a

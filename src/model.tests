@@ -68,6 +68,7 @@ data Model {
   agents: List<ModelAgent>,
   on_duty: List<Bool> = [true, true],
   tickets: List<ModelTicket> = [],
+  handed_out: Int = 0,
 }
 
 fn ModelAgent.understands(self, language: Language) -> Bool { @is_bilingual or @speaks == language }
@@ -258,8 +259,9 @@ fn Model.open(edit self, cast: Cast, topic: Topic, language: Language, tier: Tie
   @tickets.push(ModelTicket { id: reply.text_at("id"), topic, language, tier, hours })
 }
 
+// The key stays the same until someone is given a ticket.
 fn Model.ask_next(edit self, cast: Cast, person: Person) {
-  reply = cast.agents[Int(person)].post("/next", "")
+  reply = cast.agents[Int(person)].with_header("idempotency-key", "{@handed_out}").post("/next", "")
   agent = @agents[Int(person)]
   if not @on_duty[Int(person)] or @tickets.count(ticket => ticket.holder == person) >= agent.room {
     expect reply.status() == 409
@@ -278,6 +280,7 @@ fn Model.ask_next(edit self, cast: Cast, person: Person) {
   expect eligible.has(given) and eligible.all(other => given.left() <= other.left())
   given.holder = person
   given.compare_transfer(reply, "", sees_note: true)
+  @handed_out += 1
 }
 
 fn Model.act(edit self, cast: Cast, verb: Verb, choice: u8) {

@@ -18,7 +18,11 @@ fn take_next(caller: SignedIn<Text>, request: Request) -> Response {
   sent = database.write(request, caller, (state, tx) => {
     now = state.advance_clock(tx.now)
     assigned = routing.assign_next(edit state, tx.user_id, now) catch e { fail error_for(e) }
-    id = assigned else return http.empty(204)
+    id = assigned else {
+      tx.rollback()  // so that polling uses up no idempotency keys
+      return http.empty(204)
+    }
+
     viewer = access.writer_for(tx)
     ticket = access.ticket(state, viewer, id)
     http.json_of(200, tickets.view(state, tx.members, viewer, id, ticket, now))
