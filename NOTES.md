@@ -1,10 +1,7 @@
 # Notes
 
 ## Open questions about the spec
-- Should a ticket's customer see a transfer's note? The request for `last_transfer` wants the whole
-  note wherever a ticket is shown, but rule 15 keeps notes for its present agent and supervisors. The
-  rule wins, so anyone else gets `last_transfer` with `note` null. A customer does now see who made
-  the last transfer, when, and the values before it. Is that wanted?
+None.
 
 ## Rules that must always hold
 1. No ticket is ever with an agent who doesn't speak its language, however long it has waited.
@@ -28,7 +25,8 @@
 14. A transfer never changes a ticket's promise or its clock, and always leaves a record that never
     changes. Nothing but a transfer changes a ticket's topic, language or `min_grade`.
 15. A transfer's note is seen only by the ticket's present agent and supervisors.
-16. A transfer that's shown on a ticket is always the last one in that ticket's own history.
+16. In a first response, the transfer that's shown on a ticket is always the last one in that
+    ticket's own history. A repeated write shows the ticket as it was then.
 17. Showing it makes no difference to which ticket an agent gets, or to any ticket's clock.
 18. No admin can dismiss one who was added later.
 19. Only a supervisor ever makes a ticket's `min_grade` in a topic lower than it last was in that topic.

@@ -88,8 +88,9 @@ A key lasts a day, and one caller may use 100,000 in that time. Past that, a wri
   one with 400 `email_name`.
 - A ticket shows its `status`, `agent`, `min_grade`, `required_grade`, `minutes_used`, `minutes_left`
   and `is_late`. Its status is `queued`, `assigned`, `awaiting_customer`, `replied` or `withdrawn`.
-- Wherever a ticket is shown, `last_transfer` is the last transfer in its history, or null if it has
-  had none. Its `note` is null for anyone but the ticket's present agent and supervisors.
+- In any first response that shows a ticket, `last_transfer` is the last transfer in its history, or
+  null if it has had none. A repeated write shows the ticket as it was then. The `note` is null for
+  anyone but the ticket's present agent and supervisors, so a customer sees just the rest.
 - A ticket never widens below its `min_grade`. That starts as `novice` in each topic. A ticket that
   returns to a topic gets the one that it had when it last left, unless the transfer gives one.
 - A well-formed transfer is refused for the first of these that applies:
