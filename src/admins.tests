@@ -2,7 +2,10 @@
 import server/saved_state
 import server/scenarios { TestClient, anonymous, kill, move_clock, run_command, start }
 import ./main
-import ./scenes { log_in, open_ticket, sign_up, with_server, with_supervised_desk }
+import ./scenes {
+  log_in, next, open_ticket, profile, set_duty, sign_up, with_one_agent, with_server,
+  with_supervised_desk,
+}
 
 fn restart_as(name: Str) {
   start(["ADMIN_NAME={name}", "ADMIN_PASSWORD={name} password"])
@@ -28,6 +31,26 @@ test "a new admin dismisses the old one, whom neither a token nor a restart lets
     restart_as("boss")
     expect [log_in("boss"), chief, log_in("sue")].map(reader => reader.get(path).status())
       == [404, 200, 200]
+  })
+}
+
+test "a dismissed admin who is an agent sees their own tickets until they're removed"
+    with scenarios {
+  with_one_agent(() => {
+    (boss, ann, _) = (log_in("boss"), log_in("ann"), sign_up("sue"))
+    expect boss.put("/supervisors/sue", "").status() == 204
+    expect boss.put("/agents/boss", profile("expert", 3)).status() == 204
+    set_duty(boss, true)
+    (a, b) = (open_ticket(ann), open_ticket(ann))
+    expect next(boss) == a
+
+    restart_as("chief")
+    chief = log_in("chief")
+    expect dismissal(chief, "boss") == "204"
+    expect boss.get("/tickets/{a}").status() == 200 and boss.get("/tickets/{b}").status() == 404
+    expect chief.delete("/agents/boss").status() == 204
+    expect boss.get("/tickets/{a}").status() == 404
+    expect log_in("sue").get("/tickets/{a}").text_at("status") == "queued"
   })
 }
 

@@ -1,6 +1,6 @@
 import json
 import server/scenarios { anonymous, move_clock }
-import ./scenes { log_in, open_ticket, sign_up, with_server, with_supervised_desk }
+import ./scenes { log_in, open_ticket, sign_up, with_one_agent, with_server, with_supervised_desk }
 
 test "only a supervisor offers a topic" with scenarios {
   with_server(() => {
@@ -90,5 +90,17 @@ test "a tier is offered unless the last request that said either way withdrew it
       said = changes[..done + 1].filter(it => it.name == name).filter_map(it => it.is_offered)
       expect boss.get("/catalog").contains(name.name) == (said.last() != some(false))
     }
+  })
+}
+
+test "withdrawn tiers count toward the 50, and can still be offered again" with scenarios {
+  with_one_agent(() => {
+    boss = log_in("boss")
+    withdrawn = `{"hours":1,"widening":[],"is_offered":false}`
+    for i in 1..=49 { expect boss.put("/tiers/t{i}", withdrawn).status() == 204 }
+    expect boss.put("/tiers/silver", `{"hours":1,"widening":[]}`).status() == 409
+    expect boss.put("/tiers/t1", withdrawn.replace("false", "true")).status() == 204
+    expect boss.get("/catalog").json_at("tiers")
+      == `[{"name":"gold","hours":2},{"name":"t1","hours":1}]`
   })
 }

@@ -1,6 +1,6 @@
 import tasks
 import server/scenarios { Reply, TestClient, day, move_clock }
-import ./scenes { hire, log_in, next, open_ticket, sign_up, with_desk }
+import ./scenes { hire, log_in, next, open_ticket, sign_up, with_desk, with_one_agent }
 
 fn say(client: TestClient, id: Str, verb: Str) -> Reply {
   client.post("/tickets/{id}/{verb}", json.object().put("text", "{verb} by {client.name}").finish())
@@ -190,6 +190,27 @@ test "whether a message fits depends only on how many its own side has sent" wit
         sent.increment(verb)
         is_owed = is_question
       }
+    }
+  })
+}
+
+test "a ticket's messages come in pages, oldest first" with scenarios {
+  with_one_agent(() => {
+    (ann, max) = (log_in("ann"), log_in("max"))
+    body = `{"topic":"billing","language":"en","tier":"gold","text":"one"}`
+    a = ann.post("/tickets", body).text_at("id")
+    expect next(max) == a and max.post("/tickets/{a}/question", `{"text":"two"}`).status() == 200
+    expect ann.post("/tickets/{a}/messages", `{"text":"three"}`).status() == 200
+
+    first = ann.get("/tickets/{a}/messages?limit=2")
+    expect first.int_at("messages.size") == 2 and first.text_at("messages.0.text") == "one"
+    expect first.text_at("messages.1.text") == "two"
+    expect first.text_at("messages.1.kind") == "question"
+    rest = ann.get("/tickets/{a}/messages?limit=2&from={first.text_at("next")}")
+    expect rest.int_at("messages.size") == 1 and rest.text_at("messages.0.text") == "three"
+    expect rest.json_at("next") == "null"
+    for limit in [0, 201] {
+      expect ann.get("/tickets/{a}/messages?limit={limit}").status() == 400
     }
   })
 }

@@ -2,7 +2,8 @@
 import tasks
 import server/scenarios { Reply, TestClient, day, move_clock }
 import ./scenes {
-  hire, log_in, next, open_ticket, set_duty, sign_up, with_small_desk, with_supervised_desk,
+  hire, log_in, next, open_ticket, set_duty, sign_up, with_one_agent, with_small_desk,
+  with_supervised_desk,
 }
 
 // Returns a ticket's status, its agent, and its minutes used and left.
@@ -197,5 +198,26 @@ test "nothing that a session sends as it logs out leaves its agent on duty" with
     }))
 
     expect not is_on_duty("eve") and held_by(log_in("eve")) == [asked]
+  })
+}
+
+test "an agent keeps their tickets when they lose a skill, and none when they're removed"
+    with scenarios {
+  with_one_agent(() => {
+    (boss, ann, max) = (log_in("boss"), log_in("ann"), log_in("max"))
+    (a, b) = (open_ticket(ann), open_ticket(ann))
+    expect next(max) == a and next(max) == b
+    move_clock(5m)
+    for id in [a, b] {
+      expect max.post("/tickets/{id}/question", `{"text":"Which?"}`).status() == 200
+    }
+
+    expect boss.put("/agents/max", `{"languages":["en"],"skills":{},"capacity":3}`).status() == 204
+    expect summary(answer(ann, a)) == "assigned max 5 115"
+    expect boss.delete("/agents/max").status() == 204
+    move_clock(30m)
+    expect summary(ann.get("/tickets/{a}")) == "queued null 35 85"
+    expect summary(ann.get("/tickets/{b}")) == "awaiting_customer null 5 115"
+    expect summary(answer(ann, b)) == "queued null 5 115"
   })
 }

@@ -130,3 +130,15 @@ pub fn with_supervised_desk(scene: fn()) {
     scene()
   })
 }
+
+// Like `with_server`, with only billing, English and gold. Here gold promises 2 hours, and never
+// widens. Max is an expert in billing, and Ann a customer.
+pub fn with_one_agent(scene: fn()) {
+  with_server(() => {
+    boss = log_in("boss")
+    for path in ["/topics/billing", "/languages/en"] { expect boss.put(path, "").status() == 204 }
+    expect boss.put("/tiers/gold", `{"hours":2,"widening":[]}`).status() == 204
+    _ = (hire("max"), sign_up("ann"))
+    scene()
+  })
+}

@@ -1,5 +1,5 @@
 import server/scenarios { day, move_clock }
-import ./scenes { log_in, open_ticket, sign_up, with_desk }
+import ./scenes { log_in, open_ticket, sign_up, with_desk, with_one_agent }
 
 test "a ticket is seen by its customer and by supervisors" with scenarios {
   with_desk(() => {
@@ -70,5 +70,21 @@ test "if the machine's clock is set back for one write, the time in between is c
     _ = open_ticket(ann)
     move_clock(day)
     expect ann.get(path).int_at("minutes_used") == 480
+  })
+}
+
+test "an idempotency key lasts a day" with scenarios {
+  with_one_agent(() => {
+    repeater = log_in("ann").with_header("idempotency-key", "k")
+    body = `{"topic":"billing","language":"en","tier":"gold","text":"Help"}`
+    first = repeater.post("/tickets", body)
+    move_clock(23h)
+    repeated = repeater.post("/tickets", body)
+    expect repeated.status() == 201 and repeated.body == first.body
+
+    move_clock(3h)
+    second = repeater.post("/tickets", body)
+    expect second.status() == 201 and second.text_at("id") != first.text_at("id")
+    expect log_in("ann").get("/tickets").int_at("tickets.size") == 2
   })
 }

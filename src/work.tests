@@ -1,7 +1,8 @@
 import tasks
 import server/scenarios { TestClient, day, kill, move_clock, start, stored_rows }
 import ./scenes {
-  hire, log_in, next, open_ticket, profile, sign_up, with_desk, with_supervised_desk,
+  hire, log_in, next, open_ticket, profile, sign_up, with_desk, with_one_agent,
+  with_supervised_desk,
 }
 
 test "a ticket starts with experts, and widens on its tier's schedule" with scenarios {
@@ -183,5 +184,23 @@ test "when a tier's hours are cut, its old tickets widen first and its new ones 
     later = [open_ticket(ann), open_ticket(ann)]
     expect next(ada) == earlier[0]
     expect next(eve) == later[0] and next(eve) == later[1] and next(eve) == earlier[1]
+  })
+}
+
+test "an agent whose capacity is lowered keeps their tickets, and gets no more until there's room"
+    with scenarios {
+  with_one_agent(() => {
+    (ann, max) = (log_in("ann"), log_in("max"))
+    (a, b, c) = (open_ticket(ann), open_ticket(ann), open_ticket(ann))
+    expect next(max) == a and next(max) == b
+    expect log_in("boss").put("/agents/max", profile("expert", 1)).status() == 204
+    held = max.get("/agents/max/tickets")
+    expect held.text_at("tickets.0.id") == a and held.text_at("tickets.1.id") == b
+
+    expect max.post("/tickets/{a}/reply", `{"text":"Done"}`).status() == 200
+    refused = max.post("/next", "")
+    expect refused.status() == 409 and refused.text_at("error") == "no_room"
+    expect max.post("/tickets/{b}/reply", `{"text":"Done"}`).status() == 200
+    expect next(max) == c
   })
 }
