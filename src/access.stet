@@ -6,9 +6,10 @@ import server/members
 import server/private_rows
 import server/saved_state { Tx }
 import server/store
+import ./message { Message }
 import ./paging { Paging }
 import ./skills { Grade }
-import ./state { admin_role, Message, State, supervisor_role }
+import ./state { admin_role, State, supervisor_role }
 import ./ticket { Event, Ticket }
 import ./transfer { Transfer }
 

@@ -1,7 +1,9 @@
 // What `State.rules` asks of each change. These look only at the rows that changed.
+import ./message { MessageKind }
 import ./skills { Agent }
-import ./state { MessageKind, State }
+import ./state { State }
 import ./ticket { Needs, Terms, Ticket }
+import ./transfer_history { last_min_grade }
 
 const max_topics = 200
 const max_languages = 50
@@ -181,7 +183,7 @@ pub fn min_grades_stay_up(before: State, after: State) -> Bool {
   after.tickets.all_changes(before.tickets, (id, old_row, new_row) => {
     earlier = old_row else return true
     terms = new_row?.terms else return true
-    terms.min_grade.rank >= before.last_min_grade(id, earlier, terms.topic).rank
+    terms.min_grade.rank >= last_min_grade(before, id, earlier, terms.topic).rank
   })
 }
 

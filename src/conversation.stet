@@ -5,9 +5,10 @@ import server/http { Request, Response, SignedIn }
 import server/saved_state { Tx }
 import server/verbs { Verbs }
 import ./access
+import ./message { MessageKind, MessageText }
 import ./paging { Paging }
 import ./staff { name_of }
-import ./state { database, MessageKind, MessageText, State }
+import ./state { database, State }
 import ./ticket { Event }
 import ./tickets
 

@@ -16,6 +16,7 @@ import ./admins
 import ./business_hours
 import ./catalog
 import ./conversation
+import ./message
 import ./privacy
 import ./reports
 import ./staff
@@ -27,7 +28,7 @@ import ./work
 
 // A message can only be read by someone who may see its ticket, whichever route tries.
 claim never uses private_rows.read_as except [access.messages]
-claim never uses private_rows.Private.read_for_index except [state.MessageIndexes.add_keys]
+claim never uses private_rows.Private.read_for_index except [message.MessageIndexes.add_keys]
 
 // Likewise, a transfer's note can only be read by the ticket's agent or a supervisor.
 claim never uses transfer.Transfer.read_note except [access.transfers, access.last_transfer]

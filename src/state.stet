@@ -1,11 +1,13 @@
 // The stored data, and the rules that every change to it has to follow.
+part state/messages
+
 import error
-import json { Json }
 import server/private_rows { Private }
 import server/saved_state { Tx }
 import server/store
 import ./calendar { BusinessTime, Calendar, DeskClock }
 import ./changes
+import ./message { Message, MessageKind, Messages, MessageText }
 import ./routing
 import ./skills { Agent, Code, Grade, Schedule }
 import ./ticket { Hours, Terms, Ticket }
@@ -51,30 +53,6 @@ pub TicketIndexes is store.Indexes<Text, Ticket> {
     }
   }
 }
-
-pub type MessageText = Text
-  where not it.is_blank() and it.size <= 10_000, "must have 1 to 10,000 bytes, and not be blank"
-
-pub type MessageKind = from_customer | question | reply
-pub MessageKind is Json
-
-pub data Message { kind: MessageKind, author: Text, at: Moment, text: MessageText }
-
-// Tells the rules what kind each message is, without letting them read it. Most messages are a
-// customer's, so those are left out.
-pub data MessageIndexes { question: store.Index<(Text, Int)>, reply: store.Index<(Text, Int)> }
-
-pub MessageIndexes is store.Indexes<(Text, Int), Private<Message>> {
-  fn add_keys(edit self, key: (Text, Int), stored: Private<Message>) {
-    match stored.read_for_index(@question).kind {
-      :from_customer => {}
-      :question => @question.add_unique(key)
-      :reply => @reply.add_unique(key)
-    }
-  }
-}
-
-pub type Messages = store.Table<(Text, Int), Private<Message>, store.InMemory, MessageIndexes>
 
 pub type State {
   pub topics: store.Table<Text, Offered> = store.Table(),
@@ -124,35 +102,6 @@ pub fn State.required_grade(self, ticket: Ticket, now: BusinessTime) -> Grade {
   if scheduled.rank >= ticket.terms.min_grade.rank { scheduled } else { ticket.terms.min_grade }
 }
 
-// Returns the `min_grade` that the ticket has in a topic, or else had when it last left that topic,
-// or novice if it has never been there.
-pub fn State.last_min_grade(self, id: Str, ticket: Ticket, topic: Code) -> Grade {
-  claim if topic == ticket.terms.topic {
-    result == ticket.terms.min_grade
-  } else {
-    (result is :novice and every key: (Text, Int) { @grade_before(key, id, topic) is none })
-      or any last: (Text, Int) {
-        @grade_before(last, id, topic) == some(result) and every key: (Text, Int) {
-          if key.1 > last.1 { @grade_before(key, id, topic) is none }
-        }
-      }
-  }
-
-  if topic == ticket.terms.topic { return ticket.terms.min_grade }
-  for key in reverse @transfers.all().under(id).keys() {
-    needs = @transfers.get(key)?.before else panic("it was just listed")
-    if needs.topic == topic { return needs.min_grade }
-  }
-
-  :novice
-}
-
-// The ticket's `min_grade` before the transfer with this key, if that found it in this topic.
-spec fn State.grade_before(self, key: (Text, Int), id: Str, topic: Code) -> Grade? {
-  needs = try @transfers.row(key)?.before
-  if key.0 == id and needs.topic == topic { needs.min_grade } else { none }
-}
-
 // Returns whether the agent has the ticket's language, and a high enough grade in its topic.
 pub fn State.qualifies(self, agent: Agent, ticket: Ticket, now: BusinessTime) -> Bool {
   agent.languages.has(ticket.terms.language)
@@ -184,63 +133,6 @@ pub fn State.open_tickets_of(self, agent_id: Str) -> Int {
   claim every id: Text { held.has(id) == (@tickets.row(id)?.agent == some(agent_id)) }
 
   @tickets.count_by(it => it.agent, agent_id)
-}
-
-// Returns none if the ticket has no message at this position.
-pub fn State.message_kind(self, ticket_id: Str, position: Int) -> MessageKind? {
-  key = (ticket_id, position)
-  if not @messages.has(key) { return none }
-  if @messages.find(it => it.question, key) is not none { return :question }
-  if @messages.find(it => it.reply, key) is not none { :reply } else { :from_customer }
-}
-
-// Messages stay in memory for good, so each customer has an allowance for them. An answer to a
-// question is free, so that no ticket gets stuck at the limit.
-pub fn State.add_message(
-  edit self,
-  tx: Tx,
-  ticket_id: Str,
-  kind: MessageKind,
-  take text: MessageText,
-) {
-  spec position = (old self).messages.count_under(ticket_id)
-  spec is_free =
-    kind is not :from_customer or (old self).message_kind(ticket_id, position - 1) == :question
-  spec total = ((old self).bytes_sent.row(tx.user_id) else 0) + (old text).size + 200
-  claim succeeds == (is_free or total <= 20_000_000)
-  claim if succeeds and not is_free { @bytes_sent.row(tx.user_id) == some(total) }
-
-  is_answer = @message_kind(ticket_id, @messages.count_under(ticket_id) - 1) == :question
-  if kind is :from_customer and not is_answer {
-    use_allowance(edit @bytes_sent, tx.user_id, text.size + bytes_per_message)
-  }
-
-  @store_message(tx, ticket_id, kind, text)
-}
-
-fn State.store_message(
-  edit self,
-  tx: Tx,
-  ticket_id: Str,
-  kind: MessageKind,
-  take text: MessageText,
-) {
-  claim @message_kind(ticket_id, (old self).messages.count_under(ticket_id)) == kind
-
-  message = Message { kind, author: tx.user_id, at: tx.now, text }
-  @messages.insert((ticket_id, @messages.count_under(ticket_id)), Private(ticket_id, message))
-}
-
-const max_bytes_each = 20_000_000
-const bytes_per_message = 200  // about what one takes besides its text
-
-fn use_allowance(edit bytes_sent: store.Table<Text, Size>, customer: Str, bytes: Size) {
-  total = (bytes_sent.get(customer) else 0) + bytes
-  if total > max_bytes_each {
-    fail error.conflict("You've sent as much text as one customer may.", code: "too_much_text")
-  }
-
-  bytes_sent.put(customer, total)
 }
 
 pub State is saved_state.Stored {

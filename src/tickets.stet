@@ -7,10 +7,11 @@ import server/members
 import server/verbs { Verbs }
 import ./access { Viewer }
 import ./calendar { BusinessTime }
+import ./message { MessageText }
 import ./paging { Paging }
 import ./skills { Code, Grade }
 import ./staff { name_of }
-import ./state { database, MessageText, State }
+import ./state { database, State }
 import ./ticket { Terms, Ticket }
 import ./transfers { TransferView }
 

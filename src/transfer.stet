@@ -1,7 +1,7 @@
 // The record that a transfer leaves. It's in a module of its own to keep its note private.
 import server/saved_state { Tx }
 import server/store
-import ./state { MessageText }
+import ./message { MessageText }
 import ./ticket { Needs }
 
 pub type Transfer {

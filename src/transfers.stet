@@ -6,13 +6,15 @@ import server/members
 import server/saved_state { Tx }
 import server/verbs { Verbs }
 import ./access
+import ./message { MessageText }
 import ./paging { Paging }
 import ./skills { Code, Grade }
 import ./staff { name_of }
-import ./state { database, MessageText, State, supervisor_role }
+import ./state { database, State, supervisor_role }
 import ./ticket { Needs, Ticket }
 import ./tickets
 import ./transfer { Transfer }
+import ./transfer_history { last_min_grade }
 
 pub fn add_routes(edit router: http.Router<Text>) {
   router.write("POST /tickets/:id/transfer", post_transfer)
@@ -75,7 +77,7 @@ fn make_transfer(edit state: State, tx: Tx, id: Str, new: NewTransfer) -> Ticket
 
   before = ticket.needs()
   (topic, language) = (new.topic else before.topic, new.language else before.language)
-  last_grade = state.last_min_grade(id, ticket, topic)
+  last_grade = last_min_grade(state, id, ticket, topic)
   after = Needs { topic, language, min_grade: new.min_grade else last_grade }
   require_offered(state, before, after)
   viewer.permit_min_grade(last_grade, after.min_grade)
@@ -114,7 +116,7 @@ spec fn is_allowed(state: State, tx: Tx, id: Str, new: NewTransfer) -> Bool {
   is_supervisor = tx.role >= supervisor_role
   has_new_topic = new.topic is some(topic) and topic != terms.topic
   has_new_language = new.language is some(language) and language != terms.language
-  last_rank = state.last_min_grade(id, ticket, new.topic else terms.topic).rank
+  last_rank = last_min_grade(state, id, ticket, new.topic else terms.topic).rank
   asked_rank = new.min_grade?.rank else last_rank
 
   (is_supervisor or ticket.agent == some(tx.user_id))
@@ -137,5 +139,5 @@ spec fn is_as_asked(
   later.terms.topic == (new.topic else earlier.terms.topic)
     and later.terms.language == (new.language else earlier.terms.language)
     and later.terms.min_grade
-      == (new.min_grade else state.last_min_grade(id, earlier, later.terms.topic))
+      == (new.min_grade else last_min_grade(state, id, earlier, later.terms.topic))
 }
