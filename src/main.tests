@@ -87,8 +87,8 @@ test "each route keeps customers apart" with scenarios {
   access_test.run(with_desk, set_up_customer, [:shared_reply("GET /calendar")])
 }
 
-// This sends generated requests, and fails if one breaks a rule in state.stet, panics or gets
-// a 500.
+// This sends generated requests, and fails if one breaks a rule in state/rules.stet, panics or
+// gets a 500.
 test "no sequence of requests breaks a rule" (seed: request_search.Seed) with scenarios {
   set_time_limit(5m)
   request_search.run(with_desk, seed, set_up_customer)
