@@ -7,10 +7,10 @@ import server/verbs { Verbs }
 import ./access
 import ./message { MessageKind, MessageText }
 import ./paging { Paging }
-import ./staff { name_of }
-import ./state { database, State }
+import ./snapshot { name_of, Snapshot }
+import ./state { State }
 import ./ticket { Event }
-import ./tickets
+import ./views { Written }
 
 pub fn add_routes(edit router: http.Router<Text>) {
   router.read("GET /tickets/:id/messages", list)
@@ -26,11 +26,11 @@ data MessagePage { messages: List<MessageView>, next: Text? }
 MessagePage is Json { writes_null = true }
 
 fn list(caller: SignedIn<Text>, id: Str, paging: Paging) -> MessagePage {
-  (state, all) = (database.state(), database.members())
-  page = access.messages(state, access.viewer_for(caller), id, paging)
+  desk = Snapshot()
+  page = access.messages(desk.state, access.viewer_for(caller), id, paging)
   messages = page.items.map(message => MessageView {
     kind: message.kind,
-    author: name_of(all, message.author),
+    author: name_of(desk.members, message.author),
     at: message.at,
     text: message.text,
   })
@@ -42,51 +42,47 @@ data Draft is Json { text: MessageText }
 
 // If the customer owed an answer, this is it, and the clock goes on.
 fn add_from_customer(caller: SignedIn<Text>, request: Request, id: Str, draft: Draft) -> Response {
-  sent = database.write(request, caller, (state, tx) => {
+  views.write(request, caller, (state, tx) => {
     is_owed = state.tickets.get(id)?.status == some(:awaiting_customer)
-    response = apply(edit state, tx, id, :customer_wrote)
+    written = apply(edit state, tx, id, :customer_wrote)
     if not is_owed {
       require_room(state.messages.count_under(id) - questions_on(state, id))
     }
 
     state.add_message(tx, id, :from_customer, draft.text)
-    response
+    written
   })
-
-  tickets.without_lost_note(caller, sent)
 }
 
 // The agent asks the customer something, and the clock stops until they answer.
 fn ask(caller: SignedIn<Text>, request: Request, id: Str, draft: Draft) -> Response {
-  sent = database.write(request, caller, (state, tx) => {
-    response = apply(edit state, tx, id, :asked)
+  views.write(request, caller, (state, tx) => {
+    written = apply(edit state, tx, id, :asked)
     require_room(questions_on(state, id))
     state.add_message(tx, id, :question, draft.text)
-    response
+    written
   })
-
-  tickets.without_lost_note(caller, sent)
 }
 
 // The agent gives the reply that was promised, which closes the ticket.
 fn reply(caller: SignedIn<Text>, request: Request, id: Str, draft: Draft) -> Response {
-  database.write(request, caller, (state, tx) => {
-    response = apply(edit state, tx, id, :replied)
+  views.write(request, caller, (state, tx) => {
+    written = apply(edit state, tx, id, :replied)
     state.add_message(tx, id, :reply, draft.text)
-    response
+    written
   })
 }
 
 fn release(caller: SignedIn<Text>, request: Request, id: Str) -> Response {
-  database.write(request, caller, (state, tx) => apply(edit state, tx, id, :released))
+  views.write(request, caller, (state, tx) => apply(edit state, tx, id, :released))
 }
 
 fn withdraw(caller: SignedIn<Text>, request: Request, id: Str) -> Response {
-  database.write(request, caller, (state, tx) => apply(edit state, tx, id, :withdrawn))
+  views.write(request, caller, (state, tx) => apply(edit state, tx, id, :withdrawn))
 }
 
-// Makes an event happen to a ticket, if the caller may, and responds with the ticket as it's left.
-fn apply(edit state: State, tx: Tx, id: Str, event: Event) -> Response {
+// Makes an event happen to a ticket, if the caller may, and returns the ticket as it's left.
+fn apply(edit state: State, tx: Tx, id: Str, event: Event) -> Written {
   viewer = access.writer_for(tx)
   ticket = access.ticket(state, viewer, id)
   viewer.permit(event, ticket)
@@ -96,7 +92,7 @@ fn apply(edit state: State, tx: Tx, id: Str, event: Event) -> Response {
     ticket.after(event, now) else fail error.conflict("This ticket is closed.", code: "closed")
   if state.is_stranded(changed) { changed.agent = none }  // An answer came while they're off duty.
   state.tickets.put(id, changed)
-  http.json_of(200, tickets.view(state, tx.members, viewer, id, changed, now))
+  Written { id, ticket: changed, now }
 }
 
 fn questions_on(state: State, id: Str) -> Int {

@@ -194,6 +194,21 @@ test "a repeated write shows its note only while the agent still has the ticket"
   })
 }
 
+test "a supervisor's repeated write keeps its note, though they never had the ticket"
+    with scenarios {
+  (verb, body) =
+    each(("release", ""), ("withdraw", ""), ("transfer", `{"topic":"api","note":"A key."}`))
+  with_transfer_desk(() => {
+    sue = appoint_sue()
+    a = open_ticket(log_in("ann"))
+    expect pass_on(sue, a, "min_grade", "expert", "A large refund.").status() == 200
+    repeater = sue.with_header("idempotency-key", "once")
+    first = repeater.post("/tickets/{a}/{verb}", body)
+    expect first.json_at("last_transfer.note") != "null"
+    expect repeater.post("/tickets/{a}/{verb}", body).body == first.body
+  })
+}
+
 test "a repeat that has no note to lose is as it was" with scenarios {
   with_transfer_desk(() => {
     (sue, max) = (appoint_sue(), log_in("max"))

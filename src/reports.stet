@@ -1,16 +1,15 @@
 // What supervisors watch: late and open tickets, and the skills for which nobody on duty qualifies.
 import json { Json }
 import server/http { Request, Staff }
-import server/members
 import server/verbs { Verbs }
 import ./access
-import ./calendar { BusinessTime }
 import ./coverage { Gap }
 import ./lateness { late_count, late_tickets, Place }
 import ./open_list { Filter, open_tickets }
 import ./paging { PageSize }
+import ./snapshot { Snapshot }
 import ./state { database, State }
-import ./tickets { TicketView }
+import ./views { Presenter, TicketView }
 
 pub fn add_routes(edit router: http.Router<Text>) {
   // The gaps report looks at every ticket in the queue, and the late list at all that it skips. The
@@ -27,13 +26,11 @@ data Window is http.Query { skip: Size = 0, limit: PageSize = 50 }
 data TicketReport is Json { total: Int, tickets: List<TicketView> }
 
 fn list_late(caller: Staff<Text>, request: Request, window: Window) -> TicketReport {
-  (state, all) = (database.state(), database.members())
-  now = state.business_time(Clock.now())
+  (desk, viewer) = (Snapshot(), access.viewer_for(http.caller_of_staff(caller)))
+  presenter = Presenter(desk, viewer)
+  (state, now) = (desk.state, presenter.now)
   late = request.compute(() => late_tickets(state, now, window.skip + window.limit))
-  TicketReport {
-    total: late_count(state, now),
-    tickets: views(state, all, caller, late, window, now),
-  }
+  TicketReport { total: late_count(state, now), tickets: shown(state, presenter, late, window) }
 }
 
 fn list_open(
@@ -42,25 +39,17 @@ fn list_open(
   window: Window,
   filter: Filter,
 ) -> TicketReport {
-  (state, all) = (database.state(), database.members())
-  now = state.business_time(Clock.now())
+  (desk, viewer) = (Snapshot(), access.viewer_for(http.caller_of_staff(caller)))
+  presenter = Presenter(desk, viewer)
+  (state, now) = (desk.state, presenter.now)
   open = request.compute(() => open_tickets(state, now, filter, window.skip + window.limit))
-  TicketReport { total: open.total, tickets: views(state, all, caller, open.first, window, now) }
+  TicketReport { total: open.total, tickets: shown(state, presenter, open.first, window) }
 }
 
 // Shows the tickets that the window doesn't skip.
-fn views(
-  state: State,
-  all: members.Members,
-  caller: Staff<Text>,
-  places: [Place],
-  window: Window,
-  now: BusinessTime,
-) -> List<TicketView> {
-  viewer = access.viewer_for(http.caller_of_staff(caller))
+fn shown(state: State, presenter: Presenter, places: [Place], window: Window) -> List<TicketView> {
   places[min(window.skip, places.size)..].map(((_, id)) => {
-    ticket = state.tickets.get(id) else panic("it was just found")
-    tickets.view(state, all, viewer, id, ticket, now)
+    presenter.view(id, state.tickets.get(id) else panic("it was just found"))
   })
 }
 

@@ -10,6 +10,7 @@ import ./access
 import ./paging { Paging }
 import ./routing
 import ./skills { Agent, Capacity, Languages, Skills }
+import ./snapshot { name_of, Snapshot }
 import ./state { database, State, supervisor_role }
 
 pub fn add_routes(edit router: http.Router<Text>) {
@@ -20,11 +21,6 @@ pub fn add_routes(edit router: http.Router<Text>) {
   router.write("PUT /agents/:name/duty", set_duty)
   router.write("PUT /supervisors/:name", appoint_supervisor)
   router.write("DELETE /supervisors/:name", dismiss_supervisor)
-}
-
-// Members are never removed, so an id that was stored always has a name.
-pub fn name_of(all: members.Members, id: Str) -> Text {
-  all.get(id)?.name else panic("a stored id is a member's")
 }
 
 data AgentView is Json {
@@ -44,16 +40,16 @@ data AgentPage { agents: List<AgentView>, next: Text? }
 AgentPage is Json { writes_null = true }
 
 fn list_agents(_: Staff<Text>, paging: Paging) -> AgentPage {
-  state = database.state()
-  all = database.members()  // This is read second, so it has every member that the state names.
-  page = state.agents.all().page(paging.from, paging.limit, (id, agent) => view(all, id, agent))
+  desk = Snapshot()
+  agents = desk.state.agents.all()
+  page = agents.page(paging.from, paging.limit, (id, agent) => view(desk.members, id, agent))
   AgentPage { agents: page.items, next: page.next }
 }
 
 fn show_agent(caller: SignedIn<Text>, name: Str) -> AgentView {
-  all = database.members()
-  id = access.member_id(access.viewer_for(caller), all, name)
-  view(all, id, error.found(database.state().agents.get(id)))
+  desk = Snapshot()
+  id = access.member_id(access.viewer_for(caller), desk.members, name)
+  view(desk.members, id, error.found(desk.state.agents.get(id)))
 }
 
 // Nothing confirms that an email address is its member's, so server/members finds nobody by one.

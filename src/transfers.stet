@@ -2,46 +2,31 @@
 import error
 import json { Json }
 import server/http { Request, Response, SignedIn }
-import server/members
 import server/saved_state { Tx }
 import server/verbs { Verbs }
 import ./access
 import ./message { MessageText }
 import ./paging { Paging }
 import ./skills { Code, Grade }
-import ./staff { name_of }
-import ./state { database, State, supervisor_role }
+import ./snapshot { Snapshot }
+import ./state { State, supervisor_role }
 import ./ticket { Needs, Ticket }
-import ./tickets
 import ./transfer { Transfer }
 import ./transfer_history { last_min_grade }
+import ./views { TransferView, Written }
 
 pub fn add_routes(edit router: http.Router<Text>) {
   router.write("POST /tickets/:id/transfer", post_transfer)
   router.read("GET /tickets/:id/transfers", list)
 }
 
-// The note is none for someone who may not read it.
-pub data TransferView { by: Text, at: Moment, note: Text?, before: Needs, after: Needs }
-pub TransferView is Json { writes_null = true }
-
-pub fn view(all: members.Members, record: Transfer, take note: Text?) -> TransferView {
-  TransferView {
-    by: name_of(all, record.author),
-    at: record.at,
-    note,
-    before: record.before,
-    after: record.after,
-  }
-}
-
 data TransferPage { transfers: List<TransferView>, next: Text? }
 TransferPage is Json { writes_null = true }
 
 fn list(caller: SignedIn<Text>, id: Str, paging: Paging) -> TransferPage {
-  (state, all) = (database.state(), database.members())
-  page = access.transfers(state, access.viewer_for(caller), id, paging)
-  transfers = page.items.map(((record, note)) => view(all, record, note))
+  desk = Snapshot()
+  page = access.transfers(desk.state, access.viewer_for(caller), id, paging)
+  transfers = page.items.map(((record, note)) => views.of_transfer(desk.members, record, note))
   TransferPage { transfers, next: page.next }
 }
 
@@ -50,10 +35,9 @@ NewTransfer is Json { null_is_none = false }
 
 // The desk's clock isn't saved, so a transfer costs no time even while the machine's is wrong.
 fn post_transfer(caller: SignedIn<Text>, request: Request, id: Str, new: NewTransfer) -> Response {
-  database.write(request, caller, (state, tx) => {
+  views.write(request, caller, (state, tx) => {
     moved = make_transfer(edit state, tx, id, new)
-    now = state.business_time(tx.now)
-    http.json_of(200, tickets.view(state, tx.members, access.writer_for(tx), id, moved, now))
+    Written { id, ticket: moved, now: state.business_time(tx.now) }
   })
 }
 

@@ -5,8 +5,8 @@ import server/http { Request, Response, SignedIn }
 import server/verbs { Verbs }
 import ./access
 import ./routing { Refusal }
-import ./state { database }
-import ./tickets { TicketView }
+import ./snapshot { Snapshot }
+import ./views { Presenter, TicketView, Written }
 
 pub fn add_routes(edit router: http.Router<Text>) {
   // The search looks at every lane of the agent's queues, and a full catalog can have 800,000.
@@ -15,20 +15,16 @@ pub fn add_routes(edit router: http.Router<Text>) {
 }
 
 fn take_next(caller: SignedIn<Text>, request: Request) -> Response {
-  sent = database.write(request, caller, (state, tx) => {
+  views.write(request, caller, (state, tx) => {
     now = state.advance_clock(tx.now)
     assigned = routing.assign_next(edit state, tx.user_id, now) catch e { fail error_for(e) }
     id = assigned else {
       tx.rollback()  // so that polling uses up no idempotency keys
-      return http.empty(204)
+      return none
     }
 
-    viewer = access.writer_for(tx)
-    ticket = access.ticket(state, viewer, id)
-    http.json_of(200, tickets.view(state, tx.members, viewer, id, ticket, now))
+    Written { id, ticket: access.ticket(state, access.writer_for(tx), id), now }
   })
-
-  tickets.without_lost_note(caller, sent)
 }
 
 fn error_for(refusal: Refusal) -> error.Error {
@@ -43,13 +39,10 @@ data HeldTickets is Json { tickets: List<TicketView> }
 
 // Lists an agent's open tickets, oldest first. Their capacity keeps that to one page.
 fn list_held(caller: SignedIn<Text>, name: Str) -> HeldTickets {
-  (state, all) = (database.state(), database.members())
-  viewer = access.viewer_for(caller)
-  agent_id = access.member_id(viewer, all, name)
-  _ = error.found(state.agents.get(agent_id))
-  now = state.business_time(Clock.now())
-  held = state.tickets.all_with_key(it => it.agent, agent_id)
-  HeldTickets {
-    tickets: held.map(row => tickets.view(state, all, viewer, row.key(), row.value(), now)),
-  }
+  (desk, viewer) = (Snapshot(), access.viewer_for(caller))
+  agent_id = access.member_id(viewer, desk.members, name)
+  _ = error.found(desk.state.agents.get(agent_id))
+  presenter = Presenter(desk, viewer)
+  held = desk.state.tickets.all_with_key(it => it.agent, agent_id)
+  HeldTickets { tickets: held.map(row => presenter.view(row.key(), row.value())) }
 }
