@@ -7,6 +7,7 @@ import server/verbs { Verbs }
 import ./access
 import ./message { MessageKind, MessageText }
 import ./paging { Paging }
+import ./refusals
 import ./snapshot { name_of, Snapshot }
 import ./state { State }
 import ./ticket { Event }
@@ -88,8 +89,7 @@ fn apply(edit state: State, tx: Tx, id: Str, event: Event) -> Written {
   viewer.permit(event, ticket)
 
   now = state.advance_clock(tx.now)
-  var changed =
-    ticket.after(event, now) else fail error.conflict("This ticket is closed.", code: "closed")
+  var changed = ticket.after(event, now) else fail refusals.closed()
   if state.is_stranded(changed) { changed.agent = none }  // An answer came while they're off duty.
   state.tickets.put(id, changed)
   Written { id, ticket: changed, now }

@@ -1,5 +1,4 @@
 // The routes for opening tickets and looking at them.
-import error
 import json { Json }
 import system
 import server/http { Request, Response, SignedIn }
@@ -7,6 +6,7 @@ import server/verbs { Verbs }
 import ./access
 import ./message { MessageText }
 import ./paging { Paging }
+import ./refusals
 import ./skills { Code }
 import ./snapshot { Snapshot }
 import ./ticket { Terms, Ticket }
@@ -23,9 +23,9 @@ data NewTicket is Json { topic: Code, language: Code, tier: Code, text: MessageT
 fn open(caller: SignedIn<Text>, request: Request, new: NewTicket) -> Response {
   views.write(request, caller, (state, tx) => {
     NewTicket { topic, language, tier, text } = new
-    _ = error.check_field("topic", state.topics.get(topic), "isn't offered")
-    _ = error.check_field("language", state.languages.get(language), "isn't offered")
-    promised_hours = error.check_field("tier", state.hours_offered(tier), "isn't offered")
+    refusals.require_topic(state, topic)
+    refusals.require_language(state, language)
+    promised_hours = refusals.require_tier(state, tier)
 
     now = state.advance_clock(tx.now)
     terms = Terms { customer: tx.user_id, topic, language, tier, promised_hours, opened_at: tx.now }

@@ -7,6 +7,7 @@ import server/verbs { Verbs }
 import ./access
 import ./message { MessageText }
 import ./paging { Paging }
+import ./refusals
 import ./skills { Code, Grade }
 import ./snapshot { Snapshot }
 import ./state { State, supervisor_role }
@@ -55,9 +56,7 @@ fn make_transfer(edit state: State, tx: Tx, id: Str, new: NewTransfer) -> Ticket
 
   viewer = access.writer_for(tx)
   ticket = access.ticket_to_handle(state, viewer, id)
-  if not ticket.is_open() {
-    fail error.conflict("This ticket is closed.", code: "closed")
-  }
+  if not ticket.is_open() { fail refusals.closed() }
 
   before = ticket.needs()
   (topic, language) = (new.topic else before.topic, new.language else before.language)
@@ -83,13 +82,8 @@ fn make_transfer(edit state: State, tx: Tx, id: Str, new: NewTransfer) -> Ticket
 
 // A ticket may keep a topic or a language that's no longer offered.
 fn require_offered(state: State, before: Needs, after: Needs) {
-  if after.topic != before.topic {
-    _ = error.check_field("topic", state.topics.get(after.topic), "isn't offered")
-  }
-
-  if after.language != before.language {
-    _ = error.check_field("language", state.languages.get(after.language), "isn't offered")
-  }
+  if after.topic != before.topic { refusals.require_topic(state, after.topic) }
+  if after.language != before.language { refusals.require_language(state, after.language) }
 }
 
 // This and the next go by the request, and not by the needs that were worked out from it, so a
