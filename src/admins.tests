@@ -1,11 +1,9 @@
 // Which admin may dismiss which, when several have been added at different starts.
 import server/saved_state
 import server/scenarios { TestClient, anonymous, kill, move_clock, run_command, start }
+import ./desks { with_generalist, with_one_agent }
 import ./main
-import ./scenes {
-  log_in, next, open_ticket, profile, set_duty, sign_up, with_one_agent, with_server,
-  with_supervised_desk,
-}
+import ./scenes { appoint, log_in, next, open_ticket, profile, set_duty, sign_up, with_server }
 
 fn restart_as(name: Str) {
   start(["ADMIN_NAME={name}", "ADMIN_PASSWORD={name} password"])
@@ -19,7 +17,7 @@ fn dismissal(admin: TestClient, name: Str) -> Text {
 
 test "a new admin dismisses the old one, whom neither a token nor a restart lets back in"
     with scenarios {
-  with_supervised_desk(() => {
+  with_generalist(() => {
     boss = log_in("boss")
     path = "/tickets/{open_ticket(log_in("ann"))}"
     restart_as("chief")
@@ -37,8 +35,7 @@ test "a new admin dismisses the old one, whom neither a token nor a restart lets
 test "a dismissed admin who is an agent sees their own tickets until they're removed"
     with scenarios {
   with_one_agent(() => {
-    (boss, ann, _) = (log_in("boss"), log_in("ann"), sign_up("sue"))
-    expect boss.put("/supervisors/sue", "").status() == 204
+    (boss, ann, _) = (log_in("boss"), log_in("ann"), appoint("sue"))
     expect boss.put("/agents/boss", profile("expert", 3)).status() == 204
     set_duty(boss, true)
     (a, b) = (open_ticket(ann), open_ticket(ann))
@@ -55,7 +52,7 @@ test "a dismissed admin who is an agent sees their own tickets until they're rem
 }
 
 test "the latest admin outranks all the others" with scenarios {
-  with_supervised_desk(() => {
+  with_generalist(() => {
     for name in ["chief", "chief", "head"] { restart_as(name) }
     expect dismissal(log_in("sue"), "boss") == "403 forbidden"
     expect dismissal(log_in("chief"), "head") == "403 outranked"
@@ -65,7 +62,7 @@ test "the latest admin outranks all the others" with scenarios {
 }
 
 test "a start changes no password, and makes no admin of someone who has joined" with scenarios {
-  with_supervised_desk(() => {
+  with_generalist(() => {
     start(["ADMIN_PASSWORD=another password"])
     expect anonymous().post("/login", "name=boss&password=another+password", :form).status() == 401
     restart_as("ann")
@@ -100,7 +97,7 @@ test "an admin is ranked however many members joined before them" with scenarios
 
 test "an earlier admin who is appointed is left a supervisor, and a later one can't be"
     with scenarios {
-  with_supervised_desk(() => {
+  with_generalist(() => {
     restart_as("chief")
     (boss, chief) = (log_in("boss"), log_in("chief"))
     expect boss.put("/supervisors/chief", "").text_at("error") == "outranked"

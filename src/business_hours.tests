@@ -1,5 +1,6 @@
 import server/scenarios { move_clock }
-import ./scenes { log_in, open_ticket, sign_up, with_one_agent, with_server }
+import ./desks { with_one_agent }
+import ./scenes { log_in, open_ticket, sign_up, with_server }
 
 test "a supervisor replaces the calendar, and everyone can read it" with scenarios {
   with_server(() => {

@@ -1,6 +1,7 @@
 import json
 import server/scenarios { anonymous, move_clock }
-import ./scenes { log_in, open_ticket, sign_up, with_one_agent, with_server, with_supervised_desk }
+import ./desks { with_generalist, with_one_agent }
+import ./scenes { log_in, open_ticket, sign_up, with_server }
 
 test "only a supervisor offers a topic" with scenarios {
   with_server(() => {
@@ -50,7 +51,7 @@ test "a tier's terms are checked, and read back as they were set" with scenarios
 }
 
 test "a tier stays offered or withdrawn unless the request says which" with scenarios {
-  with_supervised_desk(() => {
+  with_generalist(() => {
     (sue, ann) = (log_in("sue"), log_in("ann"))
     a = open_ticket(ann)
     expect sue.put("/tiers/gold", sue.get("/tiers/gold").body.replace("true", "false")).status()

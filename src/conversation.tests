@@ -1,13 +1,14 @@
 import tasks
 import server/scenarios { Reply, TestClient, day, move_clock }
-import ./scenes { hire, log_in, next, open_ticket, sign_up, with_desk, with_one_agent }
+import ./desks { with_one_agent, with_two_tiers }
+import ./scenes { hire, log_in, next, open_ticket, sign_up }
 
 fn say(client: TestClient, id: Str, verb: Str) -> Reply {
   client.post("/tickets/{id}/{verb}", json.object().put("text", "{verb} by {client.name}").finish())
 }
 
 test "a ticket's messages are for its customer, its agent and supervisors" with scenarios {
-  with_desk(() => {
+  with_two_tiers(() => {
     (boss, ann, eve, max) = (log_in("boss"), sign_up("ann"), hire("eve"), hire("max"))
     id = open_ticket(ann)
     expect next(eve) == id and say(ann, id, "messages").status() == 200
@@ -23,7 +24,7 @@ test "a ticket's messages are for its customer, its agent and supervisors" with 
 }
 
 test "the clock stops at a question, goes on at the answer, and ends at the reply" with scenarios {
-  with_desk(() => {
+  with_two_tiers(() => {
     (ann, eve) = (sign_up("ann"), hire("eve", capacity: 1))
     (id, second) = (open_ticket(ann), open_ticket(ann))
     expect next(eve) == id
@@ -45,7 +46,7 @@ test "the clock stops at a question, goes on at the answer, and ends at the repl
 }
 
 test "parts of a minute add up across questions" with scenarios {
-  with_desk(() => {
+  with_two_tiers(() => {
     (ann, eve) = (sign_up("ann"), hire("eve"))
     id = open_ticket(ann)
     expect next(eve) == id
@@ -61,7 +62,7 @@ test "parts of a minute add up across questions" with scenarios {
 }
 
 test "a released ticket that awaits its customer isn't offered, and doesn't widen" with scenarios {
-  with_desk(() => {
+  with_two_tiers(() => {
     (ann, eve, ada) = (sign_up("ann"), hire("eve"), hire("ada", "advanced"))
     id = open_ticket(ann)
     expect next(eve) == id and say(eve, id, "question").status() == 200
@@ -77,7 +78,7 @@ test "a released ticket that awaits its customer isn't offered, and doesn't wide
 test "who may ask, reply, release and withdraw" with scenarios {
   (verb, allowed) =
     each(("question", "eve"), ("reply", "eve"), ("release", "eve boss"), ("withdraw", "ann boss"))
-  with_desk(() => {
+  with_two_tiers(() => {
     (ann, eve, max) = (sign_up("ann"), hire("eve"), hire("max"))
     for client in [max, ann, eve, log_in("boss")] {
       id = open_ticket(ann)
@@ -97,7 +98,7 @@ test "who may ask, reply, release and withdraw" with scenarios {
 }
 
 test "a ticket at its limit of messages can still be answered and closed" with scenarios {
-  with_desk(() => {
+  with_two_tiers(() => {
     (ann, eve) = (sign_up("ann"), hire("eve"))
     id = open_ticket(ann)
     expect next(eve) == id
@@ -111,7 +112,7 @@ test "a ticket at its limit of messages can still be answered and closed" with s
 }
 
 test "when a reply and a withdrawal cross, only one closes the ticket" with scenarios {
-  with_desk(() => {
+  with_two_tiers(() => {
     (ann, eve) = (sign_up("ann"), hire("eve"))
     id = open_ticket(ann)
     expect next(eve) == id
@@ -145,7 +146,7 @@ fn flood(customer: TestClient) -> Reply {
 
 test "one customer can't fill the server" with scenarios {
   set_time_limit(2m)
-  with_desk(() => {
+  with_two_tiers(() => {
     (ann, mal, eve) = (sign_up("ann"), sign_up("mal"), hire("eve"))
     id = open_ticket(mal)
     expect next(eve) == id
@@ -163,7 +164,7 @@ test "one customer can't fill the server" with scenarios {
 }
 
 test "a customer who has used up their messages can still be asked a question" with scenarios {
-  with_desk(() => {
+  with_two_tiers(() => {
     (ann, eve) = (sign_up("ann"), hire("eve"))
     id = open_ticket(ann)
     for _ in 1..200 { expect say(ann, id, "messages").status() == 200 }
@@ -175,7 +176,7 @@ test "a customer who has used up their messages can still be asked a question" w
 
 test "whether a message fits depends only on how many its own side has sent" with scenarios {
   sides = List.filled_by(3, _ => each("question", "messages"))
-  with_desk(() => {
+  with_two_tiers(() => {
     (ann, eve) = (sign_up("ann"), hire("eve"))
     id = open_ticket(ann)
     expect next(eve) == id

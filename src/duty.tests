@@ -1,10 +1,8 @@
 // What becomes of an agent's tickets when they go off duty.
 import tasks
 import server/scenarios { Reply, TestClient, day, move_clock }
-import ./scenes {
-  hire, log_in, next, open_ticket, set_duty, sign_up, with_one_agent, with_small_desk,
-  with_supervised_desk,
-}
+import ./desks { with_generalist, with_one_agent, with_one_hour_tier }
+import ./scenes { hire, log_in, next, open_ticket, set_duty, sign_up }
 
 // Returns a ticket's status, its agent, and its minutes used and left.
 fn summary(ticket: Reply) -> Text {
@@ -27,7 +25,7 @@ fn answer(customer: TestClient, id: Str) -> Reply {
 data Shift { ann: TestClient, eve: TestClient, max: TestClient, running: Text, asked: Text }
 
 fn with_shift(scene: fn(Shift)) {
-  with_small_desk(() => {
+  with_one_hour_tier(() => {
     (ann, eve, max) = (sign_up("ann"), hire("eve"), hire("max"))
     (running, asked) = (open_ticket(ann), open_ticket(ann))
     expect next(eve) == running and next(eve) == asked
@@ -74,7 +72,7 @@ test "an agent who is back before the answer keeps that ticket, and gets no othe
 }
 
 test "a ticket is reported as stuck when a supervisor sets the only agent off duty" with scenarios {
-  with_small_desk(() => {
+  with_one_hour_tier(() => {
     (boss, ann, eve) = (log_in("boss"), sign_up("ann"), hire("eve"))
     id = open_ticket(ann)
     expect next(eve) == id
@@ -140,7 +138,7 @@ fn is_on_duty(name: Str) -> Bool {
 }
 
 test "logging out puts an agent off duty, though they have another session" with scenarios {
-  with_supervised_desk(() => {
+  with_generalist(() => {
     (ann, first) = (log_in("ann"), log_in("max"))
     (a, b) = (open_ticket(ann), open_ticket(ann))
     expect next(first) == a and next(first) == b

@@ -1,17 +1,12 @@
 // Tests of the latest transfer that's shown on a ticket.
 import json
 import server/scenarios { Reply, TestClient, kill, move_clock, start }
-import ./scenes { log_in, next, open_ticket, sign_up, with_transfer_desk }
+import ./desks { with_specialists }
+import ./scenes { appoint, log_in, next, open_ticket }
 
 // Sends a transfer that has this note, and sets one field.
 fn pass_on(client: TestClient, id: Str, field: Str, value: Str, note: Str) -> Reply {
   client.post("/tickets/{id}/transfer", json.object().put(field, value).put("note", note).finish())
-}
-
-fn appoint_sue() -> TestClient {
-  _ = sign_up("sue")
-  expect log_in("boss").put("/supervisors/sue", "").status() == 204
-  log_in("sue")
 }
 
 // Returns who made a ticket's last transfer, what it changed, and its note as JSON.
@@ -36,17 +31,17 @@ fn notes_listed(list: Reply) -> List<(Text, Text?)> {
 }
 
 test "a ticket that has never been transferred has a null last transfer" with scenarios {
-  with_transfer_desk(() => {
+  with_specialists(() => {
     body = `{"topic":"billing","language":"en","tier":"gold","text":"Help"}`
     opened = log_in("ann").post("/tickets", body)
     expect opened.json_at("last_transfer") == "null"
-    expect notes_listed(appoint_sue().get("/reports/open")) == [(opened.text_at("id"), none)]
+    expect notes_listed(appoint("sue").get("/reports/open")) == [(opened.text_at("id"), none)]
     expect log_in("max").post("/next", "").json_at("last_transfer") == "null"
   })
 }
 
 test "the next agent is shown a ticket's last transfer as its history has it" with scenarios {
-  with_transfer_desk(() => {
+  with_specialists(() => {
     (max, eve) = (log_in("max"), log_in("eve"))
     a = open_ticket(log_in("ann"))
     expect next(max) == a
@@ -64,8 +59,8 @@ test "the next agent is shown a ticket's last transfer as its history has it" wi
 }
 
 test "a newer transfer replaces the last at once, and a refused one doesn't" with scenarios {
-  with_transfer_desk(() => {
-    sue = appoint_sue()
+  with_specialists(() => {
+    sue = appoint("sue")
     a = open_ticket(log_in("ann"))
     expect pass_on(sue, a, "language", "fr", "first").text_at("last_transfer.note") == "first"
     second = `sue: billing fr novice to billing fr expert, "second"`
@@ -79,8 +74,8 @@ test "a newer transfer replaces the last at once, and a refused one doesn't" wit
 }
 
 test "each ticket on a report has its own last transfer" with scenarios {
-  with_transfer_desk(() => {
-    (sue, ann) = (appoint_sue(), log_in("ann"))
+  with_specialists(() => {
+    (sue, ann) = (appoint("sue"), log_in("ann"))
     a = open_ticket(ann)
     move_clock(1m)
     b = open_ticket(ann)
@@ -102,8 +97,8 @@ const refund = `sue: billing en novice to billing en expert, "A large refund."`
 const refund_without_note = "sue: billing en novice to billing en expert, null"
 
 test "the last transfer stays through a question, an answer, a release and a reply" with scenarios {
-  with_transfer_desk(() => {
-    (sue, ann, max) = (appoint_sue(), log_in("ann"), log_in("max"))
+  with_specialists(() => {
+    (sue, ann, max) = (appoint("sue"), log_in("ann"), log_in("max"))
     a = open_ticket(ann)
     expect latest(pass_on(sue, a, "min_grade", "expert", "A large refund.")) == refund
     expect next(max) == a
@@ -122,8 +117,8 @@ test "the last transfer stays through a question, an answer, a release and a rep
 }
 
 test "a customer is shown the last transfer's note only while they're the agent" with scenarios {
-  with_transfer_desk(() => {
-    (sue, max) = (appoint_sue(), log_in("max"))
+  with_specialists(() => {
+    (sue, max) = (appoint("sue"), log_in("max"))
     a = open_ticket(max)
     expect pass_on(sue, a, "min_grade", "expert", "A large refund.").status() == 200
     expect latest(max.get("/tickets/{a}")) == refund_without_note
@@ -138,8 +133,8 @@ test "a customer is shown the last transfer's note only while they're the agent"
 }
 
 test "the last transfer is the last of a history that's longer than a page" with scenarios {
-  with_transfer_desk(() => {
-    sue = appoint_sue()
+  with_specialists(() => {
+    sue = appoint("sue")
     a = open_ticket(log_in("ann"))
     for i in 1..=60 {
       language = if i % 2 == 1 { "fr" } else { "en" }
@@ -156,8 +151,8 @@ test "the last transfer is the last of a history that's longer than a page" with
 test "the longest notes are whole, and shorten no page" with scenarios {
   set_time_limit(2m)
   opener = each("ann", "sue")
-  with_transfer_desk(() => {
-    sue = appoint_sue()
+  with_specialists(() => {
+    sue = appoint("sue")
     customer = log_in(opener)
     note = "n".repeat(10_000)
     expected: List<(Text, Text?)> = List.filled_by(200, _ => (open_ticket(customer), some(note)))
@@ -176,8 +171,8 @@ test "the longest notes are whole, and shorten no page" with scenarios {
 // Max opened the ticket too, so that he can send each write that leaves it with him.
 test "a repeated write shows its note only while the agent still has the ticket" with scenarios {
   verb = each("next", "question", "messages")
-  with_transfer_desk(() => {
-    (sue, max) = (appoint_sue(), log_in("max"))
+  with_specialists(() => {
+    (sue, max) = (appoint("sue"), log_in("max"))
     a = open_ticket(max)
     expect pass_on(sue, a, "min_grade", "expert", "A large refund.").status() == 200
     if verb != "next" { expect next(max) == a }
@@ -198,8 +193,8 @@ test "a supervisor's repeated write keeps its note, though they never had the ti
     with scenarios {
   (verb, body) =
     each(("release", ""), ("withdraw", ""), ("transfer", `{"topic":"api","note":"A key."}`))
-  with_transfer_desk(() => {
-    sue = appoint_sue()
+  with_specialists(() => {
+    sue = appoint("sue")
     a = open_ticket(log_in("ann"))
     expect pass_on(sue, a, "min_grade", "expert", "A large refund.").status() == 200
     repeater = sue.with_header("idempotency-key", "once")
@@ -210,8 +205,8 @@ test "a supervisor's repeated write keeps its note, though they never had the ti
 }
 
 test "a repeat that has no note to lose is as it was" with scenarios {
-  with_transfer_desk(() => {
-    (sue, max) = (appoint_sue(), log_in("max"))
+  with_specialists(() => {
+    (sue, max) = (appoint("sue"), log_in("max"))
     (early, late) =
       (max.with_header("idempotency-key", "1"), max.with_header("idempotency-key", "2"))
     expect early.post("/next", "").status() == 204
@@ -223,8 +218,8 @@ test "a repeat that has no note to lose is as it was" with scenarios {
 }
 
 test "a supervisor who is dismissed can't read a note by repeating a write" with scenarios {
-  with_transfer_desk(() => {
-    sue = appoint_sue()
+  with_specialists(() => {
+    sue = appoint("sue")
     a = open_ticket(log_in("ann"))
     expect pass_on(log_in("boss"), a, "min_grade", "expert", "Secret").status() == 200
     repeater = sue.with_header("idempotency-key", "once")

@@ -5,10 +5,11 @@ import server/access_test { Customer }
 import server/request_search
 import server/scenarios { Reply, TestClient, anonymous, kill, move_clock, start }
 import server/two_worlds
-import ./scenes { hire, log_in, next, open_ticket, profile, sign_up, transfer, with_desk }
+import ./desks { with_two_tiers }
+import ./scenes { hire, log_in, next, open_ticket, profile, sign_up, transfer }
 
 test "a ticket's clock runs on while the server is down" with scenarios {
-  with_desk(() => {
+  with_two_tiers(() => {
     (ann, eve) = (sign_up("ann"), hire("eve"))
     id = open_ticket(ann)
     expect next(eve) == id
@@ -27,7 +28,7 @@ fn ask_with_key(agent: TestClient, i: Int) -> Reply {
 // This runs many times, with a crash, a power loss or a disk fault at each write and sync in turn.
 test "whatever fails, a ticket that was handed out stays so, and a retry takes no second one"
     with scenarios {
-  with_desk(() => {
+  with_two_tiers(() => {
     (ann, eve) = (sign_up("ann"), hire("eve"))
     ids = [open_ticket(ann), open_ticket(ann), open_ticket(ann)]
     replies = simulate(() => tasks.map_index(2, i => ask_with_key(eve, i)))
@@ -84,14 +85,14 @@ fn set_up_customer(name: Str) -> Customer {
 
 test "each route keeps customers apart" with scenarios {
   set_time_limit(5m)
-  access_test.run(with_desk, set_up_customer, [:shared_reply("GET /calendar")])
+  access_test.run(with_two_tiers, set_up_customer, [:shared_reply("GET /calendar")])
 }
 
 // This sends generated requests, and fails if one breaks a rule in state/rules.stet, panics or
 // gets a 500.
 test "no sequence of requests breaks a rule" (seed: request_search.Seed) with scenarios {
   set_time_limit(5m)
-  request_search.run(with_desk, seed, set_up_customer)
+  request_search.run(with_two_tiers, seed, set_up_customer)
 }
 
 const secret_ticket =
@@ -99,7 +100,7 @@ const secret_ticket =
 
 // Ann opens a ticket in only one of two worlds, and the others have to be sent the same in both.
 test "another customer can't tell that Ann has a ticket" with scenarios {
-  two_worlds.run(with_desk, worlds => {
+  two_worlds.run(with_two_tiers, worlds => {
     (ann, bo) = (sign_up("ann"), sign_up("bo"))
     _ = open_ticket(bo)
     _ = worlds.secretly(
@@ -113,7 +114,7 @@ test "another customer can't tell that Ann has a ticket" with scenarios {
 // Each of them misses one thing that it takes, so not even `POST /next` may tell them.
 test "an agent who can't be given Ann's ticket can't tell that it's in the queue" with scenarios {
   set_time_limit(2m)
-  two_worlds.run(with_desk, worlds => {
+  two_worlds.run(with_two_tiers, worlds => {
     (boss, ann) = (log_in("boss"), sign_up("ann"))
     (novice, french, resting, full) =
       (hire("ned", "novice"), hire("max"), hire("ada"), hire("eve", capacity: 1))
@@ -146,7 +147,7 @@ test "an agent can't tell what becomes of a ticket that another agent holds" wit
   set_time_limit(2m)
   (by_customer, verb) =
     each((true, "messages"), (true, "withdraw"), (false, "question"), (false, "reply"))
-  two_worlds.run(with_desk, worlds => {
+  two_worlds.run(with_two_tiers, worlds => {
     (ann, eve, max) = (sign_up("ann"), hire("eve"), hire("max"))
     (other, id) = (open_ticket(sign_up("bo")), open_ticket(ann))
     expect next(max) == other and next(max) == id
@@ -166,7 +167,7 @@ test "an agent can't tell what becomes of a ticket that another agent holds" wit
 test "neither the customer nor an earlier agent can tell what a transfer's note says"
     with scenarios {
   set_time_limit(2m)
-  two_worlds.run(with_desk, worlds => {
+  two_worlds.run(with_two_tiers, worlds => {
     (boss, ann, eve, max) = (log_in("boss"), sign_up("ann"), hire("eve"), hire("max"))
     id = open_ticket(ann)
     expect next(max) == id

@@ -3,7 +3,8 @@
 // server's code.
 import json { Json }
 import server/scenarios { Reply, TestClient, checkpoint, kill, move_clock, start }
-import ./scenes { log_in, sign_up, with_desk }
+import ./desks { with_two_tiers }
+import ./scenes { log_in, sign_up, transfer }
 
 type Topic = billing | login
 type Language = en | fr
@@ -49,7 +50,7 @@ data ModelTicket {
   closed_as: Text? = none,
 }
 
-// This starts as `with_desk` leaves the server.
+// This starts as `with_two_tiers` leaves the server.
 data Model {
   monday_ms: Int,        // when 1 March began, in UTC
   minute: Int = 9 * 60,  // since then
@@ -510,7 +511,7 @@ fn Model.compare_gaps(self, cast: Cast) {
 }
 
 fn compare_history(first: ModelAgent, second: ModelAgent, history: [Step]) {
-  with_desk(() => {
+  with_two_tiers(() => {
     cast = Cast {
       boss: log_in("boss"),
       customer: sign_up("ann"),

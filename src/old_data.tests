@@ -1,9 +1,9 @@
 // Starts the server on data that an earlier build saved, when an agent could go off duty and keep
 // running tickets.
 //
-// That build wrote old_data/ in a scene on the small desk. Ann opened four tickets at 09:00. Eve
-// took the first two, Ada the third and Ned the fourth. At 09:05 Eve asked a question on the
-// second, and she, Ada and Max went off duty.
+// That build wrote old_data/ in a scene like `with_one_hour_tier`. Ann opened four tickets at
+// 09:00. Eve took the first two, Ada the third and Ned the fourth. At 09:05 Eve asked a question on
+// the second, and she, Ada and Max went off duty.
 import server/scenarios { anonymous, checkpoint, kill, move_clock, start, wait_for }
 import ./main
 import ./scenes { log_in, next, set_duty }

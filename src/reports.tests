@@ -1,11 +1,10 @@
 import server/scenarios { TestClient, day, move_clock }
 import ./backlog { backlog, backlog_size, cheaply, Order }
-import ./scenes {
-  hire, log_in, next, open_ticket, profile, sign_up, with_desk, with_small_desk, with_transfer_desk,
-}
+import ./desks { with_one_hour_tier, with_specialists, with_two_tiers }
+import ./scenes { hire, log_in, next, open_ticket, profile, sign_up }
 
 test "late tickets are listed most overdue first, until they're closed" with scenarios {
-  with_desk(() => {
+  with_two_tiers(() => {
     (boss, ann, eve) = (log_in("boss"), sign_up("ann"), hire("eve"))
     _ = open_ticket(ann, "basic")
     first = open_ticket(ann)
@@ -33,7 +32,7 @@ test "late tickets are listed most overdue first, until they're closed" with sce
 }
 
 test "tickets that are equally late are listed once each, oldest first" with scenarios {
-  with_desk(() => {
+  with_two_tiers(() => {
     (boss, ann, bo) = (log_in("boss"), sign_up("ann"), sign_up("bo"))
     move_clock(10h)
     ids = [open_ticket(bo), open_ticket(ann), open_ticket(bo), open_ticket(ann)]
@@ -55,7 +54,7 @@ fn open_seen(boss: TestClient, query: Str) -> (Int, List<Text>) {
 }
 
 test "supervisors find every open ticket, and can narrow the list" with scenarios {
-  with_transfer_desk(() => {
+  with_specialists(() => {
     (boss, ann, max) = (log_in("boss"), log_in("ann"), log_in("max"))
     var ids = List<Text>()
     for (topic, language) in [
@@ -100,7 +99,7 @@ fn gaps_seen(boss: TestClient) -> List<Text> {
 }
 
 test "a gap follows who's on duty, and how far its tickets have widened" with scenarios {
-  with_desk(() => {
+  with_two_tiers(() => {
     (boss, ann, ada) = (log_in("boss"), sign_up("ann"), hire("ada", "advanced", capacity: 1))
     expect boss.delete("/topics/login").status() == 204
     expect gaps_seen(boss) == ["billing en advanced 0", "billing fr nobody 0"]  // for basic's sake
@@ -124,7 +123,7 @@ test "a gap follows who's on duty, and how far its tickets have widened" with sc
 }
 
 test "gaps are listed by their stuck tickets, and then by topic and language" with scenarios {
-  with_desk(() => {
+  with_two_tiers(() => {
     (boss, ann) = (log_in("boss"), sign_up("ann"))
     for (topic, language) in [
       ("login", "fr"),
@@ -141,7 +140,7 @@ test "gaps are listed by their stuck tickets, and then by topic and language" wi
 }
 
 test "a gap shows the best grade of those on duty who speak its language" with scenarios {
-  with_desk(() => {
+  with_two_tiers(() => {
     (boss, ann) = (log_in("boss"), sign_up("ann"))
     _ = (
       hire("ned", "novice"),
@@ -204,7 +203,7 @@ fn widen_gold_to_novices(minutes: Int) {
 
 test "a skill is a gap if a new ticket would be late before anyone on duty qualified"
     with scenarios {
-  with_small_desk(() => {
+  with_one_hour_tier(() => {
     (boss, _) = (log_in("boss"), hire("ida", "novice"))
     expect gaps_seen(boss) == ["billing en novice 0"]
     widen_gold_to_novices(60)
@@ -219,7 +218,7 @@ test "a skill is a gap if a new ticket would be late before anyone on duty quali
 }
 
 test "one offered tier that nobody on duty can serve in time makes a gap" with scenarios {
-  with_small_desk(() => {
+  with_one_hour_tier(() => {
     (boss, _) = (log_in("boss"), hire("ida", "novice"))
     widen_gold_to_novices(60)
     set_tier("platinum", `{"hours":8,"widening":[]}`)
@@ -237,7 +236,7 @@ test "one offered tier that nobody on duty can serve in time makes a gap" with s
 }
 
 test "with no tier on offer, a skill is a gap only if nobody on duty has it" with scenarios {
-  with_small_desk(() => {
+  with_one_hour_tier(() => {
     boss = log_in("boss")
     set_tier("gold", `{"hours":1,"widening":[],"is_offered":false}`)
     expect gaps_seen(boss) == ["billing en nobody 0"]

@@ -1,5 +1,6 @@
 import server/scenarios { anonymous }
-import ./scenes { log_in, open_ticket, sign_up, with_server, with_small_desk }
+import ./desks { with_one_hour_tier }
+import ./scenes { log_in, open_ticket, sign_up, with_server }
 
 const profile = `{"languages":["en"],"skills":{"billing":"expert"},"capacity":2}`
 const on_duty = `{"is_on_duty":true}`
@@ -53,7 +54,7 @@ test "only the admin appoints and dismisses supervisors" with scenarios {
 
 test "an email address is refused as a name for staff, whether or not anyone has it"
     with scenarios {
-  with_small_desk(() => {
+  with_one_hour_tier(() => {
     (boss, ann, sue, joe) =
       (log_in("boss"), sign_up("ann"), sign_up("sue"), sign_up("joe@example.com"))
     for name in ["joe@example.com", "nobody@example.com"] {

@@ -1,8 +1,9 @@
 import server/scenarios { day, move_clock }
-import ./scenes { log_in, open_ticket, sign_up, with_desk, with_one_agent }
+import ./desks { with_one_agent, with_two_tiers }
+import ./scenes { log_in, open_ticket, sign_up }
 
 test "a ticket is seen by its customer and by supervisors" with scenarios {
-  with_desk(() => {
+  with_two_tiers(() => {
     (ann, bo) = (sign_up("ann"), sign_up("bo"))
     (first, second) = (open_ticket(ann), open_ticket(ann))
     expect ann.get("/tickets/{first}").text_at("status") == "queued"
@@ -17,7 +18,7 @@ test "a ticket is seen by its customer and by supervisors" with scenarios {
 }
 
 test "a ticket can only have what's offered" with scenarios {
-  with_desk(() => {
+  with_two_tiers(() => {
     (boss, ann) = (log_in("boss"), sign_up("ann"))
     expect boss.put("/tiers/tin", `{"hours":1,"widening":[],"is_offered":false}`).status() == 204
     body = `{"topic":"billing","language":"en","tier":"gold","text":"Help"}`
@@ -29,7 +30,7 @@ test "a ticket can only have what's offered" with scenarios {
 }
 
 test "a ticket's clock counts whole minutes, and it's late after the last one" with scenarios {
-  with_desk(() => {
+  with_two_tiers(() => {
     ann = sign_up("ann")
     path = "/tickets/{open_ticket(ann)}"
     move_clock(58s)
@@ -44,7 +45,7 @@ test "a ticket's clock counts whole minutes, and it's late after the last one" w
 }
 
 test "a new calendar or tier changes neither the time used nor the promise" with scenarios {
-  with_desk(() => {
+  with_two_tiers(() => {
     (boss, ann) = (log_in("boss"), sign_up("ann"))
     path = "/tickets/{open_ticket(ann)}"
     move_clock(day)
@@ -62,7 +63,7 @@ test "a new calendar or tier changes neither the time used nor the promise" with
 // Whether this should be so is an open question in NOTES.md.
 test "if the machine's clock is set back for one write, the time in between is counted again"
     with scenarios {
-  with_desk(() => {
+  with_two_tiers(() => {
     ann = sign_up("ann")
     move_clock(day)
     path = "/tickets/{open_ticket(ann)}"

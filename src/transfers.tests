@@ -1,8 +1,7 @@
 import tasks
 import server/scenarios { Reply, TestClient, kill, move_clock, start }
-import ./scenes {
-  log_in, next, open_ticket, set_duty, transfer, with_supervised_desk, with_transfer_desk,
-}
+import ./desks { with_generalist, with_specialists }
+import ./scenes { log_in, next, open_ticket, set_duty, transfer }
 
 // Returns these fields of a reply's JSON, with spaces between them.
 fn shown(reply: Reply, fields: Str, under: Str = "") -> Text {
@@ -25,7 +24,7 @@ fn history(reader: TestClient, id: Str, query: Str = "") -> List<Text> {
 }
 
 test "a misfiled ticket goes to its new topic with the time that it has used" with scenarios {
-  with_transfer_desk(() => {
+  with_specialists(() => {
     (ann, max, eve) = (log_in("ann"), log_in("max"), log_in("eve"))
     a = open_ticket(ann)
     expect next(max) == a
@@ -51,7 +50,7 @@ test "a misfiled ticket goes to its new topic with the time that it has used" wi
 }
 
 test "a ticket that's too hard never widens to that grade again" with scenarios {
-  with_transfer_desk(() => {
+  with_specialists(() => {
     (boss, ann, max, ida) = (log_in("boss"), log_in("ann"), log_in("max"), log_in("ida"))
     set_duty(max, false)
     a = open_ticket(ann)
@@ -74,7 +73,7 @@ test "a ticket that's too hard never widens to that grade again" with scenarios 
 }
 
 test "a ticket that's transferred in the queue keeps its place by time left" with scenarios {
-  with_transfer_desk(() => {
+  with_specialists(() => {
     (boss, ann, max, eve) = (log_in("boss"), log_in("ann"), log_in("max"), log_in("eve"))
     a = open_ticket(ann)
     move_clock(1m)
@@ -86,7 +85,7 @@ test "a ticket that's transferred in the queue keeps its place by time left" wit
 }
 
 test "a transferred ticket still awaits its customer, and may then be stuck" with scenarios {
-  with_transfer_desk(() => {
+  with_specialists(() => {
     (boss, ann, max) = (log_in("boss"), log_in("ann"), log_in("max"))
     a = open_ticket(ann)
     expect next(max) == a
@@ -103,7 +102,7 @@ test "a transferred ticket still awaits its customer, and may then be stuck" wit
 }
 
 test "only a supervisor lowers min_grade, and a topic that's new starts at novice" with scenarios {
-  with_transfer_desk(() => {
+  with_specialists(() => {
     (boss, ann, max) = (log_in("boss"), log_in("ann"), log_in("max"))
     a = open_ticket(ann)
     expect transfer(boss, a, `"min_grade":"expert"`).status() == 200 and next(max) == a
@@ -128,7 +127,7 @@ test "only a supervisor lowers min_grade, and a topic that's new starts at novic
 }
 
 test "an agent can't shed a supervisor's min_grade by going through another topic" with scenarios {
-  with_supervised_desk(() => {
+  with_generalist(() => {
     (sue, max, ida) = (log_in("sue"), log_in("max"), log_in("ida"))
     set_duty(ida, true)
     a = open_ticket(log_in("ann"))
@@ -146,7 +145,7 @@ test "an agent can't shed a supervisor's min_grade by going through another topi
 }
 
 test "a ticket returns to each topic with the min_grade that it last had there" with scenarios {
-  with_supervised_desk(() => {
+  with_generalist(() => {
     sue = log_in("sue")
     a = open_ticket(log_in("ann"))
     for fields in [
@@ -167,7 +166,7 @@ test "a ticket returns to each topic with the min_grade that it last had there" 
 
 test "a lower min_grade on a return is refused after what isn't offered, and before the limit"
     with scenarios {
-  with_transfer_desk(() => {
+  with_specialists(() => {
     (boss, eve) = (log_in("boss"), log_in("eve"))
     a = open_ticket(log_in("ann"))
     for fields in [`"min_grade":"advanced"`, `"topic":"api"`] {
@@ -197,7 +196,7 @@ fn outcome(reply: Reply) -> Text {
 }
 
 test "a transfer needs the right caller, a note and an open ticket, and it lasts" with scenarios {
-  with_transfer_desk(() => {
+  with_specialists(() => {
     (boss, ann, max, ida) = (log_in("boss"), log_in("ann"), log_in("max"), log_in("ida"))
     a = open_ticket(ann)
     expect next(max) == a
@@ -226,7 +225,7 @@ fn shuttle(boss: TestClient, id: Str, from: Int, to: Int) {
 }
 
 test "after 10 transfers only a supervisor makes another, and after 200 nobody" with scenarios {
-  with_transfer_desk(() => {
+  with_specialists(() => {
     (boss, ann, max) = (log_in("boss"), log_in("ann"), log_in("max"))
     a = open_ticket(ann)
     shuttle(boss, a, 0, 10)
@@ -242,7 +241,7 @@ test "after 10 transfers only a supervisor makes another, and after 200 nobody" 
 }
 
 test "of several reasons to refuse a transfer, the first is given" with scenarios {
-  with_transfer_desk(() => {
+  with_specialists(() => {
     (boss, ann, max, ida) = (log_in("boss"), log_in("ann"), log_in("max"), log_in("ida"))
     a = open_ticket(ann)
     shuttle(boss, a, 0, 8)
@@ -273,7 +272,7 @@ test "of several reasons to refuse a transfer, the first is given" with scenario
 }
 
 test "a transfer costs no time, even while the machine's clock is wrong" with scenarios {
-  with_transfer_desk(() => {
+  with_specialists(() => {
     (boss, ann) = (log_in("boss"), log_in("ann"))
     a = open_ticket(ann)
     move_clock(3h)
@@ -285,7 +284,7 @@ test "a transfer costs no time, even while the machine's clock is wrong" with sc
 
 test "when transfers and a request for the next ticket cross, nobody holds what they can't"
     with scenarios {
-  with_transfer_desk(() => {
+  with_specialists(() => {
     (boss, ann, max) = (log_in("boss"), log_in("ann"), log_in("max"))
     a = open_ticket(ann)
     outcomes = simulate(only: [], () => tasks.map_index(3, i => {
@@ -299,7 +298,7 @@ test "when transfers and a request for the next ticket cross, nobody holds what 
 }
 
 test "a ticket's history comes in pages, and has no other ticket's transfers" with scenarios {
-  with_transfer_desk(() => {
+  with_specialists(() => {
     (boss, ann) = (log_in("boss"), log_in("ann"))
     (a, b) = (open_ticket(ann), open_ticket(ann))
     expect boss.get("/tickets/{a}/transfers").body == `{"transfers":[],"next":null}`
@@ -314,7 +313,7 @@ test "a ticket's history comes in pages, and has no other ticket's transfers" wi
 }
 
 test "an agent who holds a ticket that they opened may transfer it and read why" with scenarios {
-  with_transfer_desk(() => {
+  with_specialists(() => {
     max = log_in("max")
     a = open_ticket(max)
     expect next(max) == a and transfer(max, a, `"min_grade":"expert"`).status() == 200
@@ -324,7 +323,7 @@ test "an agent who holds a ticket that they opened may transfer it and read why"
 }
 
 test "whatever fails, a transfer and its record are saved together, and once" with scenarios {
-  with_transfer_desk(() => {
+  with_specialists(() => {
     boss = log_in("boss")
     a = open_ticket(log_in("ann"))
     retrier = boss.with_header("idempotency-key", "once")

@@ -1,12 +1,10 @@
 import tasks
 import server/scenarios { TestClient, day, kill, move_clock, start, stored_rows }
-import ./scenes {
-  hire, log_in, next, open_ticket, profile, sign_up, with_desk, with_one_agent,
-  with_supervised_desk,
-}
+import ./desks { with_generalist, with_one_agent, with_two_tiers }
+import ./scenes { hire, log_in, next, open_ticket, profile, sign_up }
 
 test "a ticket starts with experts, and widens on its tier's schedule" with scenarios {
-  with_desk(() => {
+  with_two_tiers(() => {
     (ann, eve, ada, ned) =
       (sign_up("ann"), hire("eve"), hire("ada", "advanced"), hire("ned", "novice"))
     ids = [open_ticket(ann), open_ticket(ann), open_ticket(ann)]
@@ -21,7 +19,7 @@ test "a ticket starts with experts, and widens on its tier's schedule" with scen
 }
 
 test "neither the language nor the topic is relaxed, however long a ticket waits" with scenarios {
-  with_desk(() => {
+  with_two_tiers(() => {
     (ann, eve) = (sign_up("ann"), hire("eve"))
     _ = open_ticket(ann, language: "fr")
     _ = open_ticket(ann, topic: "login")
@@ -31,7 +29,7 @@ test "neither the language nor the topic is relaxed, however long a ticket waits
 }
 
 test "the least time left comes first, whatever the tier, the age or the skill" with scenarios {
-  with_desk(() => {
+  with_two_tiers(() => {
     (ann, eve) = (sign_up("ann"), hire("eve"))
     broad = `{"languages":["en","fr"],"skills":{"billing":"expert","login":"expert"},"capacity":9}`
     expect log_in("boss").put("/agents/eve", broad).status() == 204
@@ -44,7 +42,7 @@ test "the least time left comes first, whatever the tier, the age or the skill" 
 }
 
 test "tickets opened overnight are tied, and go oldest first" with scenarios {
-  with_desk(() => {
+  with_two_tiers(() => {
     (ann, eve) = (sign_up("ann"), hire("eve"))
     broad = profile("expert", 9).replace(`"en"`, `"en","fr"`)
     expect log_in("boss").put("/agents/eve", broad).status() == 204
@@ -57,7 +55,7 @@ test "tickets opened overnight are tied, and go oldest first" with scenarios {
 // The claims give a tie to the lowest id, so they rest on this.
 test "the oldest of tied tickets goes first, even if the machine's clock was set back"
     with scenarios {
-  with_desk(() => {
+  with_two_tiers(() => {
     (ann, eve) = (sign_up("ann"), hire("eve"))
     move_clock(12h)
     first = open_ticket(ann)
@@ -74,7 +72,7 @@ test "the oldest of tied tickets goes first, even if the machine's clock was set
 fn refusal(agent: TestClient) -> Text { agent.post("/next", "").text_at("error") }
 
 test "only an agent who is on duty and has room gets a ticket" with scenarios {
-  with_desk(() => {
+  with_two_tiers(() => {
     (ann, eve) = (sign_up("ann"), hire("eve", capacity: 1))
     ids = [open_ticket(ann), open_ticket(ann)]
     expect refusal(ann) == "not_an_agent"
@@ -88,7 +86,7 @@ test "only an agent who is on duty and has room gets a ticket" with scenarios {
 }
 
 test "a ticket goes back to the queue when its agent loses its language, or leaves" with scenarios {
-  with_desk(() => {
+  with_two_tiers(() => {
     (boss, ann, eve, max) = (log_in("boss"), sign_up("ann"), hire("eve"), hire("max"))
     id = open_ticket(ann)
     expect next(eve) == id
@@ -103,7 +101,7 @@ test "a ticket goes back to the queue when its agent loses its language, or leav
 
 test "agents who ask at once get different tickets, and no more than they have room for"
     with scenarios {
-  with_desk(() => {
+  with_two_tiers(() => {
     ann = sign_up("ann")
     agents = [hire("eve", capacity: 1), hire("max", capacity: 2)]
     ids = [open_ticket(ann), open_ticket(ann), open_ticket(ann), open_ticket(ann)]
@@ -115,7 +113,7 @@ test "agents who ask at once get different tickets, and no more than they have r
 }
 
 test "a repeated request shows a lost ticket only as it was, and only to an agent" with scenarios {
-  with_desk(() => {
+  with_two_tiers(() => {
     (boss, ann, eve) = (log_in("boss"), sign_up("ann"), hire("eve"))
     id = open_ticket(ann)
     repeater = eve.with_header("idempotency-key", "first")
@@ -130,7 +128,7 @@ test "a repeated request shows a lost ticket only as it was, and only to an agen
 }
 
 test "a key looks again until it's given a ticket, and then always gets that one" with scenarios {
-  with_supervised_desk(() => {
+  with_generalist(() => {
     (ann, poller) = (log_in("ann"), log_in("max").with_header("idempotency-key", "k"))
     expect next(poller) is none
     (a, b) = (open_ticket(ann), open_ticket(ann))
@@ -146,7 +144,7 @@ fn stored_keys() -> Int {
 
 // It's the stored keys that count toward a caller's limit.
 test "only a poll that's given a ticket uses up a key" with scenarios {
-  with_supervised_desk(() => {
+  with_generalist(() => {
     max = log_in("max")
     for i in 0..3 {
       expect next(max.with_header("idempotency-key", "poll-{i}")) is none
@@ -159,7 +157,7 @@ test "only a poll that's given a ticket uses up a key" with scenarios {
 }
 
 test "polls with one key that cross new tickets take only one of them" with scenarios {
-  with_supervised_desk(() => {
+  with_generalist(() => {
     (ann, poller) = (log_in("ann"), log_in("max").with_header("idempotency-key", "k"))
     seen = simulate(only: [], () => tasks.map_index(4, i => {
       if i % 2 == 0 { return next(poller) }
@@ -175,7 +173,7 @@ test "polls with one key that cross new tickets take only one of them" with scen
 
 test "when a tier's hours are cut, its old tickets widen first and its new ones are due first"
     with scenarios {
-  with_desk(() => {
+  with_two_tiers(() => {
     (ann, eve, ada) = (sign_up("ann"), hire("eve"), hire("ada", "advanced"))
     earlier = [open_ticket(ann), open_ticket(ann), open_ticket(ann)]
     move_clock(30m)
