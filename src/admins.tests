@@ -1,19 +1,16 @@
 // Which admin may dismiss which, when several have been added at different starts.
 import server/saved_state
-import server/scenarios { TestClient, anonymous, kill, move_clock, run_command, start }
+import server/scenarios { Reply, TestClient, anonymous, kill, move_clock, run_command, start }
 import ./desks { with_generalist, with_one_agent }
 import ./main
+import ./replies { outcome }
 import ./scenes { appoint, log_in, next, open_ticket, profile, set_duty, sign_up, with_server }
 
 fn restart_as(name: Str) {
   start(["ADMIN_NAME={name}", "ADMIN_PASSWORD={name} password"])
 }
 
-// Returns the status, and for a 403 its code.
-fn dismissal(admin: TestClient, name: Str) -> Text {
-  reply = admin.delete("/supervisors/{name}")
-  if reply.status() == 403 { "403 {reply.text_at("error")}" } else { "{reply.status()}" }
-}
+fn dismiss(admin: TestClient, name: Str) -> Reply { admin.delete("/supervisors/{name}") }
 
 test "a new admin dismisses the old one, whom neither a token nor a restart lets back in"
     with scenarios {
@@ -22,8 +19,8 @@ test "a new admin dismisses the old one, whom neither a token nor a restart lets
     path = "/tickets/{open_ticket(log_in("ann"))}"
     restart_as("chief")
     chief = log_in("chief")
-    expect dismissal(boss, "chief") == "403 outranked"
-    expect dismissal(chief, "boss") == "204"
+    expect outcome(dismiss(boss, "chief")) == "403 outranked"
+    expect outcome(dismiss(chief, "boss")) == "204"
     expect boss.get(path).status() == 404 and boss.get("/reports/open").status() == 403
 
     restart_as("boss")
@@ -43,7 +40,7 @@ test "a dismissed admin who is an agent sees their own tickets until they're rem
 
     restart_as("chief")
     chief = log_in("chief")
-    expect dismissal(chief, "boss") == "204"
+    expect outcome(dismiss(chief, "boss")) == "204"
     expect boss.get("/tickets/{a}").status() == 200 and boss.get("/tickets/{b}").status() == 404
     expect chief.delete("/agents/boss").status() == 204
     expect boss.get("/tickets/{a}").status() == 404
@@ -54,10 +51,10 @@ test "a dismissed admin who is an agent sees their own tickets until they're rem
 test "the latest admin outranks all the others" with scenarios {
   with_generalist(() => {
     for name in ["chief", "chief", "head"] { restart_as(name) }
-    expect dismissal(log_in("sue"), "boss") == "403 forbidden"
-    expect dismissal(log_in("chief"), "head") == "403 outranked"
-    expect dismissal(log_in("head"), "chief") == "204"
-      and dismissal(log_in("head"), "boss") == "204"
+    expect outcome(dismiss(log_in("sue"), "boss")) == "403 forbidden"
+    expect outcome(dismiss(log_in("chief"), "head")) == "403 outranked"
+    expect outcome(dismiss(log_in("head"), "chief")) == "204"
+      and outcome(dismiss(log_in("head"), "boss")) == "204"
   })
 }
 
@@ -67,7 +64,7 @@ test "a start changes no password, and makes no admin of someone who has joined"
     expect anonymous().post("/login", "name=boss&password=another+password", :form).status() == 401
     restart_as("ann")
     expect log_in("ann").get("/reports/open").status() == 403
-    expect dismissal(log_in("boss"), "sue") == "204"
+    expect outcome(dismiss(log_in("boss"), "sue")) == "204"
   })
 }
 
@@ -77,8 +74,8 @@ test "a new admin outranks the old one even if the machine's clock was set back"
     move_clock(-1h)
     restart_as("chief")
     restart_as("boss")
-    expect dismissal(log_in("boss"), "chief") == "403 outranked"
-    expect dismissal(log_in("chief"), "boss") == "204"
+    expect outcome(dismiss(log_in("boss"), "chief")) == "403 outranked"
+    expect outcome(dismiss(log_in("chief"), "boss")) == "204"
   })
 }
 
@@ -91,7 +88,7 @@ test "an admin is ranked however many members joined before them" with scenarios
     }
 
     for name in ["chief", "head"] { restart_as(name) }
-    expect dismissal(log_in("head"), "chief") == "204"
+    expect outcome(dismiss(log_in("head"), "chief")) == "204"
   })
 }
 
@@ -103,7 +100,8 @@ test "an earlier admin who is appointed is left a supervisor, and a later one ca
     expect boss.put("/supervisors/chief", "").text_at("error") == "outranked"
     expect chief.put("/supervisors/boss", "").status() == 204
     restart_as("boss")
-    expect boss.get("/reports/open").status() == 200 and dismissal(boss, "sue") == "403 forbidden"
+    expect boss.get("/reports/open").status() == 200
+      and outcome(dismiss(boss, "sue")) == "403 forbidden"
   })
 }
 
@@ -138,9 +136,9 @@ test "whatever cuts a start short, the admins end up in the order that they were
     simulate(() => restart_as("head"))
     restart_as("head")
     (boss, chief, head) = (log_in("boss"), log_in("chief"), log_in("head"))
-    expect dismissal(boss, "chief") == "403 outranked"
-      and dismissal(chief, "head") == "403 outranked"
-    expect dismissal(chief, "boss") == "204" and dismissal(head, "chief") == "204"
+    expect outcome(dismiss(boss, "chief")) == "403 outranked"
+      and outcome(dismiss(chief, "head")) == "403 outranked"
+    expect outcome(dismiss(chief, "boss")) == "204" and outcome(dismiss(head, "chief")) == "204"
   })
 }
 
@@ -184,7 +182,7 @@ fn Roster.dismiss(edit self, by: Name, whom: Name) {
     "403 outranked"
   }
 
-  expect dismissal(log_in(by.name), whom.name) == expected
+  expect outcome(dismiss(log_in(by.name), whom.name)) == expected
   if expected == "204" { @dismissed.push_unique(whom) }
 }
 

@@ -1,11 +1,8 @@
 import tasks
 import server/scenarios { Reply, TestClient, day, move_clock }
 import ./desks { with_one_agent, with_two_tiers }
-import ./scenes { hire, log_in, next, open_ticket, sign_up }
-
-fn say(client: TestClient, id: Str, verb: Str) -> Reply {
-  client.post("/tickets/{id}/{verb}", json.object().put("text", "{verb} by {client.name}").finish())
-}
+import ./replies { each_shown }
+import ./scenes { hire, log_in, next, open_ticket, say, sign_up }
 
 test "a ticket's messages are for its customer, its agent and supervisors" with scenarios {
   with_two_tiers(() => {
@@ -200,16 +197,13 @@ test "a ticket's messages come in pages, oldest first" with scenarios {
     (ann, max) = (log_in("ann"), log_in("max"))
     body = `{"topic":"billing","language":"en","tier":"gold","text":"one"}`
     a = ann.post("/tickets", body).text_at("id")
-    expect next(max) == a and max.post("/tickets/{a}/question", `{"text":"two"}`).status() == 200
-    expect ann.post("/tickets/{a}/messages", `{"text":"three"}`).status() == 200
+    expect next(max) == a and say(max, a, "question", "two").status() == 200
+    expect say(ann, a, "messages", "three").status() == 200
 
     first = ann.get("/tickets/{a}/messages?limit=2")
-    expect first.int_at("messages.size") == 2 and first.text_at("messages.0.text") == "one"
-    expect first.text_at("messages.1.text") == "two"
-    expect first.text_at("messages.1.kind") == "question"
+    expect each_shown(first, "messages", "text kind") == ["one from_customer", "two question"]
     rest = ann.get("/tickets/{a}/messages?limit=2&from={first.text_at("next")}")
-    expect rest.int_at("messages.size") == 1 and rest.text_at("messages.0.text") == "three"
-    expect rest.json_at("next") == "null"
+    expect each_shown(rest, "messages", "text") == ["three"] and rest.json_at("next") == "null"
     for limit in [0, 201] {
       expect ann.get("/tickets/{a}/messages?limit={limit}").status() == 400
     }

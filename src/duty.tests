@@ -2,22 +2,13 @@
 import tasks
 import server/scenarios { Reply, TestClient, day, move_clock }
 import ./desks { with_generalist, with_one_agent, with_one_hour_tier }
-import ./scenes { hire, log_in, next, open_ticket, set_duty, sign_up }
+import ./replies { each_shown, outcome, shown }
+import ./scenes { hire, log_in, next, open_ticket, say, set_duty, sign_up }
 
-// Returns a ticket's status, its agent, and its minutes used and left.
-fn summary(ticket: Reply) -> Text {
-  ["status", "agent", "minutes_used", "minutes_left"]
-    .map(field => ticket.json_at(field).replace(`"`, ""))
-    .join(" ")
-}
+fn summary(ticket: Reply) -> Text { shown(ticket, "status agent minutes_used minutes_left") }
 
 fn held_by(agent: TestClient) -> List<Text> {
-  listed = agent.get("/agents/{agent.name}/tickets")
-  List.filled_by(listed.int_at("tickets.size"), i => listed.text_at("tickets.{i}.id"))
-}
-
-fn answer(customer: TestClient, id: Str) -> Reply {
-  customer.post("/tickets/{id}/messages", `{"text":"This one"}`)
+  each_shown(agent.get("/agents/{agent.name}/tickets"), "tickets", "id")
 }
 
 // Eve and Max are experts on duty. Eve holds two of Ann's tickets: `running` shows 35 minutes, and
@@ -30,7 +21,7 @@ fn with_shift(scene: fn(Shift)) {
     (running, asked) = (open_ticket(ann), open_ticket(ann))
     expect next(eve) == running and next(eve) == asked
     move_clock(5m)
-    expect eve.post("/tickets/{asked}/question", `{"text":"Which?"}`).status() == 200
+    expect say(eve, asked, "question").status() == 200
     move_clock(30m)
     scene(Shift { ann, eve, max, running, asked })
   })
@@ -53,7 +44,7 @@ test "an answer sends a ticket to the queue if its agent is off duty" with scena
   with_shift((Shift { ann, eve, max, running, asked }) => {
     set_duty(eve, false)
     expect next(max) == running
-    answered = answer(ann, asked)
+    answered = say(ann, asked, "messages")
     expect answered.status() == 200 and summary(answered) == "queued null 5 55"
     set_duty(eve, true)
     expect held_by(eve).is_empty() and next(max) == asked
@@ -65,7 +56,7 @@ test "an agent who is back before the answer keeps that ticket, and gets no othe
   with_shift((Shift { ann, eve, asked, .. }) => {
     set_duty(eve, false)
     set_duty(eve, true)
-    expect summary(answer(ann, asked)) == "assigned eve 5 55"
+    expect summary(say(ann, asked, "messages")) == "assigned eve 5 55"
     set_duty(eve, true)
     expect held_by(eve) == [asked]
   })
@@ -92,7 +83,7 @@ test "an agent who is off duty may still act on a ticket that awaits its custome
 
   with_shift((Shift { eve, asked, .. }) => {
     set_duty(eve, false)
-    expect summary(eve.post("/tickets/{asked}/{verb}", `{"text":"Hello"}`)) == expected
+    expect summary(say(eve, asked, verb)) == expected
   })
 }
 
@@ -124,7 +115,7 @@ test "an agent who goes off duty just as they get a ticket and an answer is left
     newest = open_ticket(ann)
     _ = simulate(only: [], () => tasks.map_index(3, i => match i {
       0 => set_duty(eve, false)
-      1 => { expect answer(ann, asked).status() == 200 }
+      1 => { expect say(ann, asked, "messages").status() == 200 }
       else => { expect eve.post("/next", "").status() is 200 | 409 }
     }))
 
@@ -142,21 +133,20 @@ test "logging out puts an agent off duty, though they have another session" with
     (ann, first) = (log_in("ann"), log_in("max"))
     (a, b) = (open_ticket(ann), open_ticket(ann))
     expect next(first) == a and next(first) == b
-    expect first.post("/tickets/{b}/question", `{"text":"Which?"}`).status() == 200
+    expect say(first, b, "question").status() == 200
     second = log_in("max")
     move_clock(5m)
     expect first.post("/logout", "").status() == 204 and first.get("/catalog").status() == 401
 
     expect second.get("/agents/max").json_at("is_on_duty") == "false"
-    refused = second.post("/next", "")
-    expect refused.status() == 409 and refused.text_at("error") == "off_duty"
+    expect outcome(second.post("/next", "")) == "409 off_duty"
     expect summary(ann.get("/tickets/{a}")) == "queued null 5 115"
     expect summary(ann.get("/tickets/{b}")) == "awaiting_customer max 0 120"
     expect log_in("sue").get("/reports/gaps").body
       == `{"gaps":[{"topic":"billing","language":"en","best_grade_on_duty":null,"stuck_tickets":1},`
         + `{"topic":"api","language":"en","best_grade_on_duty":null,"stuck_tickets":0}]}`
 
-    expect summary(answer(ann, b)) == "queued null 0 120"
+    expect summary(say(ann, b, "messages")) == "queued null 0 120"
     expect log_in("max").get("/agents/max").json_at("is_on_duty") == "false"
   })
 }
@@ -206,16 +196,14 @@ test "an agent keeps their tickets when they lose a skill, and none when they're
     (a, b) = (open_ticket(ann), open_ticket(ann))
     expect next(max) == a and next(max) == b
     move_clock(5m)
-    for id in [a, b] {
-      expect max.post("/tickets/{id}/question", `{"text":"Which?"}`).status() == 200
-    }
+    for id in [a, b] { expect say(max, id, "question").status() == 200 }
 
     expect boss.put("/agents/max", `{"languages":["en"],"skills":{},"capacity":3}`).status() == 204
-    expect summary(answer(ann, a)) == "assigned max 5 115"
+    expect summary(say(ann, a, "messages")) == "assigned max 5 115"
     expect boss.delete("/agents/max").status() == 204
     move_clock(30m)
     expect summary(ann.get("/tickets/{a}")) == "queued null 35 85"
     expect summary(ann.get("/tickets/{b}")) == "awaiting_customer null 5 115"
-    expect summary(answer(ann, b)) == "queued null 5 115"
+    expect summary(say(ann, b, "messages")) == "queued null 5 115"
   })
 }

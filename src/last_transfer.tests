@@ -1,24 +1,12 @@
 // Tests of the latest transfer that's shown on a ticket.
-import json
 import server/scenarios { Reply, TestClient, kill, move_clock, start }
 import ./desks { with_specialists }
-import ./scenes { appoint, log_in, next, open_ticket }
-
-// Sends a transfer that has this note, and sets one field.
-fn pass_on(client: TestClient, id: Str, field: Str, value: Str, note: Str) -> Reply {
-  client.post("/tickets/{id}/transfer", json.object().put(field, value).put("note", note).finish())
-}
+import ./replies { outcome, transfer_at }
+import ./scenes { appoint, log_in, next, open_ticket, say, transfer }
 
 // Returns who made a ticket's last transfer, what it changed, and its note as JSON.
 fn latest(ticket: Reply) -> Text {
-  sides = ["before", "after"].map(side => {
-    ["topic", "language", "min_grade"]
-      .map(field => ticket.text_at("last_transfer.{side}.{field}"))
-      .join(" ")
-  })
-
-  (by, note) = (ticket.text_at("last_transfer.by"), ticket.json_at("last_transfer.note"))
-  "{by}: {sides.join(" to ")}, {note}"
+  "{transfer_at(ticket, "last_transfer")}, {ticket.json_at("last_transfer.note")}"
 }
 
 // Returns each listed ticket's id, and its last transfer's note if it has had one.
@@ -45,7 +33,7 @@ test "the next agent is shown a ticket's last transfer as its history has it" wi
     (max, eve) = (log_in("max"), log_in("eve"))
     a = open_ticket(log_in("ann"))
     expect next(max) == a
-    expect pass_on(max, a, "topic", "api", "It's about an API key.").status() == 200
+    expect transfer(max, a, `"topic":"api"`, "It's about an API key.").status() == 200
     move_clock(10m)
     taken = eve.post("/next", "")
     expect taken.text_at("id") == a
@@ -62,12 +50,11 @@ test "a newer transfer replaces the last at once, and a refused one doesn't" wit
   with_specialists(() => {
     sue = appoint("sue")
     a = open_ticket(log_in("ann"))
-    expect pass_on(sue, a, "language", "fr", "first").text_at("last_transfer.note") == "first"
+    expect transfer(sue, a, `"language":"fr"`, "first").text_at("last_transfer.note") == "first"
     second = `sue: billing fr novice to billing fr expert, "second"`
-    expect latest(pass_on(sue, a, "min_grade", "expert", "second")) == second
+    expect latest(transfer(sue, a, `"min_grade":"expert"`, "second")) == second
 
-    refused = pass_on(sue, a, "min_grade", "expert", "third")
-    expect refused.status() == 409 and refused.text_at("error") == "no_change"
+    expect outcome(transfer(sue, a, `"min_grade":"expert"`, "third")) == "409 no_change"
     expect latest(sue.get("/tickets/{a}")) == second
     expect sue.get("/tickets/{a}/transfers").int_at("transfers.size") == 2
   })
@@ -81,8 +68,8 @@ test "each ticket on a report has its own last transfer" with scenarios {
     b = open_ticket(ann)
     move_clock(1m)
     c = open_ticket(ann)
-    expect pass_on(sue, c, "language", "fr", "for C").status() == 200
-    expect pass_on(sue, a, "topic", "api", "for A").status() == 200
+    expect transfer(sue, c, `"language":"fr"`, "for C").status() == 200
+    expect transfer(sue, a, `"topic":"api"`, "for A").status() == 200
     expect notes_listed(sue.get("/reports/open")) == [(a, "for A"), (b, none), (c, "for C")]
     expect notes_listed(sue.get("/reports/open?language=fr")) == [(c, "for C")]
 
@@ -100,14 +87,14 @@ test "the last transfer stays through a question, an answer, a release and a rep
   with_specialists(() => {
     (sue, ann, max) = (appoint("sue"), log_in("ann"), log_in("max"))
     a = open_ticket(ann)
-    expect latest(pass_on(sue, a, "min_grade", "expert", "A large refund.")) == refund
+    expect latest(transfer(sue, a, `"min_grade":"expert"`, "A large refund.")) == refund
     expect next(max) == a
-    expect latest(max.post("/tickets/{a}/question", `{"text":"Which?"}`)) == refund
-    expect latest(ann.post("/tickets/{a}/messages", `{"text":"This"}`)) == refund_without_note
+    expect latest(say(max, a, "question")) == refund
+    expect latest(say(ann, a, "messages")) == refund_without_note
     expect latest(max.post("/tickets/{a}/release", "")) == refund_without_note
     again = max.post("/next", "")
     expect again.text_at("id") == a and latest(again) == refund
-    expect latest(max.post("/tickets/{a}/reply", `{"text":"Done"}`)) == refund_without_note
+    expect latest(say(max, a, "reply")) == refund_without_note
 
     kill()
     start([])
@@ -120,13 +107,13 @@ test "a customer is shown the last transfer's note only while they're the agent"
   with_specialists(() => {
     (sue, max) = (appoint("sue"), log_in("max"))
     a = open_ticket(max)
-    expect pass_on(sue, a, "min_grade", "expert", "A large refund.").status() == 200
+    expect transfer(sue, a, `"min_grade":"expert"`, "A large refund.").status() == 200
     expect latest(max.get("/tickets/{a}")) == refund_without_note
     expect max.get("/tickets").json_at("tickets.0.last_transfer.note") == "null"
 
     expect next(max) == a and latest(max.get("/tickets/{a}")) == refund
     expect notes_listed(max.get("/tickets")) == [(a, "A large refund.")]
-    expect latest(pass_on(max, a, "language", "fr", "Not mine"))
+    expect latest(transfer(max, a, `"language":"fr"`, "Not mine"))
       == "max: billing en expert to billing fr expert, null"
     expect max.post("/tickets/{a}/withdraw", "").json_at("last_transfer.note") == "null"
   })
@@ -137,8 +124,8 @@ test "the last transfer is the last of a history that's longer than a page" with
     sue = appoint("sue")
     a = open_ticket(log_in("ann"))
     for i in 1..=60 {
-      language = if i % 2 == 1 { "fr" } else { "en" }
-      expect pass_on(sue, a, "language", language, "{i}").status() == 200
+      language = if i % 2 == 1 { `"language":"fr"` } else { `"language":"en"` }
+      expect transfer(sue, a, language, "{i}").status() == 200
     }
 
     taken = log_in("max").post("/next", "")
@@ -157,7 +144,7 @@ test "the longest notes are whole, and shorten no page" with scenarios {
     note = "n".repeat(10_000)
     expected: List<(Text, Text?)> = List.filled_by(200, _ => (open_ticket(customer), some(note)))
     for (id, _) in expected {
-      expect pass_on(sue, id, "topic", "api", note).status() == 200
+      expect transfer(sue, id, `"topic":"api"`, note).status() == 200
     }
 
     expect notes_listed(sue.get("/reports/open?limit=200")) == expected
@@ -174,7 +161,7 @@ test "a repeated write shows its note only while the agent still has the ticket"
   with_specialists(() => {
     (sue, max) = (appoint("sue"), log_in("max"))
     a = open_ticket(max)
-    expect pass_on(sue, a, "min_grade", "expert", "A large refund.").status() == 200
+    expect transfer(sue, a, `"min_grade":"expert"`, "A large refund.").status() == 200
     if verb != "next" { expect next(max) == a }
     path = if verb == "next" { "/next" } else { "/tickets/{a}/{verb}" }
     body = if verb == "next" { "" } else { `{"text":"Hello"}` }
@@ -196,7 +183,7 @@ test "a supervisor's repeated write keeps its note, though they never had the ti
   with_specialists(() => {
     sue = appoint("sue")
     a = open_ticket(log_in("ann"))
-    expect pass_on(sue, a, "min_grade", "expert", "A large refund.").status() == 200
+    expect transfer(sue, a, `"min_grade":"expert"`, "A large refund.").status() == 200
     repeater = sue.with_header("idempotency-key", "once")
     first = repeater.post("/tickets/{a}/{verb}", body)
     expect first.json_at("last_transfer.note") != "null"
@@ -212,7 +199,7 @@ test "a repeat that has no note to lose is as it was" with scenarios {
     expect early.post("/next", "").status() == 204
     a = open_ticket(log_in("ann"))
     taken = late.post("/next", "")
-    expect pass_on(sue, a, "topic", "api", "Not for Max").status() == 200
+    expect transfer(sue, a, `"topic":"api"`, "Not for Max").status() == 200
     expect early.post("/next", "").status() == 204 and late.post("/next", "").body == taken.body
   })
 }
@@ -221,7 +208,7 @@ test "a supervisor who is dismissed can't read a note by repeating a write" with
   with_specialists(() => {
     sue = appoint("sue")
     a = open_ticket(log_in("ann"))
-    expect pass_on(log_in("boss"), a, "min_grade", "expert", "Secret").status() == 200
+    expect transfer(log_in("boss"), a, `"min_grade":"expert"`, "Secret").status() == 200
     repeater = sue.with_header("idempotency-key", "once")
     expect repeater.post("/tickets/{a}/withdraw", "").text_at("last_transfer.note") == "Secret"
     expect log_in("boss").delete("/supervisors/sue").status() == 204

@@ -4,7 +4,7 @@
 import json { Json }
 import server/scenarios { Reply, TestClient, checkpoint, kill, move_clock, start }
 import ./desks { with_two_tiers }
-import ./scenes { log_in, sign_up, transfer }
+import ./scenes { log_in, sign_up }
 
 type Topic = billing | login
 type Language = en | fr

@@ -6,6 +6,7 @@
 // the second, and she, Ada and Max went off duty.
 import server/scenarios { anonymous, checkpoint, kill, move_clock, start, wait_for }
 import ./main
+import ./replies { each_shown }
 import ./scenes { log_in, next, set_duty }
 
 const saved_files = embed "old_data/"
@@ -22,14 +23,7 @@ fn with_old_data(scene: fn()) {
 
 // Returns each of Ann's tickets, oldest first, as its status, its agent and its minutes used.
 fn tickets_seen() -> List<Text> {
-  listed = log_in("ann").get("/tickets")
-  List
-    .filled_by(listed.int_at("tickets.size"), i => {
-      ["status", "agent", "minutes_used"]
-        .map(field => listed.json_at("tickets.{i}.{field}").replace(`"`, ""))
-        .join(" ")
-    })
-    .reversed()
+  each_shown(log_in("ann").get("/tickets"), "tickets", "status agent minutes_used").reversed()
 }
 
 // What they should be once this many minutes have passed since 09:00.

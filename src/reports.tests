@@ -1,7 +1,8 @@
 import server/scenarios { TestClient, day, move_clock }
 import ./backlog { backlog, backlog_size, cheaply, Order }
 import ./desks { with_one_hour_tier, with_specialists, with_two_tiers }
-import ./scenes { hire, log_in, next, open_ticket, profile, sign_up }
+import ./replies { each_shown }
+import ./scenes { hire, log_in, next, open_ticket, profile, say, sign_up }
 
 test "late tickets are listed most overdue first, until they're closed" with scenarios {
   with_two_tiers(() => {
@@ -17,7 +18,7 @@ test "late tickets are listed most overdue first, until they're closed" with sce
     // it.
     move_clock(5m)
     expect next(eve) == first
-    expect eve.post("/tickets/{first}/question", `{"text":"Which?"}`).status() == 200
+    expect say(eve, first, "question").status() == 200
     expect boss.get("/reports/late").text_at("tickets.0.id") == first
     move_clock(20m)
     expect boss.get("/reports/late").text_at("tickets.0.id") == second
@@ -25,7 +26,7 @@ test "late tickets are listed most overdue first, until they're closed" with sce
     expect boss.get("/reports/late?limit=1").int_at("tickets.size") == 1
     expect boss.get("/reports/late?skip=9").body == `{"total":2,"tickets":[]}`
 
-    expect eve.post("/tickets/{first}/reply", `{"text":"Done"}`).status() == 200
+    expect say(eve, first, "reply").status() == 200
     expect boss.get("/reports/late").int_at("total") == 1
     expect eve.get("/reports/late").status() == 403
   })
@@ -47,10 +48,7 @@ test "tickets that are equally late are listed once each, oldest first" with sce
 // Returns the open list's total, and the ids on its page.
 fn open_seen(boss: TestClient, query: Str) -> (Int, List<Text>) {
   page = boss.get("/reports/open{query}")
-  (
-    page.int_at("total"),
-    List.filled_by(page.int_at("tickets.size"), i => page.text_at("tickets.{i}.id")),
-  )
+  (page.int_at("total"), each_shown(page, "tickets", "id"))
 }
 
 test "supervisors find every open ticket, and can narrow the list" with scenarios {
@@ -68,7 +66,7 @@ test "supervisors find every open ticket, and can narrow the list" with scenario
     }
 
     [a, b, c, d] = ids else panic("she opened four")
-    expect next(max) == a and max.post("/tickets/{a}/question", `{"text":"Which?"}`).status() == 200
+    expect next(max) == a and say(max, a, "question").status() == 200
     expect ann.post("/tickets/{d}/withdraw", "").status() == 200
     move_clock(10m)
     expect open_seen(boss, "") == (3, [b, c, a])

@@ -68,7 +68,14 @@ pub fn next(agent: TestClient) -> Text? {
   if reply.status() == 204 { none } else { reply.text_at("id") }
 }
 
+// Posts a text to one of a ticket's routes, such as "question", or "messages" for its customer.
+pub fn say(client: TestClient, id: Str, verb: Str, text: Str? = none) -> Reply {
+  usual = "{verb} by {client.name}"
+  client.post("/tickets/{id}/{verb}", json.object().put("text", text else usual).finish())
+}
+
 // Sends a transfer that has a note and these members of a JSON object.
-pub fn transfer(client: TestClient, id: Str, fields: Str) -> Reply {
-  client.post("/tickets/{id}/transfer", "\{\"note\":\"Note by {client.name}\",{fields}}")
+pub fn transfer(client: TestClient, id: Str, fields: Str, note: Str? = none) -> Reply {
+  usual = "Note by {client.name}"
+  client.post("/tickets/{id}/transfer", "\{\"note\":{json.quote(note else usual)},{fields}}")
 }

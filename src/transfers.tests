@@ -1,12 +1,8 @@
 import tasks
 import server/scenarios { Reply, TestClient, kill, move_clock, start }
 import ./desks { with_generalist, with_specialists }
-import ./scenes { log_in, next, open_ticket, set_duty, transfer }
-
-// Returns these fields of a reply's JSON, with spaces between them.
-fn shown(reply: Reply, fields: Str, under: Str = "") -> Text {
-  fields.words().map(field => reply.json_at(under + field).replace(`"`, "")).join(" ")
-}
+import ./replies { outcome, shown, transfer_at }
+import ./scenes { log_in, next, open_ticket, say, set_duty, transfer }
 
 fn first_gap(boss: TestClient) -> Text {
   shown(boss.get("/reports/gaps"), "topic language best_grade_on_duty stuck_tickets", "gaps.0.")
@@ -15,12 +11,7 @@ fn first_gap(boss: TestClient) -> Text {
 // Returns each transfer on a page, as who made it and what it changed.
 fn history(reader: TestClient, id: Str, query: Str = "") -> List<Text> {
   page = reader.get("/tickets/{id}/transfers{query}")
-  List.filled_by(page.int_at("transfers.size"), i => {
-    sides = ["before", "after"].map(
-      side => shown(page, "topic language min_grade", "transfers.{i}.{side}.")
-    )
-    "{page.text_at("transfers.{i}.by")}: {sides.join(" to ")}"
-  })
+  List.filled_by(page.int_at("transfers.size"), i => transfer_at(page, "transfers.{i}"))
 }
 
 test "a misfiled ticket goes to its new topic with the time that it has used" with scenarios {
@@ -29,7 +20,7 @@ test "a misfiled ticket goes to its new topic with the time that it has used" wi
     a = open_ticket(ann)
     expect next(max) == a
     move_clock(5m)
-    moved = max.post("/tickets/{a}/transfer", `{"topic":"api","note":"It's about an API key."}`)
+    moved = transfer(max, a, `"topic":"api"`, "It's about an API key.")
     expect moved.status() == 200
     expect shown(moved, "topic language status agent") == "api en queued null"
     expect shown(moved, "minutes_used minutes_left min_grade required_grade")
@@ -90,12 +81,12 @@ test "a transferred ticket still awaits its customer, and may then be stuck" wit
     a = open_ticket(ann)
     expect next(max) == a
     move_clock(5m)
-    expect max.post("/tickets/{a}/question", `{"text":"Which?"}`).status() == 200
+    expect say(max, a, "question").status() == 200
     expect shown(transfer(max, a, `"language":"fr"`), "status agent") == "awaiting_customer null"
     expect max.get("/agents/max/tickets").int_at("tickets.size") == 0
 
     move_clock(30m)
-    answered = ann.post("/tickets/{a}/messages", `{"text":"Celui-ci"}`)
+    answered = say(ann, a, "messages")
     expect shown(answered, "status language minutes_used minutes_left") == "queued fr 5 115"
     expect next(max) is none and first_gap(boss) == "billing fr null 1"
   })
@@ -178,21 +169,12 @@ test "a lower min_grade on a return is refused after what isn't offered, and bef
     expect next(eve) == a
     for (fields, expected) in [
       (`"topic":"billing","min_grade":"novice","language":"de"`, "400 language"),
-      (`"topic":"billing","min_grade":"novice"`, "403"),
+      (`"topic":"billing","min_grade":"novice"`, "403 forbidden"),
       (`"topic":"billing","min_grade":"advanced"`, "409 too_many_transfers"),
     ] {
       expect outcome(transfer(eve, a, fields)) == expected
     }
   })
-}
-
-// Returns a reply's status, and for a 400 or a 409, its field or its code.
-fn outcome(reply: Reply) -> Text {
-  match reply.status() {
-    400 => "400 {reply.text_at("field")}"
-    409 => "409 {reply.text_at("error")}"
-    else => "{reply.status()}"
-  }
 }
 
 test "a transfer needs the right caller, a note and an open ticket, and it lasts" with scenarios {
@@ -236,7 +218,7 @@ test "after 10 transfers only a supervisor makes another, and after 200 nobody" 
     expect outcome(transfer(boss, a, `"language":"fr"`)) == "409 too_many_transfers"
 
     // The notes haven't used up any of the ticket's messages.
-    expect ann.post("/tickets/{a}/messages", `{"text":"Hello?"}`).status() == 200
+    expect say(ann, a, "messages").status() == 200
   })
 }
 
@@ -255,10 +237,10 @@ test "of several reasons to refuse a transfer, the first is given" with scenario
       (ida, `"topic":"Sales"`, "400 topic"),
       (ida, `"min_grade":null`, "400 min_grade"),
       (ida, `"topic":"sales"`, "404"),
-      (ann, `"topic":"sales"`, "403"),
+      (ann, `"topic":"sales"`, "403 forbidden"),
       (max, `"language":"de","topic":"sales"`, "400 topic"),
       (max, `"language":"de","min_grade":"novice"`, "400 language"),
-      (max, `"language":"fr","min_grade":"novice"`, "403"),
+      (max, `"language":"fr","min_grade":"novice"`, "403 forbidden"),
       (max, `"min_grade":"expert"`, "409 no_change"),
     ] {
       expect outcome(transfer(client, a, fields)) == expected
@@ -267,7 +249,7 @@ test "of several reasons to refuse a transfer, the first is given" with scenario
     expect max.get("/tickets/{a}").body == held and history(max, a).size == 10
     expect ann.post("/tickets/{a}/withdraw", "").status() == 200
     expect [max, ann, boss].map(client => outcome(transfer(client, a, `"topic":"sales"`)))
-      == ["404", "403", "409 closed"]
+      == ["404", "403 forbidden", "409 closed"]
   })
 }
 

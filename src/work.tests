@@ -1,7 +1,8 @@
 import tasks
 import server/scenarios { TestClient, day, kill, move_clock, start, stored_rows }
 import ./desks { with_generalist, with_one_agent, with_two_tiers }
-import ./scenes { hire, log_in, next, open_ticket, profile, sign_up }
+import ./replies { each_shown, outcome }
+import ./scenes { hire, log_in, next, open_ticket, profile, say, sign_up }
 
 test "a ticket starts with experts, and widens on its tier's schedule" with scenarios {
   with_two_tiers(() => {
@@ -69,18 +70,16 @@ test "the oldest of tied tickets goes first, even if the machine's clock was set
   })
 }
 
-fn refusal(agent: TestClient) -> Text { agent.post("/next", "").text_at("error") }
-
 test "only an agent who is on duty and has room gets a ticket" with scenarios {
   with_two_tiers(() => {
     (ann, eve) = (sign_up("ann"), hire("eve", capacity: 1))
     ids = [open_ticket(ann), open_ticket(ann)]
-    expect refusal(ann) == "not_an_agent"
+    expect outcome(ann.post("/next", "")) == "403 not_an_agent"
     expect eve.get("/tickets/{ids[0]}").status() == 404
-    expect next(eve) == ids[0] and refusal(eve) == "no_room"
+    expect next(eve) == ids[0] and outcome(eve.post("/next", "")) == "409 no_room"
     expect eve.get("/agents/eve/tickets").text_at("tickets.0.id") == ids[0]
     expect eve.put("/agents/eve/duty", `{"is_on_duty":false}`).status() == 204
-    expect refusal(eve) == "off_duty"
+    expect outcome(eve.post("/next", "")) == "409 off_duty"
     expect ann.get("/agents/eve/tickets").status() == 404
   })
 }
@@ -192,13 +191,11 @@ test "an agent whose capacity is lowered keeps their tickets, and gets no more u
     (a, b, c) = (open_ticket(ann), open_ticket(ann), open_ticket(ann))
     expect next(max) == a and next(max) == b
     expect log_in("boss").put("/agents/max", profile("expert", 1)).status() == 204
-    held = max.get("/agents/max/tickets")
-    expect held.text_at("tickets.0.id") == a and held.text_at("tickets.1.id") == b
+    expect each_shown(max.get("/agents/max/tickets"), "tickets", "id") == [a, b]
 
-    expect max.post("/tickets/{a}/reply", `{"text":"Done"}`).status() == 200
-    refused = max.post("/next", "")
-    expect refused.status() == 409 and refused.text_at("error") == "no_room"
-    expect max.post("/tickets/{b}/reply", `{"text":"Done"}`).status() == 200
+    expect say(max, a, "reply").status() == 200
+    expect outcome(max.post("/next", "")) == "409 no_room"
+    expect say(max, b, "reply").status() == 200
     expect next(max) == c
   })
 }
