@@ -191,16 +191,23 @@ test "a supervisor's repeated write keeps its note, though they never had the ti
   })
 }
 
+// Max took the ticket before it had a transfer, and Ann was shown one without its note.
 test "a repeat that has no note to lose is as it was" with scenarios {
   with_specialists(() => {
-    (sue, max) = (appoint("sue"), log_in("max"))
-    (early, late) =
-      (max.with_header("idempotency-key", "1"), max.with_header("idempotency-key", "2"))
-    expect early.post("/next", "").status() == 204
+    sue = appoint("sue")
+    max = log_in("max").with_header("idempotency-key", "once")
+    ann = log_in("ann").with_header("idempotency-key", "once")
     a = open_ticket(log_in("ann"))
-    taken = late.post("/next", "")
+    taken = max.post("/next", "")
+    expect taken.json_at("last_transfer") == "null"
     expect transfer(sue, a, `"topic":"api"`, "Not for Max").status() == 200
-    expect early.post("/next", "").status() == 204 and late.post("/next", "").body == taken.body
+    written = say(ann, a, "messages")
+    expect written.json_at("last_transfer.note") == "null"
+
+    expect transfer(sue, a, `"language":"fr"`, "Not for Ann").status() == 200
+    for (first, repeated) in [(taken, max.post("/next", "")), (written, say(ann, a, "messages"))] {
+      expect repeated.body == first.body and repeated.header("x-already-done") is not ""
+    }
   })
 }
 

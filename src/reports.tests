@@ -1,7 +1,7 @@
 import server/scenarios { TestClient, day, move_clock }
 import ./backlog { backlog, backlog_size, cheaply, Order }
 import ./desks { with_one_hour_tier, with_specialists, with_two_tiers }
-import ./replies { each_shown }
+import ./replies { each_shown, outcome }
 import ./scenes { hire, log_in, next, open_ticket, profile, say, sign_up }
 
 test "late tickets are listed most overdue first, until they're closed" with scenarios {
@@ -223,13 +223,15 @@ test "one offered tier that nobody on duty can serve in time makes a gap" with s
     expect gaps_seen(boss) == ["billing en novice 0"]
     set_tier("platinum", `{"hours":8,"widening":[],"is_offered":false}`)
     expect gaps_seen(boss).is_empty()
-    set_tier("platinum", `{"hours":8,"widening":[]}`)
+    set_tier("platinum", `{"hours":8,"widening":[],"is_offered":true}`)
+    expect gaps_seen(boss) == ["billing en novice 0"]
     max = hire("max", capacity: 1)
     expect gaps_seen(boss).is_empty()
 
     // It makes no difference that he has no room.
     id = open_ticket(sign_up("ann"))
-    expect next(max) == id and gaps_seen(boss).is_empty()
+    expect next(max) == id and outcome(max.post("/next", "")) == "409 no_room"
+    expect gaps_seen(boss).is_empty()
   })
 }
 

@@ -38,7 +38,7 @@ test "a profile that makes no sense is refused" with scenarios {
   })
 }
 
-test "only the admin appoints and dismisses supervisors" with scenarios {
+test "only an admin appoints and dismisses supervisors" with scenarios {
   with_server(() => {
     (boss, sue, _) = (log_in("boss"), sign_up("sue"), sign_up("ann"))
     expect sue.put("/supervisors/sue", "").status() == 403

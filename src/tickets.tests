@@ -60,7 +60,7 @@ test "a new calendar or tier changes neither the time used nor the promise" with
   })
 }
 
-// Whether this should be so is an open question in NOTES.md.
+// The desk believes the machine's clock. README.md gives this among its limits.
 test "if the machine's clock is set back for one write, the time in between is counted again"
     with scenarios {
   with_two_tiers(() => {
