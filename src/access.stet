@@ -8,8 +8,9 @@ import server/saved_state { Tx }
 import server/store
 import ./message { Message }
 import ./paging { Paging }
+import ./roles { is_admin, supervisor_role }
 import ./skills { Grade }
-import ./state { admin_role, State, supervisor_role }
+import ./state { State }
 import ./ticket { Event, Ticket }
 import ./transfer { Transfer }
 
@@ -30,7 +31,7 @@ pub fn writer_for(tx: Tx) -> Viewer {
 }
 
 pub fn require_admin(caller: http.Staff<Text>) {
-  if caller.role < admin_role { fail error.forbidden() }
+  if not is_admin(caller.role) { fail error.forbidden() }
 }
 
 // Returns the id of the member with this name, if the viewer is that member or a supervisor. Anyone

@@ -18,9 +18,11 @@ import ./catalog
 import ./conversation
 import ./message
 import ./privacy
+import ./repairs
 import ./reports
+import ./roles { supervisor_role }
 import ./staff
-import ./state { database, supervisor_role }
+import ./state { database }
 import ./tickets
 import ./transfer
 import ./transfers
@@ -59,8 +61,9 @@ fn main() {
   // Check the settings first, since opening the data may upgrade it, and that can't be undone.
   http_config.validate(host)
   with saved_state.Store = database.open() {
-    admins.add_from_env()
-    staff.recall_stranded_tickets()
+    earlier_admins = repairs.rank_admins(admins.list())
+    admins.add_from_env(earlier_admins)
+    repairs.recall_stranded_tickets()
     cores.each(config.core_count(port), _ => {
       http.serve(
         host,

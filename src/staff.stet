@@ -3,15 +3,15 @@ import error
 import json { Json }
 import server/http { Request, Response, SignedIn, Staff }
 import server/members
-import server/rules
 import server/saved_state { Tx }
 import server/verbs { Verbs }
 import ./access
 import ./paging { Paging }
+import ./roles { ordinary_role, supervisor_role }
 import ./routing
 import ./skills { Agent, Capacity, Languages, Skills }
 import ./snapshot { name_of, Snapshot }
-import ./state { database, State, supervisor_role }
+import ./state { database, State }
 
 pub fn add_routes(edit router: http.Router<Text>) {
   router.read("GET /agents", list_agents)
@@ -110,29 +110,12 @@ pub fn change_duty(edit state: State, edit tx: Tx, id: Str, is_on_duty: Bool) {
   routing.recall_tickets(edit state, id)
 }
 
-// Earlier builds let an agent go off duty with running tickets, so their data may have some. Each
-// agent gets a change of their own, since one for all of them could be too large to save.
-pub fn recall_stranded_tickets() {
-  for id in agents_with_stranded_tickets(database.state()) {
-    database.change(rules.no_caller(), (state, tx) => {
-      tx.allow_when_full()
-      routing.recall_tickets(edit state, id)
-    })
-  }
-}
-
-fn agents_with_stranded_tickets(state: State) -> List<Text> {
-  state.agents.all().keys().filter(id => {
-    state.tickets.all_with_key(it => it.agent, id).values().any(held => state.is_stranded(held))
-  })
-}
-
 fn appoint_supervisor(caller: Staff<Text>, request: Request, name: Str) -> Response {
   set_role(caller, request, name, supervisor_role)
 }
 
 fn dismiss_supervisor(caller: Staff<Text>, request: Request, name: Str) -> Response {
-  set_role(caller, request, name, 0)
+  set_role(caller, request, name, ordinary_role)
 }
 
 fn set_role(caller: Staff<Text>, request: Request, name: Str, role: Int) -> Response {

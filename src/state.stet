@@ -9,14 +9,11 @@ import server/store
 import ./calendar { BusinessTime, Calendar, DeskClock }
 import ./changes
 import ./message { Message, MessageKind, Messages, MessageText }
+import ./roles { supervisor_role }
 import ./routing
 import ./skills { Agent, Code, Grade, Schedule }
 import ./ticket { Hours, Terms, Ticket }
 import ./transfer { Transfer }
-
-// Members' roles. Everyone else has role 0. admins.stet raises admins to rank them.
-pub const supervisor_role = 1
-pub const admin_role = 2
 
 // A topic or a language that new tickets may have. Its key is all there is to it.
 pub data Offered {}

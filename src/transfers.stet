@@ -8,9 +8,10 @@ import ./access
 import ./message { MessageText }
 import ./paging { Paging }
 import ./refusals
+import ./roles { supervisor_role }
 import ./skills { Code, Grade }
 import ./snapshot { Snapshot }
-import ./state { State, supervisor_role }
+import ./state { State }
 import ./ticket { Needs, Ticket }
 import ./transfer { Transfer }
 import ./transfer_history { last_min_grade }
