@@ -26,12 +26,16 @@ fn log_in(_: Anyone<NoLimit>, request: Request) -> Response {
   members.log_in_by_name(request, database)
 }
 
-// An agent goes off duty in the change that ends their session, so that nothing can come between.
+// The library's logout works even on a full desk, but can't make a change of ours along with it. So
+// it's for anyone who isn't an agent, and for an agent whom there's no room to put off duty.
 fn log_out(caller: SignedIn<Text>, request: Request) -> Response {
-  if not database.state().agents.has(caller.id) {
-    return members.log_out(request, caller, database)
-  }
+  is_done = database.state().agents.has(caller.id) and end_duty_and_session(caller)
+  if is_done { http.empty(204) } else { members.log_out(request, caller, database) }
+}
 
+// Ends both in one change, so that nothing can come between. If the desk is too full for that, it
+// ends neither, and returns false.
+fn end_duty_and_session(caller: SignedIn<Text>) -> Bool {
   sessions = database.members().list_sessions(rules.caller(caller))
   database.change(caller, (state, tx) => {
     staff.change_duty(edit state, edit tx, tx.user_id, is_on_duty: false)
@@ -40,10 +44,10 @@ fn log_out(caller: SignedIn<Text>, request: Request) -> Response {
         members.end_session(edit tx, tx.user_id, session.id, database)
       }
     }
+
+    true
   }) catch error.Error { status: 507, .. } {
     Log.line("the desk is too full to put an agent off duty, so only their session ends")
-    return members.log_out(request, caller, database)
+    false
   }
-
-  http.empty(204)
 }

@@ -3,7 +3,7 @@ import tasks
 import server/scenarios { Reply, TestClient, day, move_clock }
 import ./desks { with_generalist, with_one_agent, with_one_hour_tier }
 import ./replies { each_shown, outcome, shown }
-import ./scenes { hire, log_in, next, open_ticket, say, set_duty, sign_up }
+import ./scenes { hire, log_in, next, open_ticket, profile, say, set_duty, sign_up }
 
 fn summary(ticket: Reply) -> Text { shown(ticket, "status agent minutes_used minutes_left") }
 
@@ -106,6 +106,19 @@ test "going off duty costs a ticket no time, even while the machine's clock is w
     set_duty(eve, false)
     move_clock(-error)
     expect summary(ann.get("/tickets/{running}")) == "queued null 35 25"
+  })
+}
+
+test "unlike a change of duty, a new profile or a removal counts a fast clock's time for good"
+    with scenarios {
+  is_removal = each(false, true)
+  with_shift((Shift { ann, running, .. }) => {
+    (boss, path) = (log_in("boss"), "/agents/max")
+    move_clock(day)
+    reply = if is_removal { boss.delete(path) } else { boss.put(path, profile("novice", 1)) }
+    move_clock(-day)
+    expect reply.status() == 204
+    expect summary(ann.get("/tickets/{running}")) == "assigned eve 515 -455"
   })
 }
 

@@ -73,8 +73,7 @@ fn set_profile(caller: Staff<Text>, request: Request, name: Str, profile: Profil
     Profile { languages, skills, capacity } = profile
     is_on_duty = state.agents.get(id)?.is_on_duty == true
     state.agents.put(id, Agent { languages, skills, capacity, is_on_duty })
-    _ = state.advance_clock(tx.now)
-    routing.recall_tickets(edit state, id)
+    save_clock_and_recall(edit state, tx, id)
     http.empty(204)
   })
 }
@@ -84,11 +83,18 @@ fn remove_agent(caller: Staff<Text>, request: Request, name: Str) -> Response {
     id = access.member_id(access.writer_for(tx), tx.members, name)
     _ = error.found(state.agents.get(id))
     state.agents.remove(id)
-    _ = state.advance_clock(tx.now)
-    routing.recall_tickets(edit state, id)
+    save_clock_and_recall(edit state, tx, id)
     tx.withhold_stored_responses(id)
     http.empty(204)
   })
+}
+
+// A recall doesn't need the desk's clock, so saving it makes no difference while the machine's
+// clock is right. If that's wrong, saving it can cost every running ticket the error for good. A
+// new profile and a removal run that risk, as opening a ticket does, and a change of duty doesn't.
+fn save_clock_and_recall(edit state: State, tx: Tx, id: Str) {
+  _ = state.advance_clock(tx.now)
+  routing.recall_tickets(edit state, id)
 }
 
 data Duty is Json { is_on_duty: Bool }
@@ -102,7 +108,8 @@ fn set_duty(caller: SignedIn<Text>, request: Request, name: Str, duty: Duty) -> 
   })
 }
 
-// Does nothing to a member who isn't an agent.
+// Does nothing to a member who isn't an agent. It leaves the desk's clock unsaved, because going
+// off duty must never cost a ticket time (see `duty_rules`).
 pub fn change_duty(edit state: State, edit tx: Tx, id: Str, is_on_duty: Bool) {
   agent = state.agents.get(id) else return
   state.agents.put(id, Agent { ..agent, is_on_duty })
