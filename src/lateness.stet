@@ -1,13 +1,15 @@
 // The open tickets that are late. That includes one that awaits its customer, so that a question
 // can't hide it.
-import server/store
 import ./calendar { BusinessTime, ms_per_minute }
+import ./places { IndexRange, Listing, Place, place_of }
 import ./state { State }
-import ./ticket { Ticket }
 
-// A ticket's time left and its id, which decide its place on the list. So the most overdue come
-// first, and a tie goes to the oldest.
-pub type Place = (Int, Text)
+// `first` has `count` tickets, or all of them if there are fewer.
+pub fn late_list(state: State, now: BusinessTime, count: Int) -> Listing {
+  require count >= 0
+
+  Listing { total: late_count(state, now), first: late_tickets(state, now, count) }
+}
 
 spec fn is_open_at(state: State, now: BusinessTime, place: Place) -> Bool {
   state.tickets.row(place.1) is some(ticket) and ticket.is_open() and ticket.ms_left(now) == place.0
@@ -64,8 +66,6 @@ pub fn late_count(state: State, now: BusinessTime) -> Int {
   late_running(state, now).count() + late_stopped(state).count()
 }
 
-pub type IndexRange = store.Iter<Text, Ticket, store.InMemory, store.ByIndex<(Int, Text)>>
-
 fn late_running(state: State, now: BusinessTime) -> IndexRange {
   state.tickets.all_by(it => it.running).through(now + late_at)
 }
@@ -115,7 +115,7 @@ fn next_running(state: State, now: BusinessTime, last: Place?) -> Place? {
 
   key: Place? = if last is some((ms_left, id)) { (now + ms_left, id) } else { none }
   id = try state.tickets.all_by(it => it.running).after(key).limit(1).keys().first()
-  place_of(state, now, id)
+  look_up_place(state, now, id)
 }
 
 fn next_stopped(state: State, now: BusinessTime, last: Place?) -> Place? {
@@ -129,10 +129,9 @@ fn next_stopped(state: State, now: BusinessTime, last: Place?) -> Place? {
   }
 
   id = try state.tickets.all_by(it => it.stopped).after(last).limit(1).keys().first()
-  place_of(state, now, id)
+  look_up_place(state, now, id)
 }
 
-fn place_of(state: State, now: BusinessTime, id: Text) -> Place {
-  ticket = state.tickets.get(id) else panic("the index has it")
-  (ticket.ms_left(now), id)
+fn look_up_place(state: State, now: BusinessTime, id: Text) -> Place {
+  place_of(id, state.tickets.get(id) else panic("the index has it"), now)
 }

@@ -2,7 +2,7 @@
 // for every open ticket, so a list that has one looks at them all.
 import server/http
 import ./calendar { BusinessTime }
-import ./lateness { IndexRange, Place }
+import ./places { IndexRange, Listing, place_of }
 import ./skills { Code }
 import ./state { State }
 import ./ticket { Ticket }
@@ -15,11 +15,8 @@ fn Filter.admits(self, ticket: Ticket) -> Bool {
     and (@language is none or @language == some(ticket.terms.language))
 }
 
-// How many tickets a filter admits, and the first few of them.
-pub data Found { total: Int = 0, first: List<Place> = [] }
-
 // `first` has `count` tickets, or all of them if there are fewer.
-pub fn open_tickets(state: State, now: BusinessTime, filter: Filter, count: Int) -> Found {
+pub fn open_tickets(state: State, now: BusinessTime, filter: Filter, count: Int) -> Listing {
   require count >= 0
 
   running = search(state.tickets.all_by(it => it.running), now, filter, count)
@@ -27,24 +24,24 @@ pub fn open_tickets(state: State, now: BusinessTime, filter: Filter, count: Int)
   var first = running.first + stopped.first
   first.sort()
   first.truncate(count)
-  Found { total: running.total + stopped.total, first }
+  Listing { total: running.total + stopped.total, first }
 }
 
-fn search(take rows: IndexRange, now: BusinessTime, filter: Filter, count: Int) -> Found {
+fn search(take rows: IndexRange, now: BusinessTime, filter: Filter, count: Int) -> Listing {
   if filter.topic is none and filter.language is none {
     total = (copy rows).count()
-    return Found {
+    return Listing {
       total,
-      first: rows.limit(count).map(row => (row.value().ms_left(now), row.key())),
+      first: rows.limit(count).map(row => place_of(row.key(), row.value(), now)),
     }
   }
 
-  var found = Found {}
+  var found = Listing {}
   for row in take rows {
     ticket = row.value()
     if not filter.admits(ticket) { continue }
     found.total += 1
-    if found.total <= count { found.first.push((ticket.ms_left(now), row.key())) }
+    if found.total <= count { found.first.push(place_of(row.key(), ticket, now)) }
   }
 
   found

@@ -3,10 +3,12 @@ import json { Json }
 import server/http { Request, Staff }
 import server/verbs { Verbs }
 import ./access
+import ./calendar { BusinessTime }
 import ./coverage { Gap }
-import ./lateness { late_count, late_tickets, Place }
+import ./lateness { late_list }
 import ./open_list { Filter, open_tickets }
 import ./paging { PageSize }
+import ./places { Listing }
 import ./snapshot { Snapshot }
 import ./state { database, State }
 import ./views { Presenter, TicketView }
@@ -26,11 +28,7 @@ data Window is http.Query { skip: Size = 0, limit: PageSize = 50 }
 data TicketReport is Json { total: Int, tickets: List<TicketView> }
 
 fn list_late(caller: Staff<Text>, request: Request, window: Window) -> TicketReport {
-  (desk, viewer) = (Snapshot(), access.viewer_for(http.caller_of_staff(caller)))
-  presenter = Presenter(desk, viewer)
-  (state, now) = (desk.state, presenter.now)
-  late = request.compute(() => late_tickets(state, now, window.skip + window.limit))
-  TicketReport { total: late_count(state, now), tickets: shown(state, presenter, late, window) }
+  report(caller, request, window, late_list)
 }
 
 fn list_open(
@@ -39,18 +37,25 @@ fn list_open(
   window: Window,
   filter: Filter,
 ) -> TicketReport {
-  (desk, viewer) = (Snapshot(), access.viewer_for(http.caller_of_staff(caller)))
-  presenter = Presenter(desk, viewer)
-  (state, now) = (desk.state, presenter.now)
-  open = request.compute(() => open_tickets(state, now, filter, window.skip + window.limit))
-  TicketReport { total: open.total, tickets: shown(state, presenter, open.first, window) }
+  report(caller, request, window, (state, now, count) => open_tickets(state, now, filter, count))
 }
 
-// Shows the tickets that the window doesn't skip.
-fn shown(state: State, presenter: Presenter, places: [Place], window: Window) -> List<TicketView> {
-  places[min(window.skip, places.size)..].map(((_, id)) => {
-    presenter.view(id, state.tickets.get(id) else panic("it was just found"))
+// Has `search` find a list's tickets as far as the window's end, and shows those in the window.
+fn report(
+  caller: Staff<Text>,
+  request: Request,
+  window: Window,
+  search: pure fn(State, BusinessTime, Int) -> Listing,
+) -> TicketReport {
+  (desk, viewer) = (Snapshot(), access.viewer_for(http.caller_of_staff(caller)))
+  presenter = Presenter(desk, viewer)
+  Listing { total, first } =
+    request.compute(() => search(desk.state, presenter.now, window.skip + window.limit))
+  tickets = first[min(window.skip, first.size)..].map(((_, id)) => {
+    presenter.view(id, desk.state.tickets.get(id) else panic("it was just found"))
   })
+
+  TicketReport { total, tickets }
 }
 
 data GapReport is Json { gaps: List<Gap> }

@@ -1,6 +1,7 @@
 import server/scenarios { TestClient, day, move_clock }
 import ./backlog { backlog, backlog_size, cheaply, Order }
 import ./desks { with_one_hour_tier, with_specialists, with_two_tiers }
+import ./lateness { late_count, late_tickets }
 import ./replies { each_shown, outcome }
 import ./scenes { hire, log_in, next, open_ticket, profile, say, sign_up }
 
