@@ -33,13 +33,15 @@ None.
 ## Other rules
 
 ### Clocks
-- The promise is kept by the reply that closes the ticket, and not by a question.
+- The promise is kept by the reply that closes the ticket, and not by a question. Only whole minutes
+  count, so a reply at 60 minutes and 59 seconds keeps a promise of one hour.
 - Parts of a minute are carried over when a clock stops, and decide between tickets that show the
   same minutes left.
 - The desk believes the machine's clock, and never takes back time that a write has counted. A
   `POST /next` that gets 204 saves nothing, so in that it's like a read.
 - Business time passes while the server is down.
 - A new calendar applies from when it's set, so a holiday that's added afterward gives no time back.
+  One that leaves out `holidays` has none.
 - Tickets can be opened and taken outside business hours.
 
 ### Tiers and widening
@@ -60,7 +62,7 @@ None.
   written at all, it does neither.
 - A released ticket may go to the same agent again, and an agent may get a ticket that they opened.
 - A closed ticket has no agent, so its last agent no longer sees it.
-- A repeated write stops showing someone a ticket that they've lost once they're no longer an agent.
+- Once an agent is removed, repeating one of their earlier writes no longer shows them its ticket.
 - A profile may name a topic or a language that isn't offered, so that its old tickets can be served.
 
 ### Transfers
@@ -79,29 +81,15 @@ None.
 - For the gaps report, a schedule's step at exactly the promised minutes is in time.
 
 ### Staff
-- Staff can't be named by an email address, since nothing confirms that it's theirs. That's any name
-  whose first @ isn't its first character, such as `joe@home`, whether or not anyone has the name.
+- The email addresses that staff can't be named by are all names whose first @ isn't their first
+  character, such as `joe@home`. One is refused whether or not anyone has it.
 - An admin who is dismissed is never one again, and nor is one whom a later admin appoints as a
   supervisor. Either then has no rank, so any admin may appoint or dismiss them.
 
 ### Data that an earlier build saved
-- A start puts back in the queue any running ticket that was left with an off-duty agent.
-- Its admins rank by the time on the machine's clock when each was added, which is all that it saved.
-- An admin who is named by an email address, and whom it made an agent, stays one. They can set their
-  duty or be removed, but their profile can't be changed.
+- Admins who were saved without a rank go by the time on the machine's clock when each was added.
+- An admin who is named by an email address, and was made an agent, stays one. They can set their duty
+  or be removed, but their profile can't be changed.
 - A ticket that has no `min_grade` has `novice`. Its saved transfers count toward what that last was in
   a topic, but change nothing until its next one.
 - Messages from before there was a limit on a customer's text don't count toward it.
-
-### Limits
-- Anyone may join, up to 600 an hour from one address. No route shuts an account out, and nothing is
-  erased, so a customer who reaches their limit of text or of tickets in all can't open another.
-- A topic, a language or a tier is named by 1 to 40 lower-case letters, digits and hyphens.
-- A desk has at most 200 topics, 50 languages, 50 tiers, 2,000 agents, 70 openings a week and 1,000
-  holidays. A tier promises at most 10,000 hours, and a schedule's step is within 1,000,000 minutes.
-- An agent has at most 20 languages, 200 topics and room for 100 tickets.
-- A customer has at most 200 open tickets, and 10,000 in all. A message has at most 10,000 bytes. A
-  ticket has at most 200 questions, and 200 messages from its customer. An answer that's owed is
-  taken even past that.
-- A customer may send 20,000,000 bytes in all, where a message counts as its text and 200 more. An
-  answer that's owed is free.

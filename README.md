@@ -1,30 +1,29 @@
 # Support ticket skill routing
 
-An HTTP service that gives support agents their next ticket by skill and deadline. A ticket starts
-out reserved for experts, and widens to lower grades on a schedule, but never to another language.
+This is an HTTP service for a support desk. It decides which ticket each agent should work on next.
+
+A customer opens a ticket with a topic, a language and a tier. The tier promises a reply within so
+many business hours, and the ticket's clock counts those, except while the customer owes an answer.
+
+An agent speaks some languages, and has a grade in each of their topics: `novice`, `intermediate`,
+`advanced` or `expert`. When they ask for work, they get the ticket with the least time left among
+those that they qualify for. A ticket starts out reserved for experts, and widens to lower grades on
+its tier's schedule, but it never goes to an agent who doesn't speak its language.
+
+A supervisor sets all of this up, and watches for late tickets and for skills that nobody on duty has.
 
 ## Running it
+
+Build the server, and start it with a name and a password for its first supervisor, who is called an
+admin:
 
     stet build
     ADMIN_NAME=boss ADMIN_PASSWORD='a long password' tmp/main
 
 It listens on 127.0.0.1:8080 and keeps its data in data/. `HOST`, `PORT` and `DATA` change those.
-The admin is the first supervisor. Anyone else who joins is a customer until they're given more.
 
-A new `ADMIN_PASSWORD` alone changes nothing. To shut out an admin, as when their password has leaked:
-1. Restart with a new password, and an `ADMIN_NAME` that no member has. That adds an admin who
-   outranks every earlier one. If the name is taken, nobody is added, and the log says so.
-2. Log in as the new admin, and send `DELETE /supervisors/boss`, with the old admin's name. They're
-   then no longer a supervisor, even with a token that they had, or after a start with their name.
-3. If `GET /agents` lists them, send `DELETE /agents/boss` too. Any other agents and supervisors that
-   they appointed also stay until they're removed.
-
-Whoever runs the desk should know of two limits:
-- Anyone may join, and nothing is erased, so enough accounts can fill the server.
-- A write that's made while the machine's clock is wrong, whether it's fast or slow, can cost running
-  tickets that time for good.
-
-This sets up a desk, and takes one ticket from a customer to an agent's reply:
+Then run this in another terminal, with curl 7.82 or later. Boss sets up the new desk and makes Eve an
+agent. Ann, who is a customer like anyone who has just joined, opens a ticket. Eve takes it and replies.
 
 ```sh
 field() { sed "s/.*\"$1\":\"\([^\"]*\)\".*/\1/"; }
@@ -38,22 +37,25 @@ call $boss PUT /tiers/gold '{"hours":4,"widening":[{"after_minutes":60,"grade":"
 call $boss PUT /agents/eve '{"languages":["en"],"skills":{"billing":"expert"},"capacity":3}'
 call $eve PUT /agents/eve/duty '{"is_on_duty":true}'
 
-call $ann POST /tickets '{"topic":"billing","language":"en","tier":"gold","text":"I paid twice."}'
+call $ann POST /tickets '{"topic":"billing","language":"en","tier":"gold","text":"I paid twice."}'; echo
 id=$(call $eve POST /next | field id)
-call $eve POST /tickets/$id/reply '{"text":"We have refunded one."}'
+call $eve POST /tickets/$id/reply '{"text":"We have refunded one."}'; echo
 ```
+
+It prints the ticket twice, first with the status `queued` and then with `replied`.
+
+To check a change to the program, run `stet prove --thorough` and `stet test --thorough --scripts`.
+NOTES.md lists the rules that must always hold, and the finer ones that this page leaves out.
 
 ## API
 
-Bodies are JSON, and an error has a code in `error` and a `message`. A write that repeats an
-`idempotency-key` header gets its first response again, so send one with `POST /next` if you retry.
-A transfer's note is null in it if the agent has lost the ticket since.
-
-A key lasts a day, and one caller may use 100,000 in that time. Past that, a write with a new key gets
-429. A `POST /next` that gets 204 uses up no key, so sending that key again looks again.
+Bodies are JSON, and an error has a code in `error` and a `message`. A member sends their token in the
+header `Authorization: Bearer`. A list that has a `next` comes in pages. Pass that as `from` to get the
+next page, with a `limit` of up to 200.
 
 | Route | Who | What it does |
 |-|-|-|
+| `GET /healthz` | anyone | Says `ok` while the server is running, even if it's refusing writes |
 | `POST /join`, `/login` | anyone | Takes `name` and `password`, and returns a bearer `token` |
 | `POST /logout` | members | Ends the session. An agent also goes off duty, even if they have other sessions |
 | `GET /catalog`, `/calendar` | members | The topics, languages and tiers on offer, and the business hours |
@@ -80,35 +82,103 @@ A key lasts a day, and one caller may use 100,000 in that time. Past that, a wri
 | `GET /reports/gaps` | supervisors | Each topic and language for which nobody on duty qualifies, or wouldn't before a new ticket was late |
 | `PUT`, `DELETE /supervisors/:name` | admins | Appoints or dismisses a supervisor, or dismisses an earlier admin. For a later one it's 403 `outranked` |
 
-- The grades are `novice`, `intermediate`, `advanced` and `expert`.
-- Logging in doesn't put an agent back on duty. A logout has two limits. A session that merely
-  expires changes no duty. And if the desk is too full to take an agent off duty, their logout still
-  ends the session and gets 204, but they stay on duty and keep their tickets.
-- Staff can't be named by an email address. `PUT /agents/:name` and `PUT /supervisors/:name` refuse
-  one with 400 `email_name`.
-- A ticket shows its `status`, `agent`, `min_grade`, `required_grade`, `minutes_used`, `minutes_left`
-  and `is_late`. Its status is `queued`, `assigned`, `awaiting_customer`, `replied` or `withdrawn`.
-- In any first response that shows a ticket, `last_transfer` is the last transfer in its history, or
-  null if it has had none. A repeated write shows the ticket as it was then. The `note` is null for
-  anyone but the ticket's present agent and supervisors, so a customer sees just the rest.
-- A ticket never widens below its `min_grade`. That starts as `novice` in each topic. A ticket that
-  returns to a topic gets the one that it had when it last left, unless the transfer gives one.
-- A well-formed transfer is refused for the first of these that applies:
-  1. 404 if the caller may not see the ticket, and 403 if they're only its customer.
-  2. 409 `closed`.
-  3. 400 for a new topic, or else a new language, that isn't offered.
-  4. 403 if anyone but a supervisor gives a lower `min_grade` than the ticket last had in that topic.
-  5. 409 `no_change`.
-  6. 409 `too_many_transfers` once the ticket has had 10, or for a supervisor 200.
-- A list that has a `next` comes in pages. Pass that as `from`, and a `limit` of up to 200.
-- The calendar starts as Monday to Friday, 09:00 to 17:00 UTC. A day may have several openings:
+The calendar starts as Monday to Friday, 09:00 to 17:00 UTC. A new one looks like this, and a day may
+have several openings:
 
-      {"time_zone":"Europe/Paris","hours":[{"day":"monday","opens":"08:30","closes":"24:00"}],"holidays":["2027-12-25"]}
+    {"time_zone":"Europe/Paris","hours":[{"day":"monday","opens":"08:30","closes":"24:00"}],"holidays":["2027-12-25"]}
+
+### Tickets and transfers
+
+A ticket shows its `status`, `agent`, `min_grade`, `required_grade`, `minutes_used`, `minutes_left` and
+`is_late`. Its status is `queued`, `assigned` or `awaiting_customer` while it's open, and then `replied`
+or `withdrawn`.
+
+A transfer gives a ticket that's misfiled or too hard another topic, language or `min_grade`. A ticket
+never widens below its `min_grade`, which starts as `novice` in each topic. A ticket that returns to a
+topic gets the one that it had when it last left, unless the transfer gives one.
+
+A ticket's `last_transfer` is the last transfer in its history, or null if it has had none. The `note`
+is null for anyone but the ticket's present agent and supervisors, so a customer sees just the rest.
+
+A well-formed transfer is refused for the first of these that applies:
+1. It gets 404 if the caller may not see the ticket, and 403 if they're only its customer.
+2. It gets 409 `closed` if the ticket is closed.
+3. It gets 400 for a new topic, or else a new language, that isn't offered.
+4. It gets 403 if anyone but a supervisor gives a lower `min_grade` than the ticket last had in that topic.
+5. It gets 409 `no_change` if it would change nothing.
+6. It gets 409 `too_many_transfers` once the ticket has had 10, or for a supervisor 200.
+
+### Retrying a write
+
+A write that repeats an `idempotency-key` header gets its first response again, so send one with
+`POST /next` if you retry. That response shows the ticket as it was then, except that a transfer's note
+is null if the agent has lost the ticket since. A `POST /next` that gets 204 uses up no key, so sending
+that key again looks again.
+
+### Shutting out an admin
+
+A new `ADMIN_PASSWORD` alone changes nothing. To shut out an admin, as when their password has leaked:
+1. Restart with a new password, and an `ADMIN_NAME` that no member has. That adds an admin who
+   outranks every earlier one. If the name is taken, nobody is added, and the log says so.
+2. Log in as the new admin, and send `DELETE /supervisors/boss`, with the old admin's name. They're
+   then no longer a supervisor, even with a token that they had, or after a start with their name.
+3. If `GET /agents` lists them, send `DELETE /agents/boss` too. Any other agents and supervisors that
+   they appointed also stay until they're removed.
+
+## Limits
+
+**Sizes**
+- A topic, a language or a tier is named by 1 to 40 lower-case letters, digits and hyphens.
+- A desk has at most 200 topics, 50 languages and 50 tiers. Withdrawn tiers count toward the 50, though
+  their names can be used again.
+- A tier promises at most 10,000 hours, and each step of its schedule is within 1,000,000 minutes.
+- A calendar has at most 70 openings a week and 1,000 holidays.
+- A desk has at most 2,000 agents. Each has at most 20 languages, 200 topics and room for 100 tickets.
+- A customer has at most 200 open tickets, and 10,000 in all.
+- A message has at most 10,000 bytes. A ticket has at most 200 questions, and 200 messages from its
+  customer, but an answer that's owed is taken even past that.
+- A customer may send 20,000,000 bytes in all, where a message counts as its text and 200 more. An
+  answer that's owed is free.
+- Nothing is erased, so a customer who reaches their limit of text or of tickets in all can't open
+  another ticket.
+
+**Names and sessions**
+- Anyone may join, up to 600 an hour from one address, and no route shuts an account out.
+- One member's name can look like another's, as when it has a Cyrillic letter in place of a Latin one.
+  So take care over a name that you paste in to make someone staff.
+- Staff can't be named by an email address. `PUT /agents/:name` and `PUT /supervisors/:name` refuse one
+  with 400 `email_name`.
+- A session that merely expires leaves its agent on duty, and logging in doesn't put one back on duty.
+
+**Idempotency keys**
+- A key lasts a day, and one caller may use 100,000 in that time. Past that, a write with a new key
+  gets 429.
+- An `idempotency-key` does nothing for `/join`, whose repeat gets 409 `taken`.
+- Once memory is half full, a response of over 2,000 bytes isn't kept for its key. So a retry of
+  `POST /next` whose ticket has a long note then gets 409 `already_done`. It takes no second ticket, and
+  the first is on the agent's list.
+
+**The machine's clock**
+- A write that's made while the machine's clock is wrong, whether it's fast or slow, can cost running
+  tickets that time for good.
+
+**A full desk**
+
+Everything is kept in memory and nothing is erased, so enough accounts can fill the server. To make
+room, raise `STET_MEMORY` and start it again.
+- A full desk can refuse replies, questions, transfers and answers that are owed with 507, while
+  `POST /next` still hands out tickets and `/healthz` says `ok`.
+- Tickets take more memory in the queue, so it can also refuse to release a ticket, to remove an agent,
+  or to put one off duty. That agent then stays on duty, and keeps their tickets.
+- In that case the agent's logout still ends their session and gets 204, but they stay on duty too.
+- The first start on an earlier build's data puts back the running tickets that off-duty agents held,
+  so it may stop with "memory is full". With more memory, the next start goes on from there.
 
 ## What's proved
 
-These hold for every input. They take the machine's clock and the library's store, sign-in and time
-zones on trust, and say nothing of a call that panics or never ends.
+Stet's compiler proves the statements below, so they hold for every input. They take the machine's
+clock and the library's store, sign-in and time zones on trust, and say nothing of a call that panics
+or never ends.
 
 They cover what's saved, and what each search or lookup finds, but not the response. That a route
 gives a lookup the real caller and the present time, and sends what it found, is only tested. A write
@@ -193,10 +263,13 @@ ticket that they've since lost, or a transfer that's no longer the last.
 ## What's checked at run time
 
 Who may change the catalog, the calendar and agents' profiles, and the limits on how many of those
-and of tickets there are, is checked on every change. So are the proved rules in `State.rules`,
-except that the ticket given was the most urgent, which would take a second search.
+and of tickets there are, is checked on every change. So are the proved rules in
+src/state/rules.stet, except that the ticket given was the most urgent, which would take a second
+search.
 
 ## What's only tested
+
+Tests check the following on many examples, but nothing proves it for every input.
 
 - That each route does what it's asked: it accepts a valid request, saves the text and the settings
   that were sent, and sends the right JSON. A server that refused everything would keep every rule
@@ -226,7 +299,7 @@ Generated histories also run the whole server against a plain model of the spec,
 night, while tickets are transferred, and tiers, calendars, topics and agents change, and agents log
 out.
 
-## How large it can get
+## How fast it is on a large desk
 
 With 1,600,000 tickets in one queue, `POST /next` and an empty late list took about 2 ms, and the
 gaps report 0.8 s. The server took 10 s to start, and 940 MB. `POST /next` does grow with the
@@ -239,12 +312,7 @@ list that's narrowed looks at every open ticket, and took 0.7 s. Its last page t
 
 A ticket's last transfer is found without reading the rest of its history. On 100,000 tickets, where
 the first 200 had 200 transfers each and the longest notes, `POST /next` took about 1 ms. A page of
-those 200 was 12 MB, and took 25 ms. Once memory is half full, a response of over 2,000 bytes isn't
-kept for its `idempotency-key`. So a retry whose ticket has a long note then gets 409 `already_done`.
-It takes no second ticket, and the first is on the agent's list.
+those 200 was 12 MB, and took 25 ms.
 
 The first start on an earlier build's data took 7 s to put back 200,000 tickets that off-duty agents
-held, which is the most there can be. Tickets take more memory in the queue, so a desk that's
-already full may then stop with "memory is full". Raise `STET_MEMORY` and start it again, and it
-goes on from there. For the same reason, a full desk may answer 507 when an agent who has running
-tickets goes off duty. They then stay on duty, and keep them.
+held, which is the most there can be.
