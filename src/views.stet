@@ -93,8 +93,8 @@ pub fn Presenter.view(self, id: Str, ticket: Ticket) -> TicketView {
 // A ticket as a write leaves it, and what the desk's clock shows then.
 pub data Written { id: Text, ticket: Ticket, now: BusinessTime, is_new: Bool = false }
 
-// Makes a route's change, and responds with the ticket that it returns, or with 204 for none. A
-// change has no other way to get a `Presenter`, so no route can skip `without_lost_note`.
+// Makes a route's change, and responds with the ticket that it returns, or with 204 for none. Only
+// this makes a `Presenter` inside a change, so no route can forget `without_lost_note`.
 pub fn write(request: Request, caller: SignedIn<Text>, change: Edit<State, Written?>) -> Response {
   response = database.write(request, caller, (state, tx) => {
     Written { id, ticket, now, is_new } = change(edit state, edit tx) else return http.empty(204)
